@@ -1,0 +1,84 @@
+// The grid of workers and shifts, in any state from empty to finished.
+import ./mill { Machine, Worker, max_workers }
+import ./week { Shift, shift_count, shifts }
+
+// `duty` is a note that someone works a shift, made before it's known on which machine.
+pub type Mark = blank | rest | duty | runs(Machine)
+
+pub fn Mark.is_work(self) -> Bool { self is :duty | :runs(_) }
+
+// Whether a square with this mark could turn out to hold `final`.
+pub fn Mark.allows(self, final: Mark) -> Bool {
+  match self {
+    :blank => true
+    :rest => not final.is_work()
+    :duty => final.is_work()
+    :runs(_) => final == self
+  }
+}
+
+pub data Square { worker: Worker, shift: Shift }
+
+// There are rows for the largest crew. Those past the end of a mill's cards are never looked at.
+pub data Sheet { rows: [[Mark; shift_count]; max_workers] = [[:blank; shift_count]; max_workers] }
+
+pub fn Sheet.at(self, worker: Worker, shift: Shift) -> Mark { @rows[worker][shift] }
+
+pub fn Sheet.set(edit self, worker: Worker, shift: Shift, mark: Mark) {
+  @rows[worker][shift] = mark
+}
+
+pub fn Sheet.works(self, worker: Worker, shift: Shift) -> Bool { @at(worker, shift).is_work() }
+
+pub fn Sheet.runs(self, worker: Worker, shift: Shift, machine: Machine) -> Bool {
+  @at(worker, shift) is :runs(marked) and marked == machine
+}
+
+pub fn Sheet.shifts_worked(self, worker: Worker) -> Int {
+  shifts.count(shift => @works(worker, shift))
+}
+
+// Reads a row for each worker, with a character for each shift: a machine's letter, `-` for rest,
+// `*` for duty or `.` for a blank. Spaces are ignored.
+pub fn Sheet.parse(rows: [Text]) -> Sheet? {
+  var sheet = Sheet {}
+  for index, row in rows {
+    letters = row.replace(" ", "")
+    if letters.size != shift_count { return none }
+    for shift in shifts {
+      sheet.set(try Worker.of(index), shift, try Mark.from_letter(Char(letters[shift])))
+    }
+  }
+
+  sheet
+}
+
+// Writes a row in the form that `parse` reads.
+pub fn Sheet.row_text(self, worker: Worker) -> Text {
+  shifts.map(shift => "{@at(worker, shift).letter()}").join("")
+}
+
+fn Mark.letter(self) -> Char {
+  match self {
+    :blank => '.'
+    :rest => '-'
+    :duty => '*'
+    :runs(machine) => machine.letter
+  }
+}
+
+fn Mark.from_letter(letter: Char) -> Mark? {
+  match letter {
+    '.' => :blank
+    '-' => :rest
+    '*' => :duty
+    else => :runs(try Machine.all.first_where(machine => machine.letter == letter))
+  }
+}
+
+test "a sheet reads back as it was written" (sheet: Sheet) {
+  expect Sheet.parse(List.filled_by(max_workers, i => sheet.row_text(Worker(i)))) == sheet
+}
+
+expect Sheet.parse(["L-"]) is none
+expect Sheet.parse(["L- .. .. .. .. .. .?"]) is none
