@@ -1,0 +1,66 @@
+import ./availability { obstacle }
+import ./mill { Card }
+import ./samples {
+  ada, bram, cleo, dov, edie, finn, sheet_of, two_machine_mill, two_machine_roster,
+}
+
+test "the groups are every choice of machines, smallest first" {
+  for choice in 1..16 {
+    expect groups.has(Machine.all.filter(machine => ((choice >> Int(machine)) & 1) == 1))
+  }
+
+  expect groups.size == 15 and groups == groups.sorted_by(group => group.size)
+}
+
+test "each obstacle is told apart" {
+  mill = two_machine_mill()
+  sheet = sheet_of([
+    "-. .. .. .. .. .. ..",
+    ".. L. .. .. .. .. ..",
+    ".. .. .. .. .. .. ..",
+    ".. .. .. .. .. .. ..",
+    ".. .. .. .. .. .. .S",
+    ".. .. S. .. *. .. ..",
+  ])
+
+  expect obstacle(mill, sheet, ada, 5, :spinner) == :untrained
+  expect obstacle(mill, sheet, ada, 0, :loom) == :resting
+  expect obstacle(mill, sheet, bram, 2, :spinner) == :busy(:loom)
+  expect obstacle(mill, sheet, cleo, 2, :loom) == :taken
+  expect obstacle(mill, sheet, edie, 2, :spinner) == :on_break(13)
+  expect obstacle(mill, sheet, edie, 3, :spinner) is none
+  expect obstacle(mill, sheet, finn, 0, :spinner) == :no_shifts_left
+  expect obstacle(mill, sheet, finn, 8, :spinner) is none
+  expect obstacle(mill, sheet, bram, 2, :loom) is none
+}
+
+test "two machines are short when one person is all that either has" {
+  // Bram, Dov and Edie are on their break from Sunday night, which leaves only Cleo for Monday.
+  sheet = sheet_of([
+    "-. .. .. .. .. .. ..",
+    ".. .. .. .. .. .. .L",
+    ".. .. .. .. .. .. ..",
+    ".. .. .. .. .. .. .S",
+    ".. .. .. .. .. .. S.",
+    "-. .. .. .. .. .. ..",
+  ])
+
+  found = find(two_machine_mill(), sheet, 0) else panic("there's a shortage")
+  expect found.machines == [:loom, :spinner] and found.workers == [cleo]
+  expect find(two_machine_mill(), sheet, 1) is none
+}
+
+test "a shortage names just the machines that are short, even if there are enough people in all" {
+  both = Card { skills: [:loom, :vat], shifts: 7, min_break: 1 }
+  spinner = Card { skills: [:spinner], shifts: 7, min_break: 1 }
+  mill = Mill { machines: [:loom, :spinner, :vat], cards: [spinner, spinner, spinner, both] }
+  found = find(mill, Sheet {}, 4) else panic("there's a shortage")
+  expect found.machines == [:loom, :vat] and found.workers == [dov]
+}
+
+test "a machine that nobody can take is a shortage by itself" {
+  var sheet = two_machine_roster()
+  sheet.set(cleo, 6, :rest)
+  found = find(two_machine_mill(), sheet, 6) else panic("there's a shortage")
+  expect found.machines == [:loom] and found.workers.is_empty()
+}
