@@ -1,24 +1,9 @@
-// Who could still take a machine on a shift, going by the cards and the marks made so far.
-import ./counting
-import ./mill { Machine, Mill, Worker }
-import ./roster { keeps_card, keeps_rules }
+// Who could still take a machine on a shift, going by the remarks as well as the cards.
+import ./cards { Obstacle, completes }
+import ./mill { Machine, Mill, Remark, Worker }
+import ./roster { bears_out }
 import ./sheet { Sheet }
-import ./week { Shift, shifts }
-
-// `full` is a finished roster that keeps every mark on `sheet`.
-pub spec fn completes(mill: Mill, sheet: Sheet, full: Sheet) -> Bool {
-  keeps_rules(mill, full) and every worker: Worker {
-    every shift: Shift { sheet.at(worker, shift).allows(full.at(worker, shift)) }
-  }
-}
-
-pub type Obstacle =
-  | untrained
-  | resting
-  | busy(Machine)
-  | on_break(worked: Shift)
-  | no_shifts_left
-  | taken
+import ./week { Shift }
 
 // Why the worker can't have this machine on this shift, or none if they can.
 pub fn obstacle(
@@ -31,32 +16,10 @@ pub fn obstacle(
   require worker < mill.cards.size
 
   if sheet.runs(worker, shift, machine) { return none }
-  if not mill.cards[worker].skills.has(machine) { return :untrained }
-  if shift_obstacle(mill, sheet, worker, shift) is some(found) { return found }
-  if is_taken(mill, sheet, shift, machine) { :taken } else { none }
-}
-
-// Why the worker can't be given any further machine on this shift.
-pub fn shift_obstacle(mill: Mill, sheet: Sheet, worker: Worker, shift: Shift) -> Obstacle? {
-  require worker < mill.cards.size
-
-  card = mill.cards[worker]
-  match sheet.at(worker, shift) {
-    :rest => :resting
-    :runs(other) => :busy(other)
-    :duty => none
-    :blank => {
-      if roster.clash(sheet, worker, shift, card.min_break) is some(worked) {
-        return :on_break(worked)
-      }
-
-      if sheet.shifts_worked(worker) >= card.shifts { :no_shifts_left } else { none }
-    }
-  }
-}
-
-pub fn is_taken(mill: Mill, sheet: Sheet, shift: Shift, machine: Machine) -> Bool {
-  mill.workers().any(worker => sheet.runs(worker, shift, machine))
+  if cards.obstacle(mill, sheet, worker, shift, machine) is some(found) { return found }
+  :remark(
+    try mill.remarks.find_where(remark => forbids(mill, sheet, remark, worker, shift, machine))
+  )
 }
 
 pub fn is_available(
@@ -67,6 +30,56 @@ pub fn is_available(
   machine: Machine,
 ) -> Bool {
   worker < mill.cards.size and obstacle(mill, sheet, worker, shift, machine) is none
+}
+
+// The machines that are still open to the worker on this shift.
+pub fn choices(mill: Mill, sheet: Sheet, worker: Worker, shift: Shift) -> List<Machine> {
+  mill.machines.filter(machine => is_available(mill, sheet, worker, shift, machine))
+}
+
+// Whether giving the worker this machine would make the remark false.
+fn forbids(
+  mill: Mill,
+  sheet: Sheet,
+  remark: Remark,
+  worker: Worker,
+  shift: Shift,
+  machine: Machine,
+) -> Bool {
+  (next, previous) = (week.after(shift), week.before(shift))
+  if worker == remark.giver {
+    match remark.says {
+      :not_once => sheet.runs(remark.taker, next, machine)
+      else => must_give(remark, shift, machine)
+        and not cards.allow(mill, sheet, remark.taker, next, machine)
+    }
+  } else if worker == remark.taker {
+    match remark.says {
+      :not_once => sheet.runs(remark.giver, previous, machine)
+      else => must_take(remark, shift, machine)
+        and not cards.allow(mill, sheet, remark.giver, previous, machine)
+    }
+  } else {
+    false
+  }
+}
+
+// Whether the giver, if they run this machine on this shift, has to hand it to the taker.
+pub fn must_give(remark: Remark, shift: Shift, machine: Machine) -> Bool {
+  match remark.says {
+    :ending(named) => named == shift
+    :always_to(named) => named == machine
+    else => false
+  }
+}
+
+// Whether the taker, if they run this machine on this shift, has to have had it from the giver.
+pub fn must_take(remark: Remark, shift: Shift, machine: Machine) -> Bool {
+  match remark.says {
+    :ending(named) => week.after(named) == shift
+    :always_from(named) => named == machine
+    else => false
+  }
 }
 
 // Whoever has a machine in some way of finishing the sheet is counted as available for it.
@@ -81,60 +94,33 @@ pub proof fn nobody_is_wrongly_ruled_out(
   require completes(mill, sheet, full), worker < mill.cards.size, full.runs(worker, shift, machine)
   claim is_available(mill, sheet, worker, shift, machine)
 
-  prove keeps_card(mill, full, mill.workers()[worker])
-  prove sheet.at(worker, shift).allows(full.at(worker, shift))
-
-  min_break = mill.cards[worker].min_break
-  if roster.clash(sheet, worker, shift, min_break) is some(worked) {
-    roster.break_keeps_apart(full, worker, min_break, shift, worked)
-  }
-
-  if sheet.at(worker, shift) is :blank { has_a_shift_left(sheet, full, worker, shift) }
-  if mill.workers().first_where(other => sheet.runs(other, shift, machine)) is some(other) {
-    only_one_runs_it(mill, full, worker, other, shift, machine)
+  cards.nobody_is_wrongly_ruled_out(mill, sheet, full, worker, shift, machine)
+  prove every remark in mill.remarks {
+    not forbids(mill, sheet, remark, worker, shift, machine)
+  } by {
+    true_remark_allows(mill, sheet, full, remark, worker, shift, machine)
   }
 }
 
-proof fn has_a_shift_left(sheet: Sheet, full: Sheet, worker: Worker, shift: Shift) {
-  require every other: Shift {
-    if sheet.works(worker, other) { full.works(worker, other) }
-  }
-
-  require full.works(worker, shift), not sheet.works(worker, shift)
-  claim sheet.shifts_worked(worker) < full.shifts_worked(worker)
-
-  counting.fewer(
-    shifts,
-    other => sheet.works(worker, other),
-    other => full.works(worker, other),
-    shift,
-  )
-}
-
-pub proof fn only_one_runs_it(
+proof fn true_remark_allows(
   mill: Mill,
+  sheet: Sheet,
   full: Sheet,
-  one: Worker,
-  other: Worker,
+  remark: Remark,
+  worker: Worker,
   shift: Shift,
   machine: Machine,
 ) {
-  require keeps_rules(mill, full),
-    mill.machines.has(machine),
-    one < mill.cards.size,
-    other < mill.cards.size
-  require full.runs(one, shift, machine), full.runs(other, shift, machine)
-  claim one == other
+  require completes(mill, sheet, full), full.runs(worker, shift, machine), bears_out(full, remark)
+  require remark.giver < mill.cards.size, remark.taker < mill.cards.size
+  claim not forbids(mill, sheet, remark, worker, shift, machine)
 
-  if one != other {
-    workers = mill.workers()
-    prove workers[one] == one and workers[other] == other
-    prove workers.count(worker => worker == one) > 0
-    counting.fewer(
-      workers,
-      worker => worker == one,
-      worker => full.runs(worker, shift, machine),
-      other,
-    )
+  (next, previous) = (week.after(shift), week.before(shift))
+  if worker == remark.giver and must_give(remark, shift, machine) {
+    cards.nobody_is_wrongly_ruled_out(mill, sheet, full, remark.taker, next, machine)
+  }
+
+  if worker == remark.taker and must_take(remark, shift, machine) {
+    cards.nobody_is_wrongly_ruled_out(mill, sheet, full, remark.giver, previous, machine)
   }
 }

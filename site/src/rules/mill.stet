@@ -35,6 +35,7 @@ pub type Saying =
 
 pub data Mill { machines: List<Machine>, cards: List<Card>, remarks: List<Remark> = [] }
   where cards.size <= max_workers
+    and remarks.all(remark => remark.giver < cards.size and remark.taker < cards.size)
 
 pub fn Mill.workers(self) -> List<Worker> {
   claim result.size == @cards.size

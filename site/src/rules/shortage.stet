@@ -1,5 +1,6 @@
 // Finds a group of machines that has fewer available workers than machines.
-import ./availability { completes, is_available }
+import ./availability { is_available }
+import ./cards { completes }
 import ./counting
 import ./mill { Machine, Mill, Worker }
 import ./roster

@@ -1,4 +1,3 @@
-import ./availability { obstacle }
 import ./mill { Card }
 import ./samples {
   ada, bram, cleo, dov, edie, finn, sheet_of, two_machine_mill, two_machine_roster,
@@ -10,28 +9,6 @@ test "the groups are every choice of machines, smallest first" {
   }
 
   expect groups.size == 15 and groups == groups.sorted_by(group => group.size)
-}
-
-test "each obstacle is told apart" {
-  mill = two_machine_mill()
-  sheet = sheet_of([
-    "-. .. .. .. .. .. ..",
-    ".. L. .. .. .. .. ..",
-    ".. .. .. .. .. .. ..",
-    ".. .. .. .. .. .. ..",
-    ".. .. .. .. .. .. .S",
-    ".. .. S. .. *. .. ..",
-  ])
-
-  expect obstacle(mill, sheet, ada, 5, :spinner) == :untrained
-  expect obstacle(mill, sheet, ada, 0, :loom) == :resting
-  expect obstacle(mill, sheet, bram, 2, :spinner) == :busy(:loom)
-  expect obstacle(mill, sheet, cleo, 2, :loom) == :taken
-  expect obstacle(mill, sheet, edie, 2, :spinner) == :on_break(13)
-  expect obstacle(mill, sheet, edie, 3, :spinner) is none
-  expect obstacle(mill, sheet, finn, 0, :spinner) == :no_shifts_left
-  expect obstacle(mill, sheet, finn, 8, :spinner) is none
-  expect obstacle(mill, sheet, bram, 2, :loom) is none
 }
 
 test "two machines are short when one person is all that either has" {

@@ -1,0 +1,50 @@
+import ./mill { Saying }
+import ./samples { ada, bram, cleo, dov, edie, finn, sheet_of, two_machine_mill }
+
+test "each obstacle is told apart" {
+  mill = two_machine_mill()
+  sheet = sheet_of([
+    "-. .. .. .. .. .. ..",
+    ".. L. .. .. .. .. ..",
+    ".. .. .. .. .. .. ..",
+    ".. .. .. .. .. .. ..",
+    ".. .. .. .. .. .. .S",
+    ".. .. S. .. *. .. ..",
+  ])
+
+  expect obstacle(mill, sheet, ada, 5, :spinner) == :untrained
+  expect obstacle(mill, sheet, ada, 0, :loom) == :resting
+  expect obstacle(mill, sheet, bram, 2, :spinner) == :busy(:loom)
+  expect obstacle(mill, sheet, cleo, 2, :loom) == :taken
+  expect obstacle(mill, sheet, edie, 2, :spinner) == :on_break(13)
+  expect obstacle(mill, sheet, edie, 3, :spinner) is none
+  expect obstacle(mill, sheet, finn, 0, :spinner) == :no_shifts_left
+  expect obstacle(mill, sheet, finn, 8, :spinner) is none
+  expect obstacle(mill, sheet, bram, 2, :loom) is none
+}
+
+fn said(giver: Worker, taker: Worker, says: Saying) -> Mill {
+  two_machine_mill([Remark { giver, taker, says }])
+}
+
+test "someone can't take over from a person who never hands over to them" {
+  sheet = sheet_of([".. .. .. .. .. .. .L"])
+  expect obstacle(said(ada, bram, :not_once), sheet, bram, 0, :loom) == :remark(0)
+  expect choices(said(ada, bram, :not_once), sheet, bram, 0) == [:spinner]
+  expect choices(said(ada, bram, :not_once), sheet, bram, 12) == [:loom, :spinner]
+  expect choices(said(bram, ada, :not_once), sheet, bram, 12) == [:spinner]
+}
+
+test "someone can't have a machine if their partner in a handover is away" {
+  sheet = sheet_of([".. .. -. .. .. .. .."])
+  expect choices(said(bram, ada, :always_to(:loom)), sheet, bram, 3) == [:spinner]
+  expect choices(said(bram, ada, :always_to(:loom)), sheet, bram, 5) == [:loom, :spinner]
+  expect choices(said(ada, bram, :always_from(:loom)), sheet, bram, 5) == [:spinner]
+  expect choices(said(ada, bram, :always_to(:loom)), sheet, bram, 5) == [:loom, :spinner]
+}
+
+test "a dated handover has to be on a machine that both people know" {
+  mill = said(cleo, dov, :ending(8))
+  expect choices(mill, Sheet {}, cleo, 8) == [:spinner]
+  expect choices(mill, Sheet {}, cleo, 9) == [:loom, :spinner]
+}

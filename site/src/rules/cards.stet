@@ -1,0 +1,135 @@
+// Who could still take a machine on a shift, going only by the cards and the marks made so far.
+import ./counting
+import ./mill { Machine, Mill, Worker }
+import ./roster { keeps_card, keeps_rules }
+import ./sheet { Sheet }
+import ./week { Shift, shifts }
+
+// `full` is a finished roster that keeps every mark on `sheet`.
+pub spec fn completes(mill: Mill, sheet: Sheet, full: Sheet) -> Bool {
+  keeps_rules(mill, full) and every worker: Worker {
+    every shift: Shift { sheet.at(worker, shift).allows(full.at(worker, shift)) }
+  }
+}
+
+pub type Obstacle =
+  | untrained
+  | resting
+  | busy(Machine)
+  | on_break(worked: Shift)
+  | no_shifts_left
+  | taken
+  | remark(index: Size)
+
+// Why the worker can't have this machine on this shift, or none if they can.
+pub fn obstacle(
+  mill: Mill,
+  sheet: Sheet,
+  worker: Worker,
+  shift: Shift,
+  machine: Machine,
+) -> Obstacle? {
+  require worker < mill.cards.size
+
+  if sheet.runs(worker, shift, machine) { return none }
+  if not mill.cards[worker].skills.has(machine) { return :untrained }
+  if shift_obstacle(mill, sheet, worker, shift) is some(found) { return found }
+  if is_taken(mill, sheet, shift, machine) { :taken } else { none }
+}
+
+// Why the worker can't be given any further machine on this shift.
+pub fn shift_obstacle(mill: Mill, sheet: Sheet, worker: Worker, shift: Shift) -> Obstacle? {
+  require worker < mill.cards.size
+
+  card = mill.cards[worker]
+  match sheet.at(worker, shift) {
+    :rest => :resting
+    :runs(other) => :busy(other)
+    :duty => none
+    :blank => {
+      if roster.clash(sheet, worker, shift, card.min_break) is some(worked) {
+        return :on_break(worked)
+      }
+
+      if sheet.shifts_worked(worker) >= card.shifts { :no_shifts_left } else { none }
+    }
+  }
+}
+
+pub fn is_taken(mill: Mill, sheet: Sheet, shift: Shift, machine: Machine) -> Bool {
+  mill.workers().any(worker => sheet.runs(worker, shift, machine))
+}
+
+pub fn allow(mill: Mill, sheet: Sheet, worker: Worker, shift: Shift, machine: Machine) -> Bool {
+  worker < mill.cards.size and obstacle(mill, sheet, worker, shift, machine) is none
+}
+
+// Whoever has a machine in some way of finishing the sheet is allowed it here.
+pub proof fn nobody_is_wrongly_ruled_out(
+  mill: Mill,
+  sheet: Sheet,
+  full: Sheet,
+  worker: Worker,
+  shift: Shift,
+  machine: Machine,
+) {
+  require completes(mill, sheet, full), worker < mill.cards.size, full.runs(worker, shift, machine)
+  claim allow(mill, sheet, worker, shift, machine)
+
+  prove keeps_card(mill, full, mill.workers()[worker])
+  prove sheet.at(worker, shift).allows(full.at(worker, shift))
+
+  min_break = mill.cards[worker].min_break
+  if roster.clash(sheet, worker, shift, min_break) is some(worked) {
+    roster.break_keeps_apart(full, worker, min_break, shift, worked)
+  }
+
+  if sheet.at(worker, shift) is :blank { has_a_shift_left(sheet, full, worker, shift) }
+  if mill.workers().first_where(other => sheet.runs(other, shift, machine)) is some(other) {
+    only_one_runs_it(mill, full, worker, other, shift, machine)
+  }
+}
+
+proof fn has_a_shift_left(sheet: Sheet, full: Sheet, worker: Worker, shift: Shift) {
+  require every other: Shift {
+    if sheet.works(worker, other) { full.works(worker, other) }
+  }
+
+  require full.works(worker, shift), not sheet.works(worker, shift)
+  claim sheet.shifts_worked(worker) < full.shifts_worked(worker)
+
+  counting.fewer(
+    shifts,
+    other => sheet.works(worker, other),
+    other => full.works(worker, other),
+    shift,
+  )
+}
+
+pub proof fn only_one_runs_it(
+  mill: Mill,
+  full: Sheet,
+  one: Worker,
+  other: Worker,
+  shift: Shift,
+  machine: Machine,
+) {
+  require keeps_rules(mill, full),
+    mill.machines.has(machine),
+    one < mill.cards.size,
+    other < mill.cards.size
+  require full.runs(one, shift, machine), full.runs(other, shift, machine)
+  claim one == other
+
+  if one != other {
+    workers = mill.workers()
+    prove workers[one] == one and workers[other] == other
+    prove workers.count(worker => worker == one) > 0
+    counting.fewer(
+      workers,
+      worker => worker == one,
+      worker => full.runs(worker, shift, machine),
+      other,
+    )
+  }
+}
