@@ -1,5 +1,5 @@
 // What the player is told about a mill: its machines, its workers' cards, and their remarks.
-import ./week { Shift }
+import ./week { Shift, shift_count }
 
 pub table Machine | label: Str | letter: Char {
   loom            | "loom"     | 'L'
@@ -16,7 +16,9 @@ pub type Worker = Int where 0 <= it < max_workers
 // The number of shifts that someone has to have off between any two that they work.
 pub type Break = Int where 1 <= it <= 3
 
-pub data Card { skills: List<Machine>, shifts: Int, min_break: Break }
+pub type Workload = Int where 0 <= it <= shift_count
+
+pub data Card { skills: List<Machine>, shifts: Workload, min_break: Break }
 
 // A handover is when the giver runs a machine on one shift, and the taker runs it on the next.
 pub data Remark { giver: Worker, taker: Worker, says: Saying }

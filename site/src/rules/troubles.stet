@@ -1,0 +1,236 @@
+// Everything on a sheet that shows it can't be finished as it stands.
+import ./availability { is_available }
+import ./cards { completes }
+import ./counting
+import ./mill { Break, Machine, Mill, Remark, Worker }
+import ./roster { bears_out, keeps_card }
+import ./sheet { Sheet, Square }
+import ./shortage { Shortage }
+import ./week { Shift, shifts }
+import ./workload { can_fit, openings, shifts_owed }
+
+pub type Trouble =
+  | untrained(Square, Machine)
+  | too_close(worker: Worker, first: Shift, second: Shift)
+  | too_many(Worker)
+  | crowded(Shift, Machine)
+  | short(Shortage)
+  | contradicts(remark: Size)
+  | no_room(Worker)
+
+// Plain slips come first, since the other troubles often follow from one.
+pub fn find(mill: Mill, sheet: Sheet) -> List<Trouble> {
+  workers = mill.workers()
+  workers.flat_map(worker => slips(mill, sheet, worker))
+    + shifts.flat_map(shift => crowding(mill, sheet, shift))
+    + shifts.filter_map(shift => Trouble.short(try shortage.find(mill, sheet, shift)))
+    + contradictions(mill, sheet)
+    + workers
+      .filter(worker => not has_room(mill, sheet, worker))
+      .map(worker => Trouble.no_room(worker))
+}
+
+// The ways in which the worker's row goes against their card.
+fn slips(mill: Mill, sheet: Sheet, worker: Worker) -> List<Trouble> {
+  require worker < mill.cards.size
+  claim if is_tidy(mill, sheet, worker) { result.is_empty() }
+
+  card = mill.cards[worker]
+  var found = List<Trouble>()
+  for shift in shifts {
+    invariant if is_tidy(mill, sheet, worker) { found.is_empty() }
+
+    if sheet.at(worker, shift) is :runs(machine) and not card.skills.has(machine) {
+      found.push(:untrained(Square { worker, shift }, machine))
+    }
+
+    if sheet.works(worker, shift)
+        and called_back(sheet, worker, shift, card.min_break) is some(next) {
+      found.push(:too_close(worker, shift, next))
+    }
+  }
+
+  if shifts_owed(mill, sheet, worker) < 0 { found.push(:too_many(worker)) }
+  found
+}
+
+spec fn is_tidy(mill: Mill, sheet: Sheet, worker: Worker) -> Bool {
+  require worker < mill.cards.size
+
+  card = mill.cards[worker]
+  roster.keeps_break(sheet, worker, card.min_break)
+    and sheet.shifts_worked(worker) <= card.shifts
+    and every shift: Shift {
+      if sheet.at(worker, shift) is :runs(machine) { card.skills.has(machine) }
+    }
+}
+
+// The first shift that the worker is down for during their break after this one.
+fn called_back(sheet: Sheet, worker: Worker, shift: Shift, min_break: Break) -> Shift? {
+  claim if sheet.works(worker, shift) and roster.keeps_break(sheet, worker, min_break) {
+    result is none
+  }
+
+  for later in 1..=min_break {
+    next = (shift + later) % week.shift_count
+    if sheet.works(worker, next) { return next }
+  }
+
+  none
+}
+
+fn crowding(mill: Mill, sheet: Sheet, shift: Shift) -> List<Trouble> {
+  mill.machines
+    .filter(machine => roster.operators(mill, sheet, shift, machine).size > 1)
+    .map(machine => Trouble.crowded(shift, machine))
+}
+
+fn contradictions(mill: Mill, sheet: Sheet) -> List<Trouble> {
+  claim result.is_empty() == mill.remarks.all(remark => could_be_true(mill, sheet, remark))
+
+  var found = List<Trouble>()
+  for index, remark in mill.remarks {
+    if not could_be_true(mill, sheet, remark) { found.push(:contradicts(index)) }
+  }
+
+  found
+}
+
+fn has_room(mill: Mill, sheet: Sheet, worker: Worker) -> Bool {
+  require worker < mill.cards.size
+
+  can_fit(
+    openings(mill, sheet, worker),
+    shifts_owed(mill, sheet, worker),
+    mill.cards[worker].min_break,
+  )
+}
+
+pub fn could_be_true(mill: Mill, sheet: Sheet, remark: Remark) -> Bool {
+  match remark.says {
+    :ending(shift) =>
+      Machine.all.any(machine => could_hand_over(mill, sheet, remark, shift, machine))
+    :sometime(machine) => shifts.any(shift => could_hand_over(mill, sheet, remark, shift, machine))
+    :always_to(machine) => shifts.all(shift => {
+      not sheet.runs(remark.giver, shift, machine)
+        or could_hand_over(mill, sheet, remark, shift, machine)
+    })
+    :always_from(machine) => shifts.all(shift => {
+      not sheet.runs(remark.taker, week.after(shift), machine)
+        or could_hand_over(mill, sheet, remark, shift, machine)
+    })
+    :not_once => roster.is_true(sheet, remark)
+  }
+}
+
+pub fn could_hand_over(
+  mill: Mill,
+  sheet: Sheet,
+  remark: Remark,
+  shift: Shift,
+  machine: Machine,
+) -> Bool {
+  is_available(mill, sheet, remark.giver, shift, machine)
+    and is_available(mill, sheet, remark.taker, week.after(shift), machine)
+}
+
+// A sheet that can still be finished never gets a warning of any kind.
+pub proof fn is_never_a_false_alarm(mill: Mill, sheet: Sheet, full: Sheet) {
+  require completes(mill, sheet, full)
+  claim find(mill, sheet).is_empty()
+
+  prove every worker in mill.workers() {
+    slips(mill, sheet, worker).is_empty() and has_room(mill, sheet, worker)
+  } by {
+    row_is_sound(mill, sheet, full, worker)
+  }
+
+  prove every shift in shifts { crowding(mill, sheet, shift).is_empty() } by {
+    is_not_crowded(mill, sheet, full, shift)
+  }
+
+  prove every shift in shifts { shortage.find(mill, sheet, shift) is none } by {
+    shortage.is_never_a_false_alarm(mill, sheet, full, shift)
+  }
+
+  prove every remark in mill.remarks { could_be_true(mill, sheet, remark) } by {
+    true_remark_could_be(mill, sheet, full, remark)
+  }
+
+  prove mill.workers().flat_map(worker => slips(mill, sheet, worker)).is_empty()
+  prove shifts.flat_map(shift => crowding(mill, sheet, shift)).is_empty()
+  prove shifts.filter_map(shift => Trouble.short(try shortage.find(mill, sheet, shift))).is_empty()
+}
+
+proof fn row_is_sound(mill: Mill, sheet: Sheet, full: Sheet, worker: Worker) {
+  require completes(mill, sheet, full), worker < mill.cards.size
+  claim slips(mill, sheet, worker).is_empty()
+  claim has_room(mill, sheet, worker)
+
+  prove keeps_card(mill, full, mill.workers()[worker])
+
+  workload.owed_shifts_go_in_openings(mill, sheet, full, worker)
+  workload.worked_shifts_fit(
+    full,
+    worker,
+    openings(mill, sheet, worker),
+    shifts_owed(mill, sheet, worker),
+    mill.cards[worker].min_break,
+  )
+}
+
+proof fn is_not_crowded(mill: Mill, sheet: Sheet, full: Sheet, shift: Shift) {
+  require completes(mill, sheet, full)
+  claim crowding(mill, sheet, shift).is_empty()
+
+  prove every machine in mill.machines {
+    roster.operators(mill, sheet, shift, machine).size <= 1
+  } by {
+    counting.no_more(
+      mill.workers(),
+      worker => sheet.runs(worker, shift, machine),
+      worker => full.runs(worker, shift, machine),
+    )
+  }
+}
+
+proof fn true_remark_could_be(mill: Mill, sheet: Sheet, full: Sheet, remark: Remark) {
+  require completes(mill, sheet, full), bears_out(full, remark)
+  require remark.giver < mill.cards.size, remark.taker < mill.cards.size
+  claim could_be_true(mill, sheet, remark)
+
+  prove every shift: Shift {
+    every machine: Machine {
+      if roster.hands_over(full, remark, shift, machine) {
+        could_hand_over(mill, sheet, remark, shift, machine)
+      }
+    }
+  } by {
+    true_handover_could_be(mill, sheet, full, remark, shift, machine)
+  }
+}
+
+pub proof fn true_handover_could_be(
+  mill: Mill,
+  sheet: Sheet,
+  full: Sheet,
+  remark: Remark,
+  shift: Shift,
+  machine: Machine,
+) {
+  require completes(mill, sheet, full),
+    remark.giver < mill.cards.size,
+    remark.taker < mill.cards.size
+  require roster.hands_over(full, remark, shift, machine)
+  claim could_hand_over(mill, sheet, remark, shift, machine)
+
+  availability.nobody_is_wrongly_ruled_out(mill, sheet, full, remark.giver, shift, machine)
+  availability.nobody_is_wrongly_ruled_out(
+    mill,
+    sheet,
+    full,
+    remark.taker,
+    week.after(shift),
+    machine,
+  )
+}
