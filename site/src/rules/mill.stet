@@ -35,6 +35,14 @@ pub type Saying =
   // There's no handover on any shift or machine.
   | not_once
 
+// The machine that the remark names, if it names one.
+pub fn Remark.machine(self) -> Machine? {
+  match @says {
+    :sometime(machine) | :always_to(machine) | :always_from(machine) => machine
+    :ending(_) | :not_once => none
+  }
+}
+
 pub data Mill { machines: List<Machine>, cards: List<Card>, remarks: List<Remark> = [] }
   where cards.size <= max_workers
     and remarks.all(remark => remark.giver < cards.size and remark.taker < cards.size)

@@ -24,10 +24,17 @@ pub type Shortage {
 }
   claim @workers.size < @machines.size
 
-pub spec fn is_group(mill: Mill, machines: [Machine]) -> Bool {
-  every i, machine in machines {
+// Whether the mill has all of these machines, and none of them is listed twice.
+pub fn is_group(mill: Mill, machines: [Machine]) -> Bool {
+  claim result == every i, machine in machines {
     mill.machines.has(machine) and every j in 0..i { machines[j] != machine }
   }
+
+  for i, machine in machines {
+    if not mill.machines.has(machine) or machines[..i].has(machine) { return false }
+  }
+
+  true
 }
 
 // Everyone who's available for at least one of these machines.
@@ -52,7 +59,7 @@ pub fn find(mill: Mill, sheet: Sheet, shift: Shift) -> Shortage? {
   }
 
   for machines in groups {
-    if not machines.all(machine => mill.machines.has(machine)) { continue }
+    if not is_group(mill, machines) { continue }
     workers = workers_for(mill, sheet, shift, machines)
     if workers.size < machines.size { return Shortage { shift, machines, workers } }
   }
