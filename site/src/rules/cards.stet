@@ -7,9 +7,7 @@ import ./week { Shift, shifts }
 
 // `full` is a finished roster that keeps every mark on `sheet`.
 pub spec fn completes(mill: Mill, sheet: Sheet, full: Sheet) -> Bool {
-  keeps_rules(mill, full) and every worker: Worker {
-    every shift: Shift { sheet.at(worker, shift).allows(full.at(worker, shift)) }
-  }
+  keeps_rules(mill, full) and sheet.allows(full)
 }
 
 pub type Obstacle =

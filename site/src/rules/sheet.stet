@@ -28,6 +28,13 @@ pub fn Sheet.set(edit self, worker: Worker, shift: Shift, mark: Mark) {
   @rows[worker][shift] = mark
 }
 
+// Whether `full` keeps every mark on this sheet.
+pub spec fn Sheet.allows(self, full: Sheet) -> Bool {
+  every worker: Worker {
+    every shift: Shift { @at(worker, shift).allows(full.at(worker, shift)) }
+  }
+}
+
 pub fn Sheet.works(self, worker: Worker, shift: Shift) -> Bool { @at(worker, shift).is_work() }
 
 pub fn Sheet.runs(self, worker: Worker, shift: Shift, machine: Machine) -> Bool {
