@@ -88,7 +88,7 @@ pub proof fn nobody_is_wrongly_ruled_out(
   }
 }
 
-proof fn has_a_shift_left(sheet: Sheet, full: Sheet, worker: Worker, shift: Shift) {
+pub proof fn has_a_shift_left(sheet: Sheet, full: Sheet, worker: Worker, shift: Shift) {
   require every other: Shift {
     if sheet.works(worker, other) { full.works(worker, other) }
   }

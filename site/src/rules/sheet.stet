@@ -2,6 +2,8 @@
 import ./mill { Machine, Worker, max_workers }
 import ./week { Shift, shift_count, shifts }
 
+const every_worker: List<Worker> = [0, 1, 2, 3, 4, 5, 6, 7, 8, 9, 10]
+
 // `duty` is a note that someone works a shift, made before it's known on which machine.
 pub type Mark = blank | rest | duty | runs(Machine)
 
@@ -33,6 +35,12 @@ pub spec fn Sheet.allows(self, full: Sheet) -> Bool {
   every worker: Worker {
     every shift: Shift { @at(worker, shift).allows(full.at(worker, shift)) }
   }
+}
+
+pub fn Sheet.is_kept_by(self, full: Sheet) -> Bool {
+  claim result == @allows(full)
+
+  every_worker.all(worker => shifts.all(shift => @at(worker, shift).allows(full.at(worker, shift))))
 }
 
 pub fn Sheet.works(self, worker: Worker, shift: Shift) -> Bool { @at(worker, shift).is_work() }

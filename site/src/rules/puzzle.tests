@@ -1,0 +1,17 @@
+import ./samples { ada, bram, sheet_of, two_machine_mill, two_machine_roster }
+
+test "a roster with a day missing is a puzzle, and its solution is the roster" {
+  var ink = two_machine_roster()
+  for worker in two_machine_mill().workers() {
+    for shift in [12, 13] { ink.set(worker, shift, :blank) }
+  }
+
+  puzzle = Puzzle.of(two_machine_mill(), ink) else panic("it has one solution")
+  expect puzzle.solution.row_text(ada) == "L-L-L--L-L--L."
+  expect puzzle.solution.row_text(bram) == "-L-L-L--L-L-.L"
+}
+
+test "a sheet with many solutions isn't a puzzle, and nor is one with none" {
+  expect Puzzle.of(two_machine_mill(), Sheet {}) is none
+  expect Puzzle.of(two_machine_mill(), sheet_of(["LL .. .. .. .. .. .."])) is none
+}
