@@ -55,7 +55,14 @@ pub fn shift_obstacle(mill: Mill, sheet: Sheet, worker: Worker, shift: Shift) ->
 }
 
 pub fn is_taken(mill: Mill, sheet: Sheet, shift: Shift, machine: Machine) -> Bool {
-  mill.workers().any(worker => sheet.runs(worker, shift, machine))
+  claim result == mill.workers().any(worker => sheet.runs(worker, shift, machine))
+
+  // This is the solver's busiest loop, so it doesn't build the list of workers.
+  for worker in 0..mill.cards.size {
+    if sheet.runs(worker, shift, machine) { return true }
+  }
+
+  false
 }
 
 pub fn allow(mill: Mill, sheet: Sheet, worker: Worker, shift: Shift, machine: Machine) -> Bool {

@@ -1,11 +1,11 @@
 // Finds the plainest next step on a sheet, and solves a sheet by taking one step after another.
 import ./cards { completes }
-import ./mill { Mill }
+import ./mill { Machine, Mill }
 import ./reasons { Move, Reason }
 import ./sheet { Sheet, Square }
 import ./shortage
 import ./soundness { agrees }
-import ./week { shifts }
+import ./week { Shift, shifts }
 
 pub data Hint { reason: Reason, moves: List<Move> }
 
@@ -17,13 +17,24 @@ spec fn is_forced(mill: Mill, sheet: Sheet, moves: [Move]) -> Bool {
   }
 }
 
+// Tries the reasons in the order that a person would look for them.
 pub fn next(mill: Mill, sheet: Sheet) -> Hint? {
   // A hint is never a guess: every way of finishing the sheet has the marks that it gives.
   claim if result is some(hint) {
     not hint.moves.is_empty() and is_forced(mill, sheet, hint.moves)
   }
 
-  for reason in worth_trying(mill, sheet) {
+  if first_useful(mill, sheet, plain_reasons(mill, sheet)) is some(hint) { return hint }
+  if first_useful(mill, sheet, group_reasons(mill, sheet)) is some(hint) { return hint }
+  first_useful(mill, sheet, workload_reasons(mill))
+}
+
+fn first_useful(mill: Mill, sheet: Sheet, candidates: [Reason]) -> Hint? {
+  claim if result is some(hint) {
+    not hint.moves.is_empty() and is_forced(mill, sheet, hint.moves)
+  }
+
+  for reason in candidates {
     moves = reasons.moves(mill, sheet, reason).filter(move => is_news(sheet, move))
     if moves.is_empty() { continue }
     prove every full: Sheet {
@@ -40,37 +51,65 @@ pub fn next(mill: Mill, sheet: Sheet) -> Hint? {
   none
 }
 
-// The reasons that might apply, in the order that a person would look for them.
-fn worth_trying(mill: Mill, sheet: Sheet) -> List<Reason> {
-  workers = mill.workers()
+// The reasons that concern one square, one remark or one machine.
+fn plain_reasons(mill: Mill, sheet: Sheet) -> List<Reason> {
   var found = List<Reason>()
-  for worker in workers {
+  for worker in mill.workers() {
     for shift in shifts {
       if sheet.at(worker, shift) is :duty { found.push(:on_duty(Square { worker, shift })) }
     }
   }
 
-  for index in 0..mill.remarks.size {
-    for shift in shifts { found.push(:handover(index, shift)) }
-  }
-
-  idle = shifts.map(
-    shift => mill.machines.filter(machine => not cards.is_taken(mill, sheet, shift, machine))
-  )
-  for machines in shortage.groups {
+  for index, remark in mill.remarks {
     for shift in shifts {
-      if machines.all(machine => idle[shift].has(machine)) { found.push(:group(shift, machines)) }
+      if sheet.at(remark.giver, shift) is :runs(_)
+          and sheet.at(remark.taker, week.after(shift)) is :runs(_) {
+        continue
+      }
+
+      found.push(:handover(index, shift))
     }
   }
 
-  for worker in workers { found.push(:needs_shifts(worker)) }
-  for worker in workers { found.push(:needs_room(worker)) }
+  for shift in shifts {
+    for machine in idle_machines(mill, sheet, shift) { found.push(:group(shift, [machine])) }
+  }
+
   found
+}
+
+// A machine that has more workers than a group has machines can't be in it, so few groups are left.
+fn group_reasons(mill: Mill, sheet: Sheet) -> List<Reason> {
+  var found = List<Reason>()
+  for size in 2..=mill.machines.size {
+    for shift in shifts {
+      idle = idle_machines(mill, sheet, shift)
+      if idle.size < size { continue }
+      scarce =
+        idle.filter(machine => shortage.workers_for(mill, sheet, shift, [machine]).size <= size)
+      for machines in shortage.groups {
+        if machines.size == size and machines.all(machine => scarce.has(machine)) {
+          found.push(:group(shift, machines))
+        }
+      }
+    }
+  }
+
+  found
+}
+
+fn workload_reasons(mill: Mill) -> List<Reason> {
+  mill.workers().map(worker => Reason.needs_shifts(worker))
+    + mill.workers().map(worker => Reason.needs_room(worker))
+}
+
+fn idle_machines(mill: Mill, sheet: Sheet, shift: Shift) -> List<Machine> {
+  mill.machines.filter(machine => not cards.is_taken(mill, sheet, shift, machine))
 }
 
 // Whether the move says more about its square than the sheet does already.
 fn is_news(sheet: Sheet, move: Move) -> Bool {
-  match sheet.at(move.square.worker, move.square.shift) {
+  match sheet.holds(move.square) {
     :blank => true
     :duty => move.mark is :runs(_)
     :rest | :runs(_) => false
@@ -89,7 +128,7 @@ pub fn Hint.apply(self, edit sheet: Sheet) {
       }
     }
 
-    sheet.set(move.square.worker, move.square.shift, move.mark)
+    sheet.put(move.square, move.mark)
   }
 }
 

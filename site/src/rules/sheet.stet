@@ -30,6 +30,10 @@ pub fn Sheet.set(edit self, worker: Worker, shift: Shift, mark: Mark) {
   @rows[worker][shift] = mark
 }
 
+pub fn Sheet.holds(self, square: Square) -> Mark { @at(square.worker, square.shift) }
+
+pub fn Sheet.put(edit self, square: Square, mark: Mark) { @set(square.worker, square.shift, mark) }
+
 // Whether `full` keeps every mark on this sheet.
 pub spec fn Sheet.allows(self, full: Sheet) -> Bool {
   every worker: Worker {

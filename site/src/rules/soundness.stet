@@ -12,9 +12,7 @@ import ./troubles
 import ./week { Shift, shifts }
 import ./workload { clear_of, openings, shifts_owed }
 
-pub spec fn agrees(full: Sheet, move: Move) -> Bool {
-  move.mark.allows(full.at(move.square.worker, move.square.shift))
-}
+pub spec fn agrees(full: Sheet, move: Move) -> Bool { move.mark.allows(full.holds(move.square)) }
 
 pub proof fn every_reason_is_sound(mill: Mill, sheet: Sheet, full: Sheet, reason: Reason) {
   require completes(mill, sheet, full)
