@@ -1,0 +1,44 @@
+import ../rules/puzzle { Puzzle }
+import ../rules/week { shift_count }
+import ./sizes { MillSize }
+
+fn puzzle_for(size: MillSize, seed: Int) -> Puzzle {
+  draft = generate(size.recipe(), seed)
+  Puzzle.of(draft.mill, draft.ink) else panic("the draft has no single solution")
+}
+
+test "every size gives puzzles that leave most of the roster to be found" {
+  set_time_limit(120s)
+  size = each(MillSize.small, MillSize.medium, MillSize.large)
+  puzzle = puzzle_for(size, each(0..12))
+  mill = puzzle.mill
+  inked = mill.workers().sum(worker => puzzle.ink.shifts_worked(worker))
+  expect mill.cards.size == size.recipe().breaks.size and mill.remarks.size == size.recipe().remarks
+  expect inked < mill.machines.size * shift_count * 2 / 3
+}
+
+test "hints finish a puzzle from wherever a player has got to without a mistake" {
+  set_time_limit(120s)
+  seed = each(0..12)
+  puzzle = puzzle_for(:medium, seed)
+  var rng = random.new(seed)
+  for _ in 0..20 {
+    var sheet = copy puzzle.ink
+    for _ in 0..rng.below(60) {
+      square = Square { worker: rng.below(puzzle.mill.cards.size), shift: rng.below(shift_count) }
+      answer = puzzle.solution.holds(square)
+      if sheet.holds(square) is not :blank { continue }
+      sheet.put(
+        square,
+        if not answer.is_work() { :rest } else if rng.chance(0.5) { :duty } else { answer },
+      )
+    }
+
+    expect roster.is_finished(puzzle.mill, hints.follow(puzzle.mill, sheet))
+  }
+}
+
+// Links and saved progress name a puzzle by its seed, so a change here would break them.
+test "a seed always gives the same puzzle" {
+  expect puzzle_for(:small, 1).solution.row_text(0) == ".S.L..S.L..L.S"
+}
