@@ -102,7 +102,7 @@ pub const chapters: List<Chapter> = [
   },
   Chapter {
     title: "The Wet Week",
-    story: "The roof leaked on the roster, and the ink has run. If someone owes as many shifts as they have room for, you know where they'll be.",
+    story: "The roof leaked on the roster, and the ink has run. If someone owes as many shifts as they have room for, you know where they’ll be.",
     machines: [:loom, :spinner, :vat],
     crew: [
       hand(".. .. .. .. .. S. .S", 4, 1, [:spinner]),
@@ -150,7 +150,7 @@ pub const chapters: List<Chapter> = [
   },
   Chapter {
     title: "Out of the Firebox",
-    story: "This roster was rescued from the boiler with tongs. A few scraps and the crew's word are all that you have, and they're enough.",
+    story: "This roster was rescued from the boiler with tongs. A few scraps and the crew’s word are all that you have, and they’re enough.",
     machines: [:loom, :spinner, :vat, :boiler],
     crew: [
       hand(".. .. .L .. .. .. ..", 6, 1, [:loom, :spinner, :vat]),

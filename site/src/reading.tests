@@ -1,0 +1,23 @@
+// Helpers with which page tests find squares and read the roster back.
+import test_tabs { BrowserTab, css }
+
+pub fn square(worker: Int, shift: Int) -> Text { css("#square-{worker}-{shift}") }
+
+// A worker's row as the page shows it, with `x` for a blank that's hatched out.
+pub fn row(tab: BrowserTab, worker: Int) -> Text {
+  List.filled_by(14, shift => letter(tab.name_of(square(worker, shift)))).join("")
+}
+
+fn letter(label: Str) -> Text {
+  match label.cut_text(": ").1 else "" {
+    "blank" => "."
+    "ruled out" => "x"
+    "rest" => "-"
+    "on duty" => "*"
+    "loom" => "L"
+    "spinner" => "S"
+    "dye vat" => "V"
+    "boiler" => "B"
+    else => panic("a square is labeled {label}")
+  }
+}

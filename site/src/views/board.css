@@ -1,0 +1,111 @@
+.board {
+  --row: clamp(2.3rem, 21rem / var(--crew), 3.4rem);
+  --tile: min(2.2rem, var(--row) - .45rem, 3.7cqi);
+  display: grid;
+  grid-template-columns: 11.2rem .7fr repeat(14, minmax(0, 1fr)) .7fr;
+  user-select: none;
+  -webkit-user-select: none;
+}
+
+[role=row] { display: contents }
+
+.corner {
+  align-self: center;
+  color: var(--faded-ink);
+  font-size: .7rem;
+  letter-spacing: .12em;
+  text-transform: uppercase;
+}
+
+[role=columnheader].corner { align-self: end; padding-bottom: .35rem }
+
+/* A day's name is written once, across both of its shifts. */
+.heading {
+  position: relative;
+  display: grid;
+  justify-items: center;
+  padding: 1.45rem 0 .3rem;
+  border-bottom: 2px solid var(--ink);
+  color: var(--faded-ink);
+}
+
+.heading :global(svg) { width: .95rem; height: .95rem }
+
+.day {
+  position: absolute;
+  inset: 0 -100% auto 0;
+  color: var(--ink);
+  font: 700 .95rem/1.4 var(--font-heading);
+  text-align: center;
+}
+
+.heading.night .day { display: none }
+.heading.echo .day { inset: .25rem 0 auto; font-size: .7rem }
+
+.worker {
+  display: grid;
+  grid-template: "face name skills" auto "face tally break" auto / 2rem 4.6rem 1fr;
+  align-content: center;
+  align-items: center;
+  column-gap: .4rem;
+  border-bottom: 1px solid var(--rule);
+  font-size: .74rem;
+  line-height: 1.2;
+  white-space: nowrap;
+}
+
+.face { grid-area: face; width: 2rem; height: 2rem }
+.name { grid-area: name; font: 700 1rem/1.1 var(--font-heading) }
+.skills { grid-area: skills; display: flex; gap: .1rem }
+.skills span { display: grid; color: var(--machine) }
+.skills :global(svg) { width: 1rem; height: 1rem; stroke-width: 2.3 }
+.tally { grid-area: tally }
+.break { grid-area: break }
+.unit { color: var(--faded-ink) }
+.tally.met, .tally.met .unit { color: var(--good) }
+.tally.over, .tally.over .unit { color: var(--alarm) }
+
+.cell {
+  position: relative;
+  display: grid;
+  place-items: center;
+  height: var(--row);
+  border: solid var(--rule);
+  border-width: 0 1px 1px 0;
+  background-color: #fffbf0;
+}
+
+.cell.night { background-color: #eee9e0; border-right-color: var(--strong-rule) }
+.cell.inked { background-color: #ebdfc3 }
+.cell.off { background-image: var(--hatching) }
+
+.cell button {
+  position: absolute;
+  inset: 0;
+  display: grid;
+  place-items: center;
+  width: 100%;
+  min-height: 0;
+  padding: 0;
+  border-radius: 0;
+  background: none;
+  opacity: 1;
+  touch-action: manipulation;
+}
+
+.echo { --tile: min(1.3rem, 2.4cqi); opacity: .5 }
+.cell.echo { background-color: transparent }
+.worker + .echo { border-right: 2px dashed var(--ink) }
+.cell.echo:last-child { border-right: 0; border-left: 2px dashed var(--ink) }
+
+.lamps {
+  display: flex;
+  flex-wrap: wrap;
+  justify-content: center;
+  gap: 2px;
+  padding-top: .4rem;
+}
+
+.lamps span { display: grid; padding: 2px; border-radius: 4px; color: var(--machine); box-shadow: inset 0 0 0 1px var(--rule) }
+.lamps span.lit { color: #fffaf0; background: var(--machine); box-shadow: none }
+.lamps :global(svg) { width: .75rem; height: .75rem }

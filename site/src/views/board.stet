@@ -1,0 +1,137 @@
+// The roster itself, with a row for each worker and a column for each shift.
+import icons { Icon }
+import ../play/desk
+import ../rules/cards
+import ../rules/mill { Worker }
+import ../rules/roster
+import ../rules/sheet { Mark, Square }
+import ../rules/week { Shift, shift_count, shifts }
+import ../words/names
+import ./portrait { Portrait }
+import ./symbols { MachineSymbol, Tile }
+
+// The far end of the week is shown again beside each end, since the rules reach across.
+const last_shift = shift_count - 1
+
+pub view Board() {
+  <div class="board" role="grid" aria-label="Roster" style.--crew={desk.puzzle.mill.cards.size}>
+    <div role="row">
+      <div role="columnheader" class="corner"><span>"Cards"</span></div>
+      <div class="heading echo" aria-hidden="true"><ShiftName shift={last_shift}/></div>
+      for shift in shifts { <ShiftHeading shift={shift}/> }
+      <div class="heading echo" aria-hidden="true"><ShiftName shift={0}/></div>
+    </div>
+    for worker in desk.puzzle.mill.workers() {
+      <div role="row">
+        <WorkerCard worker={worker}/>
+        <Echo square={Square { worker, shift: last_shift }}/>
+        for shift in shifts { <Cell square={Square { worker, shift }}/> }
+        <Echo square={Square { worker, shift: 0 }}/>
+      </div>
+    }
+    <div role="row">
+      <div role="rowheader" class="corner"><span>"Staffed"</span></div>
+      <div aria-hidden="true"></div>
+      for shift in shifts { <Lamps shift={shift}/> }
+      <div aria-hidden="true"></div>
+    </div>
+  </div>
+}
+
+view ShiftHeading(shift: Shift) {
+  <div
+    role="columnheader"
+    class="heading"
+    class.night={names.is_night(shift)}
+    aria-label={names.shift_label(shift)}
+  >
+    <ShiftName shift={shift}/>
+  </div>
+}
+
+view ShiftName(shift: Shift) {
+  <span class="day">{names.short_day(shift)}</span>
+  <Icon name={if names.is_night(shift) { icons.moon } else { icons.sun }}/>
+}
+
+view WorkerCard(worker: Worker) {
+  card = desk.puzzle.mill.cards.get(worker) else return
+  worked = desk.sheet.shifts_worked(worker)
+
+  <div role="rowheader" class="worker">
+    <Portrait worker={worker} class="face"/>
+    <b class="name">{names.person(worker)}</b>
+    <span class="skills" role="img" aria-label="Trained on {names.machinery(card.skills)}">
+      for machine in card.skills {
+        <span data-machine={machine.name}><MachineSymbol machine={machine}/></span>
+      }
+    </span>
+    <span class="tally" class.met={worked == card.shifts} class.over={worked > card.shifts}>
+      <b>"{worked}/{card.shifts}"</b> <span class="unit">" shifts"</span>
+    </span>
+    <span class="break"><span class="unit">"break "</span> <b>"{card.min_break}"</b></span>
+  </div>
+}
+
+// Whether the square is blank, but the worker's break or number of shifts already rules it out.
+fn is_ruled_out(square: Square) -> Bool {
+  mill = desk.puzzle.mill
+  square.worker < mill.cards.size
+    and cards.shift_obstacle(mill, desk.sheet, square.worker, square.shift)
+      is some(:on_break(_) | :no_shifts_left)
+}
+
+fn square_label(square: Square, mark: Mark, is_off: Bool) -> Text {
+  holds = match mark {
+    :blank => if is_off { "ruled out" } else { "blank" }
+    :rest => "rest"
+    :duty => "on duty"
+    :runs(machine) => machine.label
+  }
+
+  "{names.person(square.worker)}, {names.shift_label(square.shift)}: {holds}"
+}
+
+view Cell(square: Square) {
+  live mark = desk.sheet.holds(square)
+  live is_ink = desk.puzzle.ink.holds(square) is not :blank
+  live is_off = is_ruled_out(square)
+
+  <div
+    role="gridcell"
+    class="cell"
+    class.night={names.is_night(square.shift)}
+    class.off={@is_off}
+    class.inked={@is_ink}
+  >
+    <button
+      id="square-{square.worker}-{square.shift}"
+      class="plain"
+      aria-label={square_label(square, @mark, @is_off)}
+      aria-disabled={@is_ink}
+    >
+      <Tile mark={@mark} is_solid={@is_ink}/>
+    </button>
+  </div>
+}
+
+view Echo(square: Square) {
+  <div class="cell echo" class.off={is_ruled_out(square)} aria-hidden="true">
+    <Tile mark={desk.sheet.holds(square)} is_solid={desk.puzzle.ink.holds(square) is not :blank}/>
+  </div>
+}
+
+view Lamps(shift: Shift) {
+  mill = desk.puzzle.mill
+  idle =
+    mill.machines.filter(machine => roster.operators(mill, desk.sheet, shift, machine).is_empty())
+  label = if idle.is_empty() { "Staffed" } else { "Nobody yet on {names.machinery(idle)}" }
+
+  <div role="gridcell" class="lamps" aria-label={label}>
+    for machine in mill.machines {
+      <span data-machine={machine.name} class.lit={not idle.has(machine)}>
+        <MachineSymbol machine={machine}/>
+      </span>
+    }
+  </div>
+}

@@ -1,0 +1,28 @@
+import test_tabs { css, open_tab }
+import ../reading { row }
+
+with test_tabs
+
+test "the first roster shows its ink, and hatches the breaks that run into the stain" {
+  tab = open_tab("/")
+  expect tab.texts(css("h2")) == ["A Ring of Tea"]
+  expect row(tab, 0) == "L--Lxx...x-L--"
+  expect row(tab, 1) == "-L--.....xL-L-"
+  expect row(tab, 2) == "--L-x.....---L"
+}
+
+test "each card gives its worker's machines, shifts and break" {
+  tab = open_tab("/?roster=3")
+  expect tab.texts(css(".name")) == ["Ada", "Bram", "Cleo", "Dov", "Edie"]
+  expect tab.texts(css(".tally b")) == ["3/5", "3/6", "7/7", "2/6", "1/4"]
+  expect tab.texts(css(".break b")) == ["1", "1", "1", "1", "2"]
+  expect tab.count(css(`[aria-label="Trained on the spinner"]`)) == 1
+  expect tab.count(css(`[aria-label="Trained on the loom and the spinner"]`)) == 4
+}
+
+test "a lamp is lit for each machine that has someone" {
+  tab = open_tab("/?roster=3")
+  expect tab.count(css(".lamps .lit[data-machine=loom]")) == 8
+  expect tab.count(css(".lamps .lit[data-machine=spinner]")) == 8
+  expect tab.count(css(`.lamps[aria-label="Nobody yet on the loom and the spinner"]`)) == 2
+}

@@ -1,0 +1,22 @@
+.tile {
+  display: grid;
+  place-items: center;
+  width: var(--tile, 2rem);
+  height: var(--tile, 2rem);
+  border-radius: 22%;
+  flex: none;
+}
+
+.tile :global(svg) { width: 66%; height: 66% }
+
+.machine {
+  color: var(--machine);
+  background: color-mix(in srgb, var(--machine) 13%, #fffaf0);
+  box-shadow: inset 0 0 0 1.5px var(--machine);
+  transition: color .5s, background-color .5s;
+}
+
+.machine.solid { color: #fffaf0; background: var(--machine) }
+.duty { color: var(--ink); background: #fffaf0; border: 1.5px dashed var(--ink); border-radius: 50% }
+.rest { color: var(--pencil) }
+.rest.solid { color: var(--faded-ink) }
