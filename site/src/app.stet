@@ -1,8 +1,13 @@
 import router
 import site
+import widgets/toasts
+import widgets/tooltips
 import ./play/choice { Choice }
+import ./play/commands
 import ./play/desk
+import ./play/hand
 import ./views/board { Board }
+import ./views/toolbar { Toolbar }
 
 const config = site.Config { base: "./" }
 
@@ -14,10 +19,11 @@ view Page() {
     restart on @code
 
     desk.open(Choice.parse(@code) else :chapter(0))
+    hand.reset()
   }
 
   <title>"{@heading.title} · The Mill That Never Stops"</title>
-  <div class="wall light">
+  <div class="wall light" on.keydown={commands.press(event)}>
     <header class="masthead"><h1>"The Mill That Never Stops"</h1></header>
     <main>
       <section class="paper roster">
@@ -26,8 +32,11 @@ view Page() {
           <h2>{@heading.title}</h2>
           <p class="story">{@heading.story}</p>
         </hgroup>
+        <Toolbar/>
         <Board/>
       </section>
     </main>
+    <toasts.ToastList/>
+    <tooltips.Tooltips/>
   </div>
 }

@@ -1,10 +1,10 @@
 // A puzzle is a mill, and what can still be read of its roster.
 import ./cards { completes }
 import ./hints
-import ./mill { Mill, Worker }
+import ./mill { Mill, Worker, max_workers }
 import ./roster
-import ./sheet { Sheet }
-import ./week { Shift }
+import ./sheet { Mark, Sheet }
+import ./week { Shift, shift_count }
 
 pub type Puzzle { pub readonly mill: Mill, pub readonly ink: Sheet, pub readonly solution: Sheet }
   // There's a roster that keeps all of the ink, and any other has everyone on the same machines.
@@ -36,6 +36,39 @@ pub fn Puzzle.of(mill: Mill, ink: Sheet) -> Puzzle? {
   }
 
   Puzzle { mill, ink, solution }
+}
+
+// The sheet that the player sees, which is the ink with their own marks in its blanks.
+pub fn Puzzle.with_marks(self, marks: Sheet) -> Sheet {
+  claim every worker: Worker {
+    every shift: Shift {
+      result.at(worker, shift) == top_mark(@ink, marks, worker, shift)
+    }
+  }
+
+  // Whatever has been stamped or saved, no ink is ever covered.
+  claim every worker: Worker {
+    every shift: Shift {
+      @ink.at(worker, shift) is :blank or result.at(worker, shift) == @ink.at(worker, shift)
+    }
+  }
+
+  var sheet = Sheet {}
+  for worker in 0..max_workers {
+    invariant every done in 0..worker {
+      every shift: Shift { sheet.at(done, shift) == top_mark(@ink, marks, done, shift) }
+    }
+
+    var row = [Mark.blank; shift_count]
+    for shift in 0..shift_count { row[shift] = top_mark(@ink, marks, worker, shift) }
+    sheet.rows[worker] = row
+  }
+
+  sheet
+}
+
+fn top_mark(ink: Sheet, marks: Sheet, worker: Worker, shift: Shift) -> Mark {
+  if ink.at(worker, shift) is :blank { marks.at(worker, shift) } else { ink.at(worker, shift) }
 }
 
 // Everyone has all of their shifts in a finished roster, so none of its blanks can hide any work.

@@ -93,6 +93,19 @@
   touch-action: manipulation;
 }
 
+.cell:not(.inked) button { cursor: pointer }
+.cell button:focus-visible { z-index: 2; outline: 3px solid var(--pencil); outline-offset: -2px }
+
+.preview { display: none; opacity: .35 }
+
+@media (hover: hover) {
+  button:hover .preview { display: block }
+}
+
+/* The rows that can't take the stamp in hand fall back a little. */
+.untrained .face, .untrained .name { opacity: .45 }
+.untrained ~ .cell:not(.inked, .echo) { background-color: #e6dcc6 }
+
 .echo { --tile: min(1.3rem, 2.4cqi); opacity: .5 }
 .cell.echo { background-color: transparent }
 .worker + .echo { border-right: 2px dashed var(--ink) }

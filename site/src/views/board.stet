@@ -1,6 +1,7 @@
 // The roster itself, with a row for each worker and a column for each shift.
 import icons { Icon }
 import ../play/desk
+import ../play/hand
 import ../rules/cards
 import ../rules/mill { Worker }
 import ../rules/roster
@@ -14,7 +15,13 @@ import ./symbols { MachineSymbol, Tile }
 const last_shift = shift_count - 1
 
 pub view Board() {
-  <div class="board" role="grid" aria-label="Roster" style.--crew={desk.puzzle.mill.cards.size}>
+  <div
+    class="board"
+    role="grid"
+    aria-label="Roster"
+    on.keydown={hand.steer(event)}
+    style.--crew={desk.puzzle.mill.cards.size}
+  >
     <div role="row">
       <div role="columnheader" class="corner"><span>"Cards"</span></div>
       <div class="heading echo" aria-hidden="true"><ShiftName shift={last_shift}/></div>
@@ -58,7 +65,9 @@ view WorkerCard(worker: Worker) {
   card = desk.puzzle.mill.cards.get(worker) else return
   worked = desk.sheet.shifts_worked(worker)
 
-  <div role="rowheader" class="worker">
+  is_untrained = hand.stamp is :runs(held) and not card.skills.has(held)
+
+  <div role="rowheader" class="worker" class.untrained={is_untrained}>
     <Portrait worker={worker} class="face"/>
     <b class="name">{names.person(worker)}</b>
     <span class="skills" role="img" aria-label="Trained on {names.machinery(card.skills)}">
@@ -105,12 +114,17 @@ view Cell(square: Square) {
     class.inked={@is_ink}
   >
     <button
-      id="square-{square.worker}-{square.shift}"
+      id={hand.id_of(square)}
+      tabindex={if hand.cursor == square { 0 } else { -1 }}
+      on.focus={hand.point_at(square)}
+      on.click={hand.stamp_on(square)}
+      on.contextmenu.prevent={hand.toggle(square, :rest)}
       class="plain"
       aria-label={square_label(square, @mark, @is_off)}
       aria-disabled={@is_ink}
     >
       <Tile mark={@mark} is_solid={@is_ink}/>
+      if @mark is :blank { <span class="preview"><Tile mark={hand.stamp}/></span> }
     </button>
   </div>
 }

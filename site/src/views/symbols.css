@@ -16,6 +16,12 @@
   transition: color .5s, background-color .5s;
 }
 
+@media (prefers-reduced-motion: no-preference) {
+  .tile:not(.solid) { animation: stamp .14s ease-out }
+}
+
+@keyframes stamp { from { scale: 1.35; rotate: -6deg } }
+
 .machine.solid { color: #fffaf0; background: var(--machine) }
 .duty { color: var(--ink); background: #fffaf0; border: 1.5px dashed var(--ink); border-radius: 50% }
 .rest { color: var(--pencil) }

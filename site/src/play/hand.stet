@@ -1,0 +1,55 @@
+// The stamp that the player is holding, and the square that they're at.
+import widgets/list_keys
+import widgets/toasts
+import ../rules/mill { Worker }
+import ../rules/sheet { Mark, Square }
+import ../rules/week { Shift, shift_count }
+import ./desk
+
+// A blank stamp is the eraser.
+pub var stamp = Mark.runs(:loom)
+pub var cursor = Square { worker: 0, shift: 0 }
+
+pub fn id_of(square: Square) -> HtmlName { "square-{square.worker}-{square.shift}" }
+
+// Another roster may have fewer workers and machines than the last.
+pub fn reset() {
+  @stamp = :runs(desk.puzzle.mill.machines[0])
+  @cursor = Square { worker: 0, shift: 0 }
+}
+
+pub fn pick_up(mark: Mark) { @stamp = mark }
+
+pub fn point_at(square: Square) { @cursor = square }
+
+pub fn stamp_on(square: Square) { toggle(square, @stamp) }
+
+// Making the same mark a second time rubs it out.
+pub fn toggle(square: Square, mark: Mark) {
+  @cursor = square
+  if desk.is_inked(square) {
+    toasts.show("That square is in ink, so it can’t be changed.", duration: 2s)
+  } else {
+    desk.write(square, if desk.sheet.holds(square) == mark { :blank } else { mark })
+  }
+}
+
+// The arrow keys stop at the first and last workers, but go round and round the week.
+pub fn steer(event: KeyEvent) {
+  if event.ctrl or event.meta or event.alt { return }
+  crew = desk.puzzle.mill.cards.size
+  if list_keys.move_for(event.key, :row) is some(move) {
+    shift = list_keys.item_after(move, @cursor.shift, shift_count, :wrap, _ => true) else return
+    @cursor.shift = Shift(shift)
+  } else if list_keys.move_for(event.key, :column) is some(move) {
+    worker = list_keys.item_after(move, @cursor.worker, crew, :stop, _ => true) else return
+    @cursor.worker = Worker(worker)
+  } else if event.key is "Backspace" | "Delete" {
+    toggle(@cursor, :blank)
+  } else {
+    return
+  }
+
+  event.prevent_default()
+  Window.focus(id_of(@cursor))
+}

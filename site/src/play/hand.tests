@@ -1,0 +1,74 @@
+import test_tabs { css, open_tab }
+import ../reading { row, square }
+
+with test_tabs
+
+test "a stamp goes on with one click and off with another, and its break wraps round the week" {
+  tab = open_tab("/?roster=2")
+  expect row(tab, 3) == "....-----Lxxx."
+  tab.click(square(3, 0))
+  expect row(tab, 3) == "Lxxx-----Lxxxx"
+  expect tab.texts(css(".tally b"))[3] == "2/3"
+  tab.click(square(3, 0))
+  expect row(tab, 3) == "....-----Lxxx."
+}
+
+test "each stamp makes its own mark, and can be picked up by its key" {
+  tab = open_tab("/?roster=3")
+  tab.click("Spinner")
+  tab.click(square(3, 0))
+  tab.press("d")
+  tab.click(square(3, 2))
+  tab.press("r")
+  tab.click(square(3, 4))
+  expect row(tab, 3) == "Sx*x-xSx...xSx"
+  expect tab.texts(css("[aria-pressed=true]")) == ["Rest"]
+  tab.click("Erase")
+  tab.click(square(3, 2))
+  tab.right_click(square(3, 9))
+  expect row(tab, 3) == "Sx..-xSx.-.xSx"
+}
+
+test "a machine that this mill lacks can't be picked up, or carried in from another roster" {
+  tab = open_tab("/?roster=8")
+  tab.press("4")
+  expect tab.texts(css("[aria-pressed=true]")) == ["Boiler"]
+  tab.visit("/?roster=1")
+  tab.press("2")
+  expect tab.texts(css("[aria-pressed=true]")) == ["Loom"]
+}
+
+test "ink can't be stamped over or rubbed out" {
+  tab = open_tab("/")
+  tab.click("Rest")
+  tab.press_in(square(0, 0), "enter")
+  tab.press("backspace")
+  expect row(tab, 0).starts_with("L--L") and tab.is_disabled("Undo")
+  expect tab.has_text(css(".toasts"), "That square is in ink")
+}
+
+test "the arrow keys go round the week, and stop at the ends of the crew" {
+  tab = open_tab("/?roster=2")
+  tab.focus(square(0, 0))
+  for key in ["left", "up", "down", "down"] { tab.press(key) }
+  expect tab.is_focused(square(2, 13))
+  for key in ["right", "down", "down", "up", "enter"] { tab.press(key) }
+  expect tab.is_focused(square(2, 0)) and row(tab, 2).starts_with("L")
+  tab.press("delete")
+  expect row(tab, 2).starts_with(".")
+}
+
+test "undo and redo step through the marks, and starting again can be undone too" {
+  tab = open_tab("/")
+  expect tab.is_disabled("Undo") and tab.is_disabled("Start again")
+  tab.click(square(1, 4))
+  tab.click(square(1, 6))
+  tab.click("Undo")
+  expect row(tab, 1) == "-L--Lx...xL-L-"
+  tab.press("ctrl+shift+z")
+  expect row(tab, 1) == "-L--LxLx.xL-L-" and tab.is_disabled("Redo")
+  tab.click("Start again")
+  expect row(tab, 1) == "-L--.....xL-L-"
+  tab.press("ctrl+z")
+  expect row(tab, 1) == "-L--LxLx.xL-L-"
+}
