@@ -7,6 +7,7 @@ import ./play/commands
 import ./play/desk
 import ./play/hand
 import ./views/board { Board }
+import ./views/remarks { Remarks }
 import ./views/toolbar { Toolbar }
 
 const config = site.Config { base: "./" }
@@ -35,6 +36,9 @@ view Page() {
         <Toolbar/>
         <Board/>
       </section>
+      <aside>
+        if not desk.puzzle.mill.remarks.is_empty() { <Remarks/> }
+      </aside>
     </main>
     <toasts.ToastList/>
     <tooltips.Tooltips/>
