@@ -7,6 +7,7 @@ import ./play/commands
 import ./play/desk
 import ./play/hand
 import ./views/board { Board }
+import ./views/note { Note }
 import ./views/remarks { Remarks }
 import ./views/toolbar { Toolbar }
 
@@ -35,6 +36,7 @@ view Page() {
         </hgroup>
         <Toolbar/>
         <Board/>
+        <Note/>
       </section>
       <aside>
         if not desk.puzzle.mill.remarks.is_empty() { <Remarks/> }

@@ -1,8 +1,11 @@
 // The roster that's open, and the marks that the player has made on it.
 import extra/undo
 import ../puzzles/generate { Draft }
+import ../rules/cards
 import ../rules/puzzle { Puzzle }
 import ../rules/sheet { Mark, Sheet, Square }
+import ../rules/troubles
+import ../rules/week { shifts }
 import ./choice { Choice }
 
 pub var chosen = Choice.chapter(0)
@@ -12,6 +15,14 @@ var marks = Sheet {}
 var history = undo.History<Sheet>.new()
 
 pub live sheet = @puzzle.with_marks(@marks)
+pub live warnings = troubles.find(@puzzle.mill, @sheet)
+
+pub live places_filled = shifts.sum(
+  shift => @puzzle.mill.machines.count(
+    machine => cards.is_taken(@puzzle.mill, @sheet, shift, machine)
+  )
+)
+
 pub live is_untouched = @sheet == @puzzle.ink
 pub live can_undo = @history.can_undo()
 pub live can_redo = @history.can_redo()

@@ -18,6 +18,17 @@ pub type Trouble =
   | contradicts(remark: Size)
   | no_room(Worker)
 
+// Whether the mark in this square is one of those at fault.
+pub fn Trouble.blames(self, sheet: Sheet, square: Square) -> Bool {
+  match self {
+    :untrained(at, _) => at == square
+    :too_close(worker, first, second) =>
+      square.worker == worker and (square.shift == first or square.shift == second)
+    :crowded(shift, machine) => square.shift == shift and sheet.runs(square.worker, shift, machine)
+    :too_many(_) | :short(_) | :contradicts(_) | :no_room(_) => false
+  }
+}
+
 // Plain slips come first, since the other troubles often follow from one.
 pub fn find(mill: Mill, sheet: Sheet) -> List<Trouble> {
   workers = mill.workers()

@@ -63,7 +63,7 @@
 .break { grid-area: break }
 .unit { color: var(--faded-ink) }
 .tally.met, .tally.met .unit { color: var(--good) }
-.tally.over, .tally.over .unit { color: var(--alarm) }
+.tally.stuck, .tally.stuck .unit { color: var(--alarm) }
 
 .cell {
   position: relative;
@@ -78,6 +78,9 @@
 .cell.night { background-color: #eee9e0; border-right-color: var(--strong-rule) }
 .cell.inked { background-color: #ebdfc3 }
 .cell.off { background-image: var(--hatching) }
+
+.cell.blamed button { background: #e5483b40; box-shadow: inset 0 0 0 2.5px var(--alarm) }
+.heading.short :global(svg) { border-radius: 50%; color: #fff; background: var(--alarm); box-shadow: 0 0 0 3px var(--alarm) }
 
 .cell button {
   position: absolute;

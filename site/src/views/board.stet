@@ -50,6 +50,9 @@ view ShiftHeading(shift: Shift) {
     role="columnheader"
     class="heading"
     class.night={names.is_night(shift)}
+    class.short={desk.warnings.any(
+      trouble => trouble is :short(shortage) and shortage.shift == shift
+    )}
     aria-label={names.shift_label(shift)}
   >
     <ShiftName shift={shift}/>
@@ -65,6 +68,7 @@ view WorkerCard(worker: Worker) {
   card = desk.puzzle.mill.cards.get(worker) else return
   worked = desk.sheet.shifts_worked(worker)
 
+  is_stuck = desk.warnings.has(:too_many(worker)) or desk.warnings.has(:no_room(worker))
   is_untrained = hand.stamp is :runs(held) and not card.skills.has(held)
 
   <div role="rowheader" class="worker" class.untrained={is_untrained}>
@@ -75,7 +79,7 @@ view WorkerCard(worker: Worker) {
         <span data-machine={machine.name}><MachineSymbol machine={machine}/></span>
       }
     </span>
-    <span class="tally" class.met={worked == card.shifts} class.over={worked > card.shifts}>
+    <span class="tally" class.met={worked == card.shifts} class.stuck={is_stuck}>
       <b>"{worked}/{card.shifts}"</b> <span class="unit">" shifts"</span>
     </span>
     <span class="break"><span class="unit">"break "</span> <b>"{card.min_break}"</b></span>
@@ -104,6 +108,7 @@ fn square_label(square: Square, mark: Mark, is_off: Bool) -> Text {
 view Cell(square: Square) {
   live mark = desk.sheet.holds(square)
   live is_ink = desk.puzzle.ink.holds(square) is not :blank
+  live is_blamed = desk.warnings.any(trouble => trouble.blames(desk.sheet, square))
   live is_off = is_ruled_out(square)
 
   <div
@@ -112,6 +117,7 @@ view Cell(square: Square) {
     class.night={names.is_night(square.shift)}
     class.off={@is_off}
     class.inked={@is_ink}
+    class.blamed={@is_blamed}
   >
     <button
       id={hand.id_of(square)}
@@ -121,6 +127,7 @@ view Cell(square: Square) {
       on.contextmenu.prevent={hand.toggle(square, :rest)}
       class="plain"
       aria-label={square_label(square, @mark, @is_off)}
+      aria-invalid={@is_blamed}
       aria-disabled={@is_ink}
     >
       <Tile mark={@mark} is_solid={@is_ink}/>

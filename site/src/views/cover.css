@@ -1,0 +1,9 @@
+.cover { flex: none }
+line { stroke: var(--machine); stroke-width: 2.5; stroke-linecap: round }
+.plate { color: #fffaf0 }
+.plate rect { fill: var(--machine) }
+text { text-anchor: middle }
+.who { fill: var(--ink); font: 700 12px var(--font-heading) }
+.missing { fill: none; stroke: var(--alarm); stroke-width: 1.5; stroke-dasharray: 4 3 }
+.query { fill: var(--alarm); font: 700 18px var(--font-heading) }
+.absences { margin: .2rem 0 0; color: var(--faded-ink); font: .84rem/1.35 var(--font-sans) }

@@ -1,0 +1,24 @@
+/* The slip stays in sight on a short screen, and grows without moving the roster. */
+.note {
+  position: sticky;
+  bottom: .5rem;
+  z-index: 3;
+  display: flex;
+  align-items: center;
+  gap: .9rem;
+  min-height: 3.4rem;
+  padding: .55rem .9rem;
+  border-left: 4px solid var(--tone, var(--strong-rule));
+  border-radius: 3px;
+  background: #fffdf6;
+  box-shadow: 0 1px 5px #3a2a1040;
+  font: 1.02rem/1.3 var(--font-heading);
+}
+
+.alarm { --tone: var(--alarm); background: #fff3ee }
+.sign { flex: none; width: 1.5rem; height: 1.5rem; color: var(--tone, var(--faded-ink)) }
+
+p, ul, li { margin: 0; padding: 0; list-style: none }
+ul { display: grid; gap: .2rem }
+.warning-text { color: #8f1a14; font-weight: 700 }
+.more { color: var(--faded-ink) }
