@@ -5,7 +5,7 @@ import ../words/names
 import ./desk
 import ./hand
 
-pub type Order = pick_up(Mark) | undo | redo
+pub type Order = pick_up(Mark) | hint | undo | redo
 
 var listener = shortcuts.Listener()
 
@@ -21,6 +21,7 @@ pub live all: List<Command<Order>> = @stamps.map(it => Command {
   keys: it.keys,
 })
   + [
+    Command { id: Order.hint, label: "Ask for a hint, or follow it", keys: "h" },
     Command { id: Order.undo, label: "Undo", keys: "mod+z" },
     Command { id: Order.redo, label: "Redo", keys: "mod+shift+z" },
   ]
@@ -36,6 +37,7 @@ fn machine_stamps() -> List<Command<Mark>> {
 pub fn press(event: KeyEvent) {
   match @listener.press(event, @all) else return {
     :pick_up(mark) => hand.pick_up(mark)
+    :hint => if desk.hint is none { desk.ask_for_hint() } else { desk.follow_hint() }
     :undo => desk.take_back()
     :redo => desk.do_again()
   }

@@ -27,6 +27,7 @@ pub fn stamp_on(square: Square) { toggle(square, @stamp) }
 // Making the same mark a second time rubs it out.
 pub fn toggle(square: Square, mark: Mark) {
   @cursor = square
+  if desk.is_finished { return }
   if desk.is_inked(square) {
     toasts.show("That square is in ink, so it can’t be changed.", duration: 2s)
   } else {

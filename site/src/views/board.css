@@ -101,6 +101,10 @@
 
 .preview { display: none; opacity: .35 }
 
+.cell.dotted button { outline: 2px dotted #8a6206; outline-offset: -4px }
+.cell.advised button { z-index: 1; background: #ffd94a70; box-shadow: 0 0 0 2.5px #c98f06 }
+.advised .preview { display: block; opacity: .6 }
+
 @media (hover: hover) {
   button:hover .preview { display: block }
 }

@@ -7,12 +7,21 @@ import ../rules/mill { Worker }
 import ../rules/roster
 import ../rules/sheet { Mark, Square }
 import ../rules/week { Shift, shift_count, shifts }
+import ../rules/workload
 import ../words/names
 import ./portrait { Portrait }
 import ./symbols { MachineSymbol, Tile }
 
 // The far end of the week is shown again beside each end, since the rules reach across.
 const last_shift = shift_count - 1
+
+// A hint about someone's workload shows the openings that it has weighed up.
+live dotted_squares: List<Square> = if desk.hint is some(:step(hint))
+    and hint.reason is :needs_shifts(worker) | :needs_room(worker) {
+  workload.openings(desk.puzzle.mill, desk.sheet, worker).map(shift => Square { worker, shift })
+} else {
+  []
+}
 
 pub view Board() {
   <div
@@ -69,7 +78,7 @@ view WorkerCard(worker: Worker) {
   worked = desk.sheet.shifts_worked(worker)
 
   is_stuck = desk.warnings.has(:too_many(worker)) or desk.warnings.has(:no_room(worker))
-  is_untrained = hand.stamp is :runs(held) and not card.skills.has(held)
+  is_untrained = not desk.is_finished and hand.stamp is :runs(held) and not card.skills.has(held)
 
   <div role="rowheader" class="worker" class.untrained={is_untrained}>
     <Portrait worker={worker} class="face"/>
@@ -86,10 +95,17 @@ view WorkerCard(worker: Worker) {
   </div>
 }
 
+// Once the roster is finished, its blanks are known to be rests.
+fn shown_mark(square: Square) -> Mark {
+  mark = desk.sheet.holds(square)
+  if desk.is_finished and mark is :blank { :rest } else { mark }
+}
+
 // Whether the square is blank, but the worker's break or number of shifts already rules it out.
 fn is_ruled_out(square: Square) -> Bool {
   mill = desk.puzzle.mill
-  square.worker < mill.cards.size
+  not desk.is_finished
+    and square.worker < mill.cards.size
     and cards.shift_obstacle(mill, desk.sheet, square.worker, square.shift)
       is some(:on_break(_) | :no_shifts_left)
 }
@@ -106,9 +122,10 @@ fn square_label(square: Square, mark: Mark, is_off: Bool) -> Text {
 }
 
 view Cell(square: Square) {
-  live mark = desk.sheet.holds(square)
-  live is_ink = desk.puzzle.ink.holds(square) is not :blank
+  live mark = shown_mark(square)
+  live is_ink = desk.is_inked(square)
   live is_blamed = desk.warnings.any(trouble => trouble.blames(desk.sheet, square))
+  live advised = desk.hint?.moves().first_where(move => move.square == square)
   live is_off = is_ruled_out(square)
 
   <div
@@ -117,6 +134,8 @@ view Cell(square: Square) {
     class.night={names.is_night(square.shift)}
     class.off={@is_off}
     class.inked={@is_ink}
+    class.advised={@advised is not none}
+    class.dotted={@dotted_squares.has(square)}
     class.blamed={@is_blamed}
   >
     <button
@@ -130,15 +149,17 @@ view Cell(square: Square) {
       aria-invalid={@is_blamed}
       aria-disabled={@is_ink}
     >
-      <Tile mark={@mark} is_solid={@is_ink}/>
-      if @mark is :blank { <span class="preview"><Tile mark={hand.stamp}/></span> }
+      <Tile mark={@mark} is_solid={@is_ink or desk.is_finished}/>
+      if @mark is :blank and not desk.is_finished {
+        <span class="preview"><Tile mark={@advised?.mark else hand.stamp}/></span>
+      }
     </button>
   </div>
 }
 
 view Echo(square: Square) {
   <div class="cell echo" class.off={is_ruled_out(square)} aria-hidden="true">
-    <Tile mark={desk.sheet.holds(square)} is_solid={desk.puzzle.ink.holds(square) is not :blank}/>
+    <Tile mark={shown_mark(square)} is_solid={desk.is_inked(square) or desk.is_finished}/>
   </div>
 }
 

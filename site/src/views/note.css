@@ -15,7 +15,14 @@
   font: 1.02rem/1.3 var(--font-heading);
 }
 
-.alarm { --tone: var(--alarm); background: #fff3ee }
+[data-tone=alarm] { --tone: var(--alarm); background: #fff3ee }
+[data-tone=advice] { --tone: #b07d08; background: #fff7d9 }
+[data-tone=done] { --tone: var(--good); background: #f0f7e6 }
+.note:focus { outline: none }
+
+.words { flex: 1 }
+.buttons { display: flex; gap: .3rem; font: .9rem var(--font-sans); white-space: nowrap }
+.hint-text { font-weight: 700 }
 .sign { flex: none; width: 1.5rem; height: 1.5rem; color: var(--tone, var(--faded-ink)) }
 
 p, ul, li { margin: 0; padding: 0; list-style: none }

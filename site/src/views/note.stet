@@ -1,8 +1,10 @@
 // The slip under the roster, which says how things stand.
 import icons { Icon }
 import ../play/desk
+import ../rules/advice { Advice }
 import ../rules/troubles { Trouble }
 import ../rules/week { shift_count }
+import ../words/explanations
 import ../words/warnings
 import ./cover { Absences, Cover }
 
@@ -10,8 +12,63 @@ import ./cover { Absences, Cover }
 const most_warnings = 3
 
 pub view Note() {
-  <div class="note" role="status" class.alarm={not desk.warnings.is_empty()}>
-    if desk.warnings.is_empty() { <Progress/> } else { <Warnings/> }
+  tone = if desk.is_finished {
+    "done"
+  } else if desk.hint is not none {
+    "advice"
+  } else if desk.warnings.is_empty() {
+    "calm"
+  } else {
+    "alarm"
+  }
+
+  <div class="note" role="status" tabindex="-1" data-tone={tone}>
+    if desk.is_finished {
+      <Finished/>
+    } else if desk.hint is some(advice) {
+      <Hint advice={advice}/>
+    } else if desk.warnings.is_empty() {
+      <Progress/>
+    } else {
+      <Warnings/>
+    }
+  </div>
+}
+
+view Finished() {
+  help = if desk.hints_asked == 0 {
+    "without a hint"
+  } else {
+    "with {desk.hints_asked.with_noun("hint", "hints")}"
+  }
+
+  <Icon name={icons.badge_check} class="sign"/>
+  <p class="words verdict"><b>"The roster is back on the wall. "</b> "You mended it {help}."</p>
+}
+
+view Hint(advice: Advice) {
+  group = if advice is :step(hint) and hint.reason is :group(shift, machines) {
+    some((shift, machines))
+  } else {
+    none
+  }
+
+  if group is some((shift, machines)) {
+    <Cover shift={shift} machines={machines}/>
+  } else {
+    <Icon name={icons.lightbulb} class="sign"/>
+  }
+  <div class="words">
+    <p class="hint-text">{explanations.explain(desk.puzzle.mill, desk.sheet, advice)}</p>
+    if group is some((shift, machines)) { <Absences shift={shift} machines={machines}/> }
+  </div>
+  <div class="buttons">
+    <button on.click={desk.follow_hint()}>
+      if advice is :rub_out(_) { "Rub out" } else { "Stamp it in" }
+    </button>
+    <button class="ghost icon" aria-label="Put the hint away" on.click={desk.put_hint_away()}>
+      <Icon name={icons.x}/>
+    </button>
   </div>
 }
 

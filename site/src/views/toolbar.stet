@@ -44,6 +44,9 @@ pub view Toolbar() {
         disabled={desk.is_untouched}
         on.click={desk.start_again()}
       />
+      <button id="hint" class="primary" disabled={desk.is_finished} on.click={desk.ask_for_hint()}>
+        <Icon name={icons.lightbulb}/>"Hint"
+      </button>
     </div>
   </div>
 }

@@ -1,0 +1,93 @@
+import test_tabs { css, open_tab }
+import ../reading { row, square }
+
+with test_tabs
+
+test "placing every machine finishes the roster, which then can't be stamped on" {
+  tab = open_tab("/")
+  for (worker, shift) in [(1, 4), (2, 5), (1, 6), (0, 7), (1, 8)] {
+    tab.click(square(worker, shift))
+  }
+
+  expect tab.count(css(".verdict")) == 0
+  tab.click(square(2, 9))
+  expect tab.texts(css(".verdict"))
+    == ["The roster is back on the wall. You mended it without a hint."]
+  tab.click(square(2, 9))
+  tab.press("h")
+  expect row(tab, 2) == "--L--L---L---L" and tab.is_disabled("Hint")
+}
+
+test "a hint shows its reasons and its square, and only stamps it when asked to" {
+  tab = open_tab("/")
+  tab.click("Hint")
+  expect tab.texts(css(".hint-text"))
+    == ["On Wednesday’s day shift, only Bram could cover the loom."]
+  expect tab.texts(css(".absences")) == [
+    "Ada works Tuesday night and needs a break. Cleo works Tuesday’s day shift and needs a break.",
+  ]
+  expect tab.name_of(css(".advised button")) == "Bram, Wednesday day: blank"
+  tab.click("Stamp it in")
+  expect row(tab, 1) == "-L--Lx...xL-L-" and tab.count(css(".advised")) == 0
+  tab.click("Undo")
+  expect row(tab, 1) == "-L--.....xL-L-"
+}
+
+test "a hint goes away when the sheet changes under it" {
+  tab = open_tab("/")
+  tab.click("Hint")
+  tab.click(square(1, 4))
+  expect tab.count(css(".hint-text")) == 0
+  tab.click("Hint")
+  expect tab.count(css(".hint-text")) == 1
+  tab.click("Undo")
+  expect tab.count(css(".hint-text")) == 0
+}
+
+test "a hint points out wrong marks before anything else, and leaves the right ones" {
+  tab = open_tab("/")
+  tab.click(square(1, 4))
+  tab.click(square(0, 6))
+  tab.click("Hint")
+  expect tab.texts(css(".hint-text")) == ["The mark for Ada on Thursday’s day shift is wrong."]
+  tab.right_click(square(2, 9))
+  tab.click("Hint")
+  expect tab.texts(css(".hint-text")) == ["2 of your marks are wrong."]
+  tab.click("Rub out")
+  expect [row(tab, 0), row(tab, 1), row(tab, 2)]
+    == ["L--Lxx...x-L--", "-L--Lx...xL-L-", "--L-x.....---L"]
+}
+
+test "a hint about a workload dots the worker's openings" {
+  tab = open_tab("/")
+  for (worker, shift) in [(1, 4), (2, 5), (2, 9)] { tab.click(square(worker, shift)) }
+  tab.click("Hint")
+  expect tab.texts(css(".hint-text"))[0].starts_with("Bram still owes 2 shifts")
+  expect tab.count(css(".dotted")) == 3 and tab.count(css(".advised")) == 2
+}
+
+test "hints are counted once each, however often the button is pressed" {
+  tab = open_tab("/")
+  for _ in 0..5 {
+    tab.double_click("Hint")
+    tab.click("Stamp it in")
+  }
+
+  expect tab.texts(css(".verdict"))
+    == ["The roster is back on the wall. You mended it with 5 hints."]
+}
+
+test "hints lead through a large roster, by way of a group of two machines" {
+  set_time_limit(120s)
+  tab = open_tab("/?roster=5")
+  var groups = List<Text>()
+  while tab.count(css(".verdict")) == 0 {
+    tab.press("h")
+    if tab.count(css(".cover .plate")) == 2 { groups.extend(tab.texts(css(".hint-text"))) }
+    tab.press("h")
+    expect tab.count(css(".warning-text")) == 0
+  }
+
+  expect groups.size == 2 and groups.all(text => text.contains("so both are needed"))
+  expect row(tab, 7) == "----S---L-L-L-"
+}

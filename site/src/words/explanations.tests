@@ -1,0 +1,39 @@
+import ../rules/mill { Card, Remark, Saying }
+import ../rules/reasons { Reason }
+import ../rules/samples { ada, bram, sheet_of, two_machine_mill }
+
+fn said(mill: Mill, rows: List<Text>, reason: Reason) -> Text {
+  sheet = sheet_of(rows)
+  explain(mill, sheet, :step(Hint { reason, moves: reasons.moves(mill, sheet, reason) }))
+}
+
+test "a group's hint names its machines, its workers, and any machine that's settled" {
+  skills: List<List<Machine>> = [[:loom, :spinner], [:loom, :spinner, :vat], [:vat]]
+  cards = skills.map(known => Card { skills: known, shifts: 4, min_break: 1 })
+  mill = Mill { machines: [:loom, :spinner, :vat], cards }
+  expect said(mill, [], :group(1, [:loom, :spinner]))
+    == "On Monday night, only Ada and Bram could cover the loom and the spinner, so both are needed."
+  expect said(mill, [], :group(1, mill.machines))
+    == "On Monday night, only Ada, Bram and Cleo could cover the loom, the spinner and the dye vat, so all are needed. For Cleo, it can only be the dye vat."
+}
+
+fn handover_said(says: Saying, rows: List<Text>) -> Text {
+  said(two_machine_mill([Remark { giver: ada, taker: bram, says }]), rows, :handover(0, 13))
+}
+
+test "a handover's hint says who comes first, across the end of the week too" {
+  expect handover_said(:always_to(:loom), [".. .. .. .. .. .. .L"])
+    == "Ada runs the loom on Sunday night, so by Ada’s remark (1), Bram has it next."
+  expect handover_said(:always_from(:loom), [".. .. .. .. .. .. ..", "L. .. .. .. .. .. .."])
+    == "Bram runs the loom on Monday’s day shift, so by Bram’s remark (1), Ada has it just before."
+  expect handover_said(:ending(13), []).starts_with(
+    "By Ada’s remark (1), Ada works Sunday night and Bram works Monday’s day shift, on the same machine."
+  )
+}
+
+test "a workload's hint says what's owed, and which squares follow" {
+  expect said(two_machine_mill(), ["-L -L -L -L -. .. --"], :needs_room(ada))
+    == "Ada still owes 2 shifts, and can only take a machine in the dotted squares. There’s only room for that by resting on Saturday’s day shift."
+  expect said(two_machine_mill(), ["-L -L -L -L -. .. --"], :needs_shifts(ada))
+    .ends_with("Every way of fitting that in uses Friday night and Saturday night.")
+}
