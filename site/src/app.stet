@@ -6,6 +6,7 @@ import ./play/choice { Choice }
 import ./play/commands
 import ./play/desk
 import ./play/hand
+import ./play/saves
 import ./views/board { Board }
 import ./views/note { Note }
 import ./views/remarks { Remarks }
@@ -20,7 +21,15 @@ view Page() {
   task open_roster {
     restart on @code
 
-    desk.open(Choice.parse(@code) else :chapter(0))
+    choice = Choice.parse(@code) else {
+      if @code != "" {
+        toasts.show("There’s no roster at that address.", kind: :warning)
+      }
+
+      return router.replace("?roster={saves.last_opened.code()}")
+    }
+
+    desk.open(choice)
     hand.reset()
   }
 

@@ -10,13 +10,13 @@ import ../rules/sheet { Mark, Sheet, Square }
 import ../rules/troubles
 import ../rules/week { shifts }
 import ./choice { Choice }
+import ./saves
 
 pub var chosen = Choice.chapter(0)
 pub var puzzle = accepted(Choice.chapter(0).draft())
 
 // The hint that's showing. It's about the sheet as it stands, so any change puts it away.
 pub var hint: Advice? = none
-pub var hints_asked = 0
 
 var marks = Sheet {}
 var history = undo.History<Sheet>.new()
@@ -31,6 +31,7 @@ pub live places_filled = shifts.sum(
   )
 )
 
+pub live hints_asked = Int(saves.progress(@chosen).hints_asked)
 pub live is_untouched = @sheet == @puzzle.ink
 pub live can_undo = @history.can_undo()
 pub live can_redo = @history.can_redo()
@@ -41,9 +42,24 @@ fn accepted(draft: Draft) -> Puzzle {
 
 pub fn open(choice: Choice) {
   (@chosen, @puzzle) = (choice, accepted(choice.draft()))
-  @marks = Sheet {}
-  (@hint, @hints_asked) = (none, 0)
+  load_marks()
+  saves.note_opened(choice)
+}
+
+// Another tab has saved something. If it was this roster, Undo mustn't wipe out that tab's work.
+pub fn catch_up() {
+  if saves.marks(@chosen) != @marks { load_marks() }
+}
+
+fn load_marks() {
+  @marks = saves.marks(@chosen)
+  @hint = none
   @history.clear()
+}
+
+fn marks_changed() {
+  @hint = none
+  saves.note_marks(@chosen, @puzzle.mill, @marks, @is_finished)
 }
 
 pub fn is_inked(square: Square) -> Bool { @puzzle.ink.holds(square) is not :blank }
@@ -52,29 +68,30 @@ pub fn write(square: Square, mark: Mark) { make_moves([Move { square, mark }]) }
 
 fn make_moves(moves: [Move]) {
   if @is_finished { return }
-  @hint = none
   @history.change(edit @marks, it => {
     for move in moves { it.put(move.square, move.mark) }
   })
+
+  marks_changed()
 }
 
 pub fn start_again() {
-  @hint = none
   @history.change(edit @marks, it => it = Sheet {})
+  marks_changed()
 }
 
 pub fn take_back() {
-  if @history.undo(edit @marks) { @hint = none }
+  if @history.undo(edit @marks) { marks_changed() }
 }
 
 pub fn do_again() {
-  if @history.redo(edit @marks) { @hint = none }
+  if @history.redo(edit @marks) { marks_changed() }
 }
 
 pub fn ask_for_hint() {
   if @is_finished or @hint is not none { return }
   @hint = advise(@puzzle, @sheet)
-  @hints_asked += 1
+  saves.note_hint(@chosen)
 }
 
 pub fn follow_hint() { make_moves((@hint else return).moves()) }

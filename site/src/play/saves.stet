@@ -1,0 +1,40 @@
+// What the browser keeps between visits.
+import json { Json }
+import storage
+import ../rules/mill { Mill }
+import ../rules/sheet { Sheet }
+import ./choice { Choice }
+import ./desk
+
+// `rows` has only the player's own marks. `was_mended` stays true if they start again.
+pub data Progress is Json { rows: List<Text> = [], hints_asked: u32 = 0, was_mended: Bool = false }
+
+// Both fields know a roster by its code.
+data Saved is Json { last_opened: Text = "", rosters: Map<Text, Progress> = Map() }
+
+live store = storage.slot("mill", Saved {}, on.outside_change: desk.catch_up())
+
+pub live last_opened: Choice = Choice.parse(@store.value.last_opened) else :chapter(0)
+
+pub fn progress(choice: Choice) -> Progress {
+  @store.value.rosters.get(choice.code()) else Progress {}
+}
+
+pub fn marks(choice: Choice) -> Sheet { Sheet.parse(progress(choice).rows) else Sheet {} }
+
+pub fn note_opened(choice: Choice) { @store.change(saved => saved.last_opened = choice.code()) }
+
+pub fn note_hint(choice: Choice) {
+  @store.change(saved => {
+    edit kept = saved.rosters.get_or_insert(choice.code(), Progress {})
+    kept.hints_asked = kept.hints_asked.checked_add(1) else kept.hints_asked
+  })
+}
+
+pub fn note_marks(choice: Choice, mill: Mill, sheet: Sheet, is_finished: Bool) {
+  @store.change(saved => {
+    edit kept = saved.rosters.get_or_insert(choice.code(), Progress {})
+    kept.rows = mill.workers().map(worker => sheet.row_text(worker))
+    kept.was_mended = kept.was_mended or is_finished
+  })
+}
