@@ -1,9 +1,9 @@
 .wall { max-width: 86rem; margin: 0 auto; padding: 0 1.25rem 2rem; background: none }
 
-.masthead { display: flex; align-items: center; gap: .5rem; min-height: 3.6rem; color: var(--chalk) }
-.masthead h1 { margin: 0 auto 0 0; font-size: 1.45rem; letter-spacing: .01em }
+.desk { display: grid; grid-template-columns: minmax(0, 1fr) 22.5rem; gap: 1.1rem; align-items: start }
 
-main { display: grid; grid-template-columns: minmax(0, 1fr) 22.5rem; gap: 1.1rem; align-items: start }
+.loading { display: grid; place-items: center; min-height: 60vh }
+.loading p { display: flex; align-items: center; gap: .7rem; padding: 1.5rem 2rem; font: 1.15rem var(--font-heading) }
 
 .roster { container-type: inline-size; display: grid; gap: .8rem; padding: 1.1rem 1.3rem }
 

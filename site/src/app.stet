@@ -5,9 +5,10 @@ import widgets/tooltips
 import ./play/choice { Choice }
 import ./play/commands
 import ./play/desk
-import ./play/hand
 import ./play/saves
+import ./play/shelf
 import ./views/board { Board }
+import ./views/masthead { Masthead }
 import ./views/note { Note }
 import ./views/remarks { Remarks }
 import ./views/toolbar { Toolbar }
@@ -16,7 +17,6 @@ const config = site.Config { base: "./" }
 
 view Page() {
   live code = router.query("roster") else ""
-  live heading = desk.chosen.heading()
 
   task open_roster {
     restart on @code
@@ -26,32 +26,45 @@ view Page() {
         toasts.show("There’s no roster at that address.", kind: :warning)
       }
 
-      return router.replace("?roster={saves.last_opened.code()}")
+      return router.replace(shelf.address(saves.last_opened))
     }
 
     desk.open(choice)
-    hand.reset()
   }
 
-  <title>"{@heading.title} · The Mill That Never Stops"</title>
+  <title>"{desk.chosen.heading().title} · The Mill That Never Stops"</title>
   <div class="wall light" on.keydown={commands.press(event)}>
-    <header class="masthead"><h1>"The Mill That Never Stops"</h1></header>
-    <main>
-      <section class="paper roster">
-        <hgroup>
-          <p class="kicker">{@heading.kicker}</p>
-          <h2>{@heading.title}</h2>
-          <p class="story">{@heading.story}</p>
-        </hgroup>
-        <Toolbar/>
-        <Board/>
-        <Note/>
-      </section>
-      <aside>
-        if not desk.puzzle.mill.remarks.is_empty() { <Remarks/> }
-      </aside>
-    </main>
+    <Masthead/>
+    if desk.is_loading {
+      <main class="loading">
+        <p class="paper" role="status">
+          <span class="spinner"></span>"Picking the roster up off the floor…"
+        </p>
+      </main>
+    } else {
+      <Desk/>
+    }
     <toasts.ToastList/>
     <tooltips.Tooltips/>
   </div>
+}
+
+view Desk() {
+  heading = desk.chosen.heading()
+
+  <main class="desk">
+    <section class="paper roster">
+      <hgroup>
+        <p class="kicker">{heading.kicker}</p>
+        <h2>{heading.title}</h2>
+        <p class="story">{heading.story}</p>
+      </hgroup>
+      <Toolbar/>
+      <Board/>
+      <Note/>
+    </section>
+    <aside>
+      if not desk.puzzle.mill.remarks.is_empty() { <Remarks/> }
+    </aside>
+  </main>
 }

@@ -1,24 +1,36 @@
 // Which roster is on the desk, and how an address names it.
+import time { Date }
 import ../puzzles/chapters { chapters }
 import ../puzzles/generate { Draft }
+import ../puzzles/sizes { MillSize }
 
-pub type Choice = chapter(index: Size)
+pub type Choice = chapter(index: Size) | daily(Date) | fresh(MillSize, seed: u32)
 
 // The name that the roster has in an address and in saved progress.
 pub fn Choice.code(self) -> Text {
   match self {
     :chapter(index) => "{index + 1}"
+    :daily(date) => "{date}"
+    :fresh(size, seed) => "{size.name}-{seed}"
   }
 }
 
 pub fn Choice.parse(code: Str) -> Choice? {
+  if Date.parse(code) is some(date) { return :daily(date) }
+  if code.cut('-') is (size, some(seed)) {
+    return :fresh(try MillSize.from_name(size), try u32.of(try seed.parse_digits(10)))
+  }
+
   number = try code.parse_digits(10)
   if 1 <= number <= chapters.size { :chapter(number - 1) } else { none }
 }
 
+// For anything but a chapter, this can take a second or so.
 pub fn Choice.draft(self) -> Draft {
   match self {
     :chapter(index) => chapters[index].draft()
+    :daily(date) => generate.generate(MillSize.medium.recipe(), date.day_number())
+    :fresh(size, seed) => generate.generate(size.recipe(), seed)
   }
 }
 
@@ -31,8 +43,27 @@ pub fn Choice.heading(self) -> Heading {
       title: chapters[index].title,
       story: chapters[index].story,
     }
+    :daily(date) => Heading {
+      kicker: "Daily roster, {date}",
+      title: "Down Again",
+      story: "It falls off the wall every morning, and nobody will find a better pin. Everyone gets the same roster for this date.",
+    }
+    :fresh(size, seed) => Heading {
+      kicker: "Fresh roster no. {seed}",
+      title: "The {size.label}",
+      story: "Another week, and another mishap. Send this page’s address to a friend, and they’ll get the same roster.",
+    }
   }
 }
 
-expect Choice.parse("8") == :chapter(7) and Choice.chapter(7).code() == "8"
-expect ["", "0", "9", "-1", "one"].all(code => Choice.parse(code) is none)
+test "a code reads back as the roster that it names" (size: MillSize, seed: u32, date: Date) {
+  for choice in [Choice.chapter(seed % chapters.size), :daily(date), :fresh(size, seed)] {
+    expect Choice.parse(choice.code()) == choice
+  }
+}
+
+expect Choice.parse("8") == :chapter(7)
+
+expect [
+  "", "0", "9", "-1", "one", "huge-1", "small-", "small--1", "small-99999999999", "2027-02-30",
+].all(code => Choice.parse(code) is none)

@@ -35,6 +35,7 @@ fn machine_stamps() -> List<Command<Mark>> {
 }
 
 pub fn press(event: KeyEvent) {
+  if desk.is_loading { return }
   match @listener.press(event, @all) else return {
     :pick_up(mark) => hand.pick_up(mark)
     :hint => if desk.hint is none { desk.ask_for_hint() } else { desk.follow_hint() }

@@ -1,4 +1,5 @@
 // The roster that's open, and the marks that the player has made on it.
+import worker
 import extra/undo
 import ../puzzles/generate { Draft }
 import ../rules/advice { Advice, advise }
@@ -10,10 +11,14 @@ import ../rules/sheet { Mark, Sheet, Square }
 import ../rules/troubles
 import ../rules/week { shifts }
 import ./choice { Choice }
+import ./hand
 import ./saves
 
 pub var chosen = Choice.chapter(0)
 pub var puzzle = accepted(Choice.chapter(0).draft())
+
+// While a roster is being made, `puzzle` is still the last one, and mustn't be shown or changed.
+pub var is_loading = true
 
 // The hint that's showing. It's about the sheet as it stands, so any change puts it away.
 pub var hint: Advice? = none
@@ -40,9 +45,19 @@ fn accepted(draft: Draft) -> Puzzle {
   Puzzle.of(draft.mill, draft.ink) else panic("this roster has no single solution")
 }
 
-pub fn open(choice: Choice) {
-  (@chosen, @puzzle) = (choice, accepted(choice.draft()))
+pub action open(choice: Choice) {
+  restart if running
+
+  @is_loading = true
+  draft = if choice is :chapter(_) {
+    choice.draft()
+  } else {
+    await worker.run(() => choice.draft()) else choice.draft()
+  }
+
+  (@chosen, @puzzle, @is_loading) = (choice, accepted(draft), false)
   load_marks()
+  hand.reset()
   saves.note_opened(choice)
 }
 

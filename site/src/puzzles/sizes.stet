@@ -3,8 +3,8 @@ import ./generate { Recipe }
 
 pub table MillSize | label: Str {
   small            | "Workshop"
-  medium           | "Mill floor"
-  large            | "Whole mill"
+  medium           | "Mill Floor"
+  large            | "Whole Mill"
 }
 
 pub fn MillSize.recipe(self) -> Recipe {

@@ -1,6 +1,7 @@
 // The slip under the roster, which says how things stand.
 import icons { Icon }
 import ../play/desk
+import ../play/shelf
 import ../rules/advice { Advice }
 import ../rules/troubles { Trouble }
 import ../rules/week { shift_count }
@@ -44,6 +45,11 @@ view Finished() {
 
   <Icon name={icons.badge_check} class="sign"/>
   <p class="words verdict"><b>"The roster is back on the wall. "</b> "You mended it {help}."</p>
+  <div class="buttons">
+    <button class="primary" on.click={shelf.go_on_from(desk.chosen)}>
+      "Next roster" <Icon name={icons.arrow_right}/>
+    </button>
+  </div>
 }
 
 view Hint(advice: Advice) {

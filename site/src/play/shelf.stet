@@ -1,0 +1,30 @@
+// Going from one roster to another, which is always done by changing the address.
+import router
+import time
+import ../puzzles/chapters { chapters }
+import ../puzzles/sizes { MillSize }
+import ./choice { Choice }
+
+// Seeds are kept short enough to read out.
+const seed_count = 1_000_000
+
+pub fn address(choice: Choice) -> Href { "?roster={choice.code()}" }
+
+// The day changes at the player's own midnight.
+pub fn go_to_daily() {
+  today = time.date(Clock.now() + 1m * Window.utc_offset_minutes())
+  router.push(address(:daily(today)))
+}
+
+pub fn go_to_fresh(size: MillSize) {
+  router.push(address(:fresh(size, u32(Random.below(seed_count)))))
+}
+
+pub fn go_on_from(choice: Choice) {
+  match choice {
+    :chapter(index) if index + 1 < chapters.size => router.push(address(:chapter(index + 1)))
+    :chapter(_) => go_to_fresh(:large)
+    :daily(_) => go_to_fresh(:medium)
+    :fresh(size, _) => go_to_fresh(size)
+  }
+}

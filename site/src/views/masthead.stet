@@ -1,0 +1,45 @@
+// The page's name, and the ways to another roster.
+import icons { Icon }
+import widgets/menus
+import ../play/choice { Choice }
+import ../play/desk
+import ../play/saves
+import ../play/shelf
+import ../puzzles/chapters { chapters }
+import ../puzzles/sizes { MillSize }
+
+pub view Masthead() {
+  <header>
+    <h1>"The Mill That Never Stops"</h1>
+    <nav aria-label="Rosters">
+      for index in 0..chapters.size { <ChapterLink index={index}/> }
+    </nav>
+    <menus.Menu class="on-wall" popup_class="roster-menu">
+      view label() { "More rosters" <Icon name={icons.chevron_down}/> }
+      <menus.MenuItem on.click={shelf.go_to_daily()}>"Today’s roster"</menus.MenuItem>
+      for size in MillSize.all {
+        recipe = size.recipe()
+        <menus.MenuItem on.click={shelf.go_to_fresh(size)}>
+          "{size.label}"
+          <small>" {recipe.machines.size} machines, {recipe.breaks.size} workers"</small>
+        </menus.MenuItem>
+      }
+    </menus.Menu>
+  </header>
+}
+
+view ChapterLink(index: Size) {
+  choice = Choice.chapter(index)
+  was_mended = saves.progress(choice).was_mended
+  title = chapters[index].title
+
+  <a
+    href={shelf.address(choice)}
+    class.mended={was_mended}
+    aria-current={if desk.chosen == choice { "page" }}
+    aria-label="{index + 1}. {title}{if was_mended { ", mended" } else { "" }}"
+    data-tip={title}
+  >
+    "{index + 1}"
+  </a>
+}
