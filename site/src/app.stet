@@ -11,6 +11,7 @@ import ./views/board { Board }
 import ./views/masthead { Masthead }
 import ./views/note { Note }
 import ./views/remarks { Remarks }
+import ./views/scene { Scene }
 import ./views/toolbar { Toolbar }
 
 const config = site.Config { base: "./" }
@@ -64,6 +65,7 @@ view Desk() {
       <Note/>
     </section>
     <aside>
+      <Scene/>
       if not desk.puzzle.mill.remarks.is_empty() { <Remarks/> }
     </aside>
   </main>

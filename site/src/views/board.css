@@ -77,6 +77,7 @@
 
 .cell.night { background-color: #eee9e0; border-right-color: var(--strong-rule) }
 .cell.inked { background-color: #ebdfc3 }
+.cell.now { background-color: #f9dc8c }
 .cell.off { background-image: var(--hatching) }
 
 .cell.blamed button { background: #e5483b40; box-shadow: inset 0 0 0 2.5px var(--alarm) }

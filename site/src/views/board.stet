@@ -2,6 +2,7 @@
 import icons { Icon }
 import ../play/desk
 import ../play/hand
+import ../play/running
 import ../rules/cards
 import ../rules/mill { Worker }
 import ../rules/roster
@@ -136,6 +137,7 @@ view Cell(square: Square) {
     class.inked={@is_ink}
     class.advised={@advised is not none}
     class.dotted={@dotted_squares.has(square)}
+    class.now={running.shifts_begun > 0 and running.now == square.shift}
     class.blamed={@is_blamed}
   >
     <button
