@@ -23,9 +23,7 @@ test "a hint shows its reasons and its square, and only stamps it when asked to"
   tab.click("Hint")
   expect tab.texts(css(".hint-text"))
     == ["On Wednesday’s day shift, only Bram could cover the loom."]
-  expect tab.texts(css(".absences")) == [
-    "Ada works Tuesday night and needs a break. Cleo works Tuesday’s day shift and needs a break.",
-  ]
+  expect tab.texts(css(".absences")) == ["On a break: Ada and Cleo."]
   expect tab.name_of(css(".advised button")) == "Bram, Wednesday day: blank"
   tab.click("Stamp it in")
   expect row(tab, 1) == "-L--Lx...xL-L-" and tab.count(css(".advised")) == 0

@@ -16,7 +16,7 @@ test "each obstacle is told apart" {
   expect obstacle(mill, sheet, ada, 0, :loom) == :resting
   expect obstacle(mill, sheet, bram, 2, :spinner) == :busy(:loom)
   expect obstacle(mill, sheet, cleo, 2, :loom) == :taken
-  expect obstacle(mill, sheet, edie, 2, :spinner) == :on_break(13)
+  expect obstacle(mill, sheet, edie, 2, :spinner) == :on_break
   expect obstacle(mill, sheet, edie, 3, :spinner) is none
   expect obstacle(mill, sheet, finn, 0, :spinner) == :no_shifts_left
   expect obstacle(mill, sheet, finn, 8, :spinner) is none

@@ -14,7 +14,7 @@ pub type Obstacle =
   | untrained
   | resting
   | busy(Machine)
-  | on_break(worked: Shift)
+  | on_break
   | no_shifts_left
   | taken
   | remark(index: Size)
@@ -45,9 +45,7 @@ pub fn shift_obstacle(mill: Mill, sheet: Sheet, worker: Worker, shift: Shift) ->
     :runs(other) => :busy(other)
     :duty => none
     :blank => {
-      if roster.clash(sheet, worker, shift, card.min_break) is some(worked) {
-        return :on_break(worked)
-      }
+      if roster.clash(sheet, worker, shift, card.min_break) is not none { return :on_break }
 
       if sheet.shifts_worked(worker) >= card.shifts { :no_shifts_left } else { none }
     }

@@ -110,9 +110,9 @@
   button:hover .preview { display: block }
 }
 
-/* The rows that can't take the stamp in hand fall back a little. */
-.untrained .face, .untrained .name { opacity: .45 }
-.untrained ~ .cell:not(.inked, .echo) { background-color: #e6dcc6 }
+/* The workers who can't take the stamp in hand fall back a little. */
+.untrained .face { opacity: .4; filter: grayscale(1) }
+.untrained .name { color: var(--faded-ink); font-weight: 400 }
 
 .echo { --tile: min(1.3rem, 2.4cqi); opacity: .5 }
 .cell.echo { background-color: transparent }

@@ -108,7 +108,7 @@ fn is_ruled_out(square: Square) -> Bool {
   not desk.is_finished
     and square.worker < mill.cards.size
     and cards.shift_obstacle(mill, desk.sheet, square.worker, square.shift)
-      is some(:on_break(_) | :no_shifts_left)
+      is some(:on_break | :no_shifts_left)
 }
 
 fn square_label(square: Square, mark: Mark, is_off: Bool) -> Text {

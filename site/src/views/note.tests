@@ -29,9 +29,7 @@ test "a shortage names the machines and the fewer workers who are left, and draw
   for worker in [1, 3, 4] { tab.right_click(square(worker, 8)) }
   expect tab.texts(css(".warning-text")).first()
     == "Shortage on Friday’s day shift: the loom and the spinner need 2 workers, but only Ada is available."
-  expect tab.texts(css(".absences")) == [
-    "Bram is resting. Cleo works Thursday night and needs a break. Dov is resting. Edie is resting.",
-  ]
+  expect tab.texts(css(".absences")) == ["Resting: Bram, Dov and Edie. On a break: Cleo."]
   expect tab.count(css(".cover .plate")) == 2 and tab.count(css(".cover .missing")) == 1
   expect tab.texts(css(".cover .who")) == ["Ada"]
     and tab.count(css(`.cover line[data-worker="0"]`)) == 2

@@ -48,28 +48,32 @@ fn describe_shortage(shortage: Shortage) -> Text {
 
 pub fn shift_count(count: Int) -> Text { count.with_noun("shift", "shifts") }
 
-// Says why each person who's trained on one of these machines can't take any of them.
+// Accounts for everyone who's trained on one of these machines, but can't take any of them.
 pub fn absences(mill: Mill, sheet: Sheet, shift: Shift, machines: [Machine]) -> List<Text> {
-  mill.workers().filter_map(worker => absence(mill, sheet, worker, shift, machines))
-}
+  var absent = Map<Text, List<Worker>>()
+  for worker in mill.workers() {
+    if machines.any(machine => availability.is_available(mill, sheet, worker, shift, machine)) {
+      continue
+    }
 
-fn absence(mill: Mill, sheet: Sheet, worker: Worker, shift: Shift, machines: [Machine]) -> Text? {
-  var excuses = List<Text>()
-  for machine in machines {
-    obstacle = try availability.obstacle(mill, sheet, worker, shift, machine)
-    if excuse(mill, obstacle) is some(text) and not excuses.has(text) { excuses.push(text) }
+    for machine in machines {
+      text = excuse(availability.obstacle(mill, sheet, worker, shift, machine) else continue)
+        else continue
+      edit workers = absent.get_or_insert(text, [])
+      if not workers.has(worker) { workers.push(worker) }
+    }
   }
 
-  if excuses.is_empty() { none } else { "{person(worker)} {names.listed(excuses)}." }
+  absent.map((text, workers) => "{text}: {crew(workers)}.")
 }
 
-fn excuse(mill: Mill, obstacle: Obstacle) -> Text? {
+fn excuse(obstacle: Obstacle) -> Text? {
   match obstacle {
     :untrained | :taken => none
-    :resting => "is resting"
-    :busy(machine) => "is on the {machine.label}"
-    :on_break(worked) => "works {shift_phrase(worked)} and needs a break"
-    :no_shifts_left => "has no shifts left"
-    :remark(index) => "is ruled out by remark {index + 1}"
+    :resting => "Resting"
+    :busy(machine) => "On the {machine.label}"
+    :on_break => "On a break"
+    :no_shifts_left => "No shifts left"
+    :remark(index) => "Ruled out by remark {index + 1}"
   }
 }

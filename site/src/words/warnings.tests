@@ -39,10 +39,7 @@ test "absences account for everyone who's trained but not available" {
     ".. .. S. .. S. .. ..",
   ])
 
-  expect absences(mill, sheet, 0, [:loom]) == [
-    "Ada works Sunday night and needs a break.",
-    "Bram is ruled out by remark 1.",
-    "Cleo is on the spinner.",
-  ]
-  expect absences(mill, sheet, 0, [:spinner]) == ["Dov is resting.", "Edie has no shifts left."]
+  expect absences(mill, sheet, 0, [:loom])
+    == ["On a break: Ada.", "Ruled out by remark 1: Bram.", "On the spinner: Cleo."]
+  expect absences(mill, sheet, 0, [:spinner]) == ["Resting: Dov.", "No shifts left: Edie."]
 }
