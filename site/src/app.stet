@@ -8,6 +8,7 @@ import ./play/desk
 import ./play/saves
 import ./play/shelf
 import ./views/board { Board }
+import ./views/help { RulesNotice }
 import ./views/masthead { Masthead }
 import ./views/note { Note }
 import ./views/remarks { Remarks }
@@ -66,7 +67,7 @@ view Desk() {
     </section>
     <aside>
       <Scene/>
-      if not desk.puzzle.mill.remarks.is_empty() { <Remarks/> }
+      if desk.puzzle.mill.remarks.is_empty() { <RulesNotice/> } else { <Remarks/> }
     </aside>
   </main>
 }

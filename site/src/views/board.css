@@ -111,7 +111,7 @@
 }
 
 /* The workers who can't take the stamp in hand fall back a little. */
-.untrained .face { opacity: .4; filter: grayscale(1) }
+.untrained .face { opacity: .5 }
 .untrained .name { color: var(--faded-ink); font-weight: 400 }
 
 .echo { --tile: min(1.3rem, 2.4cqi); opacity: .5 }

@@ -5,7 +5,7 @@ with test_tabs
 
 test "the first roster shows its ink, and hatches the breaks that run into the stain" {
   tab = open_tab("/")
-  expect tab.texts(css("h2")) == ["A Ring of Tea"]
+  expect tab.texts(css(".roster h2")) == ["A Ring of Tea"]
   expect row(tab, 0) == "L--Lxx...x-L--"
   expect row(tab, 1) == "-L--.....xL-L-"
   expect row(tab, 2) == "--L-x.....---L"

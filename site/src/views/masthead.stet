@@ -7,6 +7,7 @@ import ../play/saves
 import ../play/shelf
 import ../puzzles/chapters { chapters }
 import ../puzzles/sizes { MillSize }
+import ./help { HelpButton }
 
 pub view Masthead() {
   <header>
@@ -14,7 +15,7 @@ pub view Masthead() {
     <nav aria-label="Rosters">
       for index in 0..chapters.size { <ChapterLink index={index}/> }
     </nav>
-    <menus.Menu class="on-wall" popup_class="roster-menu">
+    <menus.Menu class="on-wall">
       view label() { "More rosters" <Icon name={icons.chevron_down}/> }
       <menus.MenuItem on.click={shelf.go_to_daily()}>"Today’s roster"</menus.MenuItem>
       for size in MillSize.all {
@@ -25,6 +26,7 @@ pub view Masthead() {
         </menus.MenuItem>
       }
     </menus.Menu>
+    <HelpButton class="on-wall icon"/>
   </header>
 }
 

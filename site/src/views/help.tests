@@ -1,0 +1,21 @@
+import test_tabs { css, open_tab }
+
+with test_tabs
+
+test "the rules hang on the wall until remarks take their place, and are always in the help" {
+  tab = open_tab("/?roster=1")
+  rules = tab.texts(css(".notice .rules li"))
+  tab.visit("/?roster=4")
+  expect rules.size == 5 and tab.count(css(".rules")) == 0
+  tab.click("How to play")
+  expect tab.texts(css("dialog .rules li")) == rules
+  tab.click("Back to work")
+  expect tab.count(css("dialog")) == 0
+}
+
+test "the game's keys do nothing behind the help" {
+  tab = open_tab("/")
+  tab.click("How to play")
+  for key in ["h", "h", "escape"] { tab.press(key) }
+  expect tab.count(css("dialog")) == 0 and tab.is_disabled("Undo")
+}
