@@ -1,4 +1,5 @@
-import test_tabs { css, open_tab }
+import test_tabs { css, open_tab, wait }
+import ./reading { square }
 
 with test_tabs
 
@@ -13,4 +14,40 @@ test "an address that names no roster says so, and opens the last one" {
   tab.visit("/?roster=99")
   expect tab.texts(css("h2")).first() == "The New Spinner" and tab.address() == "/?roster=3"
   expect tab.has_text(css(".toasts"), "There’s no roster at that address.")
+}
+
+test "the largest roster fits each width of screen, with squares big enough to press" {
+  set_time_limit(120s)
+  tab = open_tab("/?roster=8")
+  for width in [360, 390, 750, 1024, 1120, 1440] {
+    tab.resize(width, 800)
+    box = tab.bounding_box(square(10, 13))
+    expect not tab.overflows_horizontally(css("html"))
+    expect box.width >= 22.0 and box.height >= 22.0
+  }
+}
+
+test "on a phone the week runs downward, and a hint's square is brought clear of its slip" {
+  set_time_limit(120s)
+  tab = open_tab("/?roster=2")
+  tab.resize(390, 700)
+  expect tab.bounding_box(square(0, 1)).y > tab.bounding_box(square(0, 0)).y
+  tab.focus(square(0, 0))
+  for key in ["up", "right"] { tab.press(key) }
+  expect tab.is_focused(square(1, 13))
+  tab.click("Hint")
+  wait(1s)
+  advised = tab.bounding_box(css(".advised"))
+  expect advised.y > 0.0 and not advised.overlaps(tab.bounding_box(css(".note")))
+}
+
+test "on a phone the next roster starts at its top" {
+  set_time_limit(120s)
+  tab = open_tab("/")
+  tab.resize(390, 600)
+  for _ in 0..10 { tab.press("h") }
+  expect tab.bounding_box(css(".story")).y < 0.0
+  tab.click("Next roster")
+  wait(1s)
+  expect tab.bounding_box(css(".story")).y > 0.0
 }

@@ -105,7 +105,9 @@ pub fn do_again() {
 
 pub fn ask_for_hint() {
   if @is_finished or @hint is not none { return }
-  @hint = advise(@puzzle, @sheet)
+  found = advise(@puzzle, @sheet) else panic("no hint was found for an unfinished roster")
+  hand.look_at(found.moves()[0].square)
+  @hint = found
   saves.note_hint(@chosen)
 }
 

@@ -1,10 +1,13 @@
 // The stamp that the player is holding, and the square that they're at.
-import widgets/list_keys
+import widgets/list_keys { Axis }
 import widgets/toasts
 import ../rules/mill { Worker }
 import ../rules/sheet { Mark, Square }
 import ../rules/week { Shift, shift_count }
 import ./desk
+
+// On a screen like this, board.css turns the roster on its side.
+const phone = "(max-width: 46rem)"
 
 // A blank stamp is the eraser.
 pub var stamp = Mark.runs(:loom)
@@ -21,6 +24,12 @@ pub fn reset() {
 pub fn pick_up(mark: Mark) { @stamp = mark }
 
 pub fn point_at(square: Square) { @cursor = square }
+
+// Brings a square into view without taking the focus from wherever it is.
+pub fn look_at(square: Square) {
+  @cursor = square
+  Window.scroll_into_view(id_of(square))
+}
 
 pub fn stamp_on(square: Square) { toggle(square, @stamp) }
 
@@ -39,10 +48,17 @@ pub fn toggle(square: Square, mark: Mark) {
 pub fn steer(event: KeyEvent) {
   if event.ctrl or event.meta or event.alt { return }
   crew = desk.puzzle.mill.cards.size
-  if list_keys.move_for(event.key, :row) is some(move) {
+  is_turned = Window.matches_media(phone)
+  (along_week, along_crew) = if is_turned {
+    (Axis.column, Axis.row)
+  } else {
+    (Axis.row, Axis.column)
+  }
+
+  if list_keys.move_for(event.key, along_week) is some(move) {
     shift = list_keys.item_after(move, @cursor.shift, shift_count, :wrap, _ => true) else return
     @cursor.shift = Shift(shift)
-  } else if list_keys.move_for(event.key, :column) is some(move) {
+  } else if list_keys.move_for(event.key, along_crew) is some(move) {
     worker = list_keys.item_after(move, @cursor.worker, crew, :stop, _ => true) else return
     @cursor.worker = Worker(worker)
   } else if event.key is "Backspace" | "Delete" {

@@ -94,6 +94,7 @@
   border-radius: 0;
   background: none;
   opacity: 1;
+  scroll-margin: 10rem 0 14rem;
   touch-action: manipulation;
 }
 
@@ -130,3 +131,43 @@
 .lamps span { display: grid; padding: 2px; border-radius: 4px; color: var(--machine); box-shadow: inset 0 0 0 1px var(--rule) }
 .lamps span.lit { color: #fffaf0; background: var(--machine); box-shadow: none }
 .lamps :global(svg) { width: .75rem; height: .75rem }
+
+.key { display: none }
+
+/* On a phone the roster is turned on its side, so that the week runs down the screen. */
+@media (max-width: 46rem) {
+  .board {
+    --row: 2.25rem;
+    --tile: min(1.9rem, (100cqi - 4.9rem) / var(--crew) - .2rem);
+    grid-auto-flow: column;
+    grid-template: auto 1.5rem repeat(14, var(--row)) 1.5rem / 2.7rem repeat(var(--crew), minmax(0, 1fr)) 2.2rem;
+  }
+
+  /* The cards stay in sight, just under the stamps. */
+  .worker, .corner { position: sticky; top: 3.4rem; z-index: 3; background: var(--paper) }
+
+  .corner > span { display: none }
+  [role].corner { align-self: stretch; align-content: end; padding-bottom: .25rem }
+  .key { display: grid; font-size: .68rem; letter-spacing: 0; line-height: .95rem; text-transform: none }
+
+  .heading { display: flex; align-items: center; justify-content: end; padding: 0 .2rem 0 0; border-bottom: 0; border-right: 2px solid var(--ink) }
+  .heading :global(svg) { width: .75rem; height: .75rem }
+  .day { inset: 0 auto -100% 0; align-content: center; font-size: .78rem }
+  .heading.echo .day { inset: 0 auto 0 0 }
+
+  .worker { display: flex; flex-direction: column; padding: .2rem 0 .25rem; border-right: 1px solid var(--rule); font-size: .72rem; line-height: .95rem }
+  .face { width: min(2rem, 90%); height: auto }
+  .name { font-size: min(.9rem, 30cqi / var(--crew)); line-height: 1.4 }
+  .skills { flex: 1; flex-wrap: wrap; align-content: start; justify-content: center; gap: 1px }
+  .skills :global(svg) { width: min(1rem, 32cqi / var(--crew)); height: auto }
+  .unit { display: none }
+
+  .cell { height: auto }
+  .cell.night { border-color: var(--rule); border-bottom-color: var(--strong-rule) }
+  .echo { --tile: 1.1rem }
+  .worker + .echo { border-right: 1px solid var(--rule); border-bottom: 2px dashed var(--ink) }
+  .cell.echo:last-child { border: 0; border-top: 2px dashed var(--ink); border-right: 1px solid var(--rule) }
+
+  .lamps { align-content: center; gap: 1px; padding: 0 0 0 2px }
+  .lamps :global(svg) { width: .7rem; height: .7rem }
+}

@@ -33,7 +33,10 @@ pub view Board() {
     style.--crew={desk.puzzle.mill.cards.size}
   >
     <div role="row">
-      <div role="columnheader" class="corner"><span>"Cards"</span></div>
+      <div role="columnheader" class="corner">
+        <span>"Cards"</span>
+        <div class="key"><span>"shifts"</span> <span>"break"</span></div>
+      </div>
       <div class="heading echo" aria-hidden="true"><ShiftName shift={last_shift}/></div>
       for shift in shifts { <ShiftHeading shift={shift}/> }
       <div class="heading echo" aria-hidden="true"><ShiftName shift={0}/></div>

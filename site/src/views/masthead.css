@@ -24,3 +24,10 @@ a:focus-visible, .on-wall:focus-visible { outline: 3px solid var(--brass); outli
 .on-wall { border-color: #f3e8cf55; color: var(--chalk); background: #ffffff0d }
 .on-wall:hover { background: #ffffff22 }
 small { margin-left: auto; padding-left: 1rem; color: var(--faded-ink) }
+
+@media (max-width: 52rem) {
+  header { gap: .55rem .35rem; padding: .6rem .3rem .9rem }
+  h1 { font-size: clamp(1rem, 4.4vw, 1.5rem) }
+  nav { flex: 0 0 100%; justify-content: space-between; order: 1; margin: 0 }
+  .on-wall:not(.icon) { padding-inline: .5rem; font-size: .8rem }
+}

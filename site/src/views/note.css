@@ -29,3 +29,10 @@ p, ul, li { margin: 0; padding: 0; list-style: none }
 ul { display: grid; gap: .2rem }
 .warning-text { color: #8f1a14; font-weight: 700 }
 .more { color: var(--faded-ink) }
+
+@media (max-width: 46rem) {
+  .note { flex-wrap: wrap; gap: .3rem .6rem; padding: .5rem .6rem; font-size: .92rem }
+  .note[data-tone=calm] { position: static }
+  .words, .progress, ul { flex: 1 1 9rem }
+  .buttons { flex: 0 0 100%; justify-content: end }
+}

@@ -18,3 +18,16 @@
 .stamp:hover { background: #fffaf080 }
 .stamp[aria-pressed=true] { background: #fffaf0; box-shadow: 0 0 0 2px var(--ink), 0 2px 4px #0004 }
 .eraser { width: var(--tile); height: var(--tile); padding: .2rem }
+
+@container (max-width: 49rem) {
+  .stamp { flex-direction: column; gap: .1rem; min-width: 3.6rem; padding: .3rem 0 .2rem; font-size: .7rem }
+}
+
+@media (max-width: 46rem) {
+  .toolbar { display: contents }
+  .tools { justify-content: end }
+
+  /* The stamps stay in reach while the week scrolls by. */
+  .stamps { position: sticky; top: 0; z-index: 4; margin: 0; box-shadow: 0 2px 5px #3a2a1033 }
+  .stamp { flex: 1; min-width: 0 }
+}
