@@ -15,9 +15,9 @@
   font: 1.02rem/1.3 var(--font-heading);
 }
 
-[data-tone=alarm] { --tone: var(--alarm); background: #fff3ee }
-[data-tone=advice] { --tone: #b07d08; background: #fff7d9 }
-[data-tone=done] { --tone: var(--good); background: #f0f7e6 }
+.note:has(.warning-text) { --tone: var(--alarm); background: #fff3ee }
+.note:has(.hint-text) { --tone: #b07d08; background: #fff7d9 }
+.note:has(.verdict) { --tone: var(--good); background: #f0f7e6 }
 .note:focus { outline: none }
 
 .words { flex: 1 }
@@ -32,7 +32,7 @@ ul { display: grid; gap: .2rem }
 
 @media (max-width: 46rem) {
   .note { flex-wrap: wrap; gap: .3rem .6rem; padding: .5rem .6rem; font-size: .92rem }
-  .note[data-tone=calm] { position: static }
+  .note:has(.progress) { position: static }
   .words, .progress, ul { flex: 1 1 9rem }
   .buttons { flex: 0 0 100%; justify-content: end }
 }

@@ -13,17 +13,7 @@ import ./cover { Absences, Cover }
 const most_warnings = 3
 
 pub view Note() {
-  tone = if desk.is_finished {
-    "done"
-  } else if desk.hint is not none {
-    "advice"
-  } else if desk.warnings.is_empty() {
-    "calm"
-  } else {
-    "alarm"
-  }
-
-  <div class="note" role="status" tabindex="-1" data-tone={tone}>
+  <div class="note" role="status" tabindex="-1">
     if desk.is_finished {
       <Finished/>
     } else if desk.hint is some(advice) {
@@ -53,21 +43,18 @@ view Finished() {
 }
 
 view Hint(advice: Advice) {
-  group = if advice is :step(hint) and hint.reason is :group(shift, machines) {
-    some((shift, machines))
-  } else {
-    none
-  }
+  text = explanations.explain(desk.puzzle.mill, desk.sheet, advice)
 
-  if group is some((shift, machines)) {
+  if advice is :step(hint) and hint.reason is :group(shift, machines) {
     <Cover shift={shift} machines={machines}/>
+    <div class="words">
+      <p class="hint-text">{text}</p>
+      <Absences shift={shift} machines={machines}/>
+    </div>
   } else {
     <Icon name={icons.lightbulb} class="sign"/>
+    <p class="words hint-text">{text}</p>
   }
-  <div class="words">
-    <p class="hint-text">{explanations.explain(desk.puzzle.mill, desk.sheet, advice)}</p>
-    if group is some((shift, machines)) { <Absences shift={shift} machines={machines}/> }
-  </div>
   <div class="buttons">
     <button on.click={desk.follow_hint()}>
       if advice is :rub_out(_) { "Rub out" } else { "Stamp it in" }
