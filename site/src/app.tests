@@ -51,3 +51,9 @@ test "on a phone the next roster starts at its top" {
   wait(1s)
   expect tab.bounding_box(css(".story")).y > 0.0
 }
+
+test "no run of clicks, keys and reloads breaks the page" {
+  set_time_limit(240s)
+  tab = open_tab("/?roster={each(1, 4, 7)}")
+  tab.run_random_steps(50)
+}

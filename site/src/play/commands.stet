@@ -38,8 +38,14 @@ pub fn press(event: KeyEvent) {
   if desk.is_loading { return }
   match @listener.press(event, @all) else return {
     :pick_up(mark) => hand.pick_up(mark)
-    :hint => if desk.hint is none { desk.ask_for_hint() } else { desk.follow_hint() }
+    :hint => next_hint_step(event)
     :undo => desk.take_back()
     :redo => desk.do_again()
   }
+}
+
+// A key that's held down doesn't count, or it would give the whole roster away in a moment.
+fn next_hint_step(event: KeyEvent) {
+  if event.repeat { return }
+  if desk.hint is none { desk.ask_for_hint() } else { desk.follow_hint() }
 }

@@ -89,3 +89,11 @@ test "hints lead through a large roster, by way of a group of two machines" {
   expect groups.size == 2 and groups.all(text => text.contains("so both are needed"))
   expect row(tab, 7) == "----S---L-L-L-"
 }
+
+test "holding the hint key down shows one hint, and stamps nothing" {
+  tab = open_tab("/")
+  tab.key_down("h")
+  for _ in 0..5 { tab.key_repeat("h") }
+  tab.key_up("h")
+  expect tab.count(css(".hint-text")) == 1 and tab.is_disabled("Undo")
+}
