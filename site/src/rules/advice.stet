@@ -1,4 +1,5 @@
 // What to tell a player who asks for help.
+import ./cards { completes }
 import ./hints { Hint }
 import ./mill { Worker }
 import ./puzzle { Puzzle }
@@ -16,6 +17,17 @@ pub fn advise(puzzle: Puzzle, sheet: Sheet) -> Advice? {
 }
 
 fn mistakes(puzzle: Puzzle, sheet: Sheet, worker: Worker) -> List<Square> {
+  require worker < puzzle.mill.cards.size
+
+  // No mark is called wrong if any solution has it.
+  claim every square in result {
+    every full: Sheet {
+      if completes(puzzle.mill, puzzle.ink, full) {
+        not sheet.holds(square).allows(full.holds(square))
+      }
+    }
+  }
+
   shifts
     .map(shift => Square { worker, shift })
     .filter(square => not sheet.holds(square).allows(puzzle.solution.holds(square)))
