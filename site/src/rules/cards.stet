@@ -79,9 +79,6 @@ pub proof fn nobody_is_wrongly_ruled_out(
   require completes(mill, sheet, full), worker < mill.cards.size, full.runs(worker, shift, machine)
   claim allow(mill, sheet, worker, shift, machine)
 
-  prove keeps_card(mill, full, mill.workers()[worker])
-  prove sheet.at(worker, shift).allows(full.at(worker, shift))
-
   min_break = mill.cards[worker].min_break
   if roster.clash(sheet, worker, shift, min_break) is some(worked) {
     roster.break_keeps_apart(full, worker, min_break, shift, worked)
@@ -93,7 +90,7 @@ pub proof fn nobody_is_wrongly_ruled_out(
   }
 }
 
-pub proof fn has_a_shift_left(sheet: Sheet, full: Sheet, worker: Worker, shift: Shift) {
+proof fn has_a_shift_left(sheet: Sheet, full: Sheet, worker: Worker, shift: Shift) {
   require every other: Shift {
     if sheet.works(worker, other) { full.works(worker, other) }
   }
@@ -128,6 +125,8 @@ pub proof fn only_one_runs_it(
     workers = mill.workers()
     prove workers[one] == one and workers[other] == other
     prove workers.count(worker => worker == one) > 0
+
+    // Counting `other` as well as `one` would come to more than the one worker that's allowed.
     counting.fewer(
       workers,
       worker => worker == one,

@@ -18,6 +18,7 @@ pub proof fn fewer<T: Exact>(items: [T], narrow: fn(T) -> Bool, wide: fn(T) -> B
   require 0 <= at < items.size, wide(items[at]), not narrow(items[at])
   claim items.count(narrow) < items.count(wide)
 
+  // Once the item at `at` is taken off the end, the rest only have to keep up.
   last = items.size - 1
   if at == last {
     no_more(items[..last], narrow, wide)

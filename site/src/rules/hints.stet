@@ -121,15 +121,7 @@ pub fn Hint.apply(self, edit sheet: Sheet) {
     if (old sheet).allows(full) and @moves.all(move => agrees(full, move)) { sheet.allows(full) }
   }
 
-  for move in @moves {
-    invariant every full: Sheet {
-      if (old sheet).allows(full) and @moves.all(other => agrees(full, other)) {
-        sheet.allows(full)
-      }
-    }
-
-    sheet.put(move.square, move.mark)
-  }
+  for move in @moves { sheet.put(move.square, move.mark) }
 }
 
 // Follows hints until there are no more, and returns the sheet that they lead to.
@@ -140,13 +132,7 @@ pub fn follow(mill: Mill, start: Sheet) -> Sheet {
   }
 
   var sheet = start
-  while next(mill, sheet) is some(hint) {
-    invariant every full: Sheet {
-      if completes(mill, start, full) { completes(mill, sheet, full) }
-    }
-
-    hint.apply(edit sheet)
-  }
+  while next(mill, sheet) is some(hint) { hint.apply(edit sheet) }
 
   sheet
 }

@@ -55,10 +55,6 @@ pub fn Puzzle.with_marks(self, marks: Sheet) -> Sheet {
 
   var sheet = Sheet {}
   for worker in 0..max_workers {
-    invariant every done in 0..worker {
-      every shift: Shift { sheet.at(done, shift) == top_mark(@ink, marks, done, shift) }
-    }
-
     var row = [Mark.blank; shift_count]
     for shift in 0..shift_count { row[shift] = top_mark(@ink, marks, worker, shift) }
     sheet.rows[worker] = row
@@ -75,12 +71,4 @@ fn top_mark(ink: Sheet, marks: Sheet, worker: Worker, shift: Shift) -> Mark {
 proof fn nothing_can_be_added(mill: Mill, finished: Sheet, full: Sheet) {
   require roster.keeps_rules(mill, finished), completes(mill, finished, full)
   claim is_same_roster(mill, full, finished)
-
-  prove every worker in mill.workers() {
-    every shift: Shift {
-      if full.works(worker, shift) { finished.works(worker, shift) }
-    }
-  } by {
-    if not finished.works(worker, shift) { cards.has_a_shift_left(finished, full, worker, shift) }
-  }
 }

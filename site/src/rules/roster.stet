@@ -169,8 +169,6 @@ pub proof fn nobody_is_ever_called_back_early(
   require sheet.works(worker, first % shift_count), sheet.works(worker, second % shift_count)
   claim second - first - 1 >= mill.cards[worker].min_break
 
-  prove keeps_card(mill, sheet, mill.workers()[worker])
-
   break_keeps_apart(
     sheet,
     worker,

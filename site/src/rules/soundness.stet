@@ -43,15 +43,12 @@ proof fn running_one_of(
 
   if full.at(worker, shift) is :runs(machine) {
     availability.nobody_is_wrongly_ruled_out(mill, sheet, full, worker, shift, machine)
-    prove among.filter(other => is_available(mill, sheet, worker, shift, other)).has(machine)
   }
 }
 
 proof fn working(mill: Mill, sheet: Sheet, full: Sheet, worker: Worker, shift: Shift) {
   require completes(mill, sheet, full), worker < mill.cards.size, full.works(worker, shift)
   claim agrees(full, put_to_work(mill, sheet, worker, shift, mill.machines))
-
-  prove keeps_card(mill, full, mill.workers()[worker])
 
   running_one_of(mill, sheet, full, worker, shift, mill.machines)
 }
@@ -134,6 +131,8 @@ proof fn handover_is_sound(mill: Mill, sheet: Sheet, full: Sheet, remark: Remark
     }
 
     prove hands_over(full, remark, shift, machine)
+
+    // So both of its people are on the machine that it names.
     running_one_of(mill, sheet, full, remark.giver, shift, [machine])
     running_one_of(mill, sheet, full, remark.taker, week.after(shift), [machine])
   } else {

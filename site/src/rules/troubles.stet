@@ -49,8 +49,6 @@ fn slips(mill: Mill, sheet: Sheet, worker: Worker) -> List<Trouble> {
   card = mill.cards[worker]
   var found = List<Trouble>()
   for shift in shifts {
-    invariant if is_tidy(mill, sheet, worker) { found.is_empty() }
-
     if sheet.at(worker, shift) is :runs(machine) and not card.skills.has(machine) {
       found.push(:untrained(Square { worker, shift }, machine))
     }
