@@ -38,7 +38,7 @@ svg * { transition: fill 1.4s, stop-color 1.4s, opacity 1.4s }
   .running .smoke { animation: drift 4s calc(var(--puff) * 1s) ease-out infinite }
 }
 
-@keyframes flow { to { stroke-dashoffset: -60 } }
+@keyframes flow { to { translate: 60px } }
 @keyframes drift { from { opacity: .8; scale: .6 } to { translate: -70px -20px; scale: 2.4 } }
 
 figcaption {

@@ -86,6 +86,6 @@ view Building() {
 view River() {
   <rect class="water" y="284" width="360" height="32"/>
   for row in 0..3 {
-    <path class="ripple" d="M{-60 + row * 17} {291 + row * 9}h480"/>
+    <path class="ripple" d="M{-120 + row * 17} {291 + row * 9}h540"/>
   }
 }
