@@ -58,3 +58,12 @@ test "the game goes on when the browser can't save" {
   for _ in 0..10 { tab.press("h") }
   expect tab.count(css(".verdict")) == 1
 }
+
+test "what's redone is saved too" {
+  tab = open_tab("/")
+  tab.click(square(1, 4))
+  tab.click("Undo")
+  tab.click("Redo")
+  tab.reload()
+  expect row(tab, 1) == "-L--Lx...xL-L-"
+}

@@ -65,3 +65,13 @@ test "the cursor and the stamp start over on a smaller roster" {
   expect tab.attribute(square(0, 0), "tabindex") == "0" and tab.is_disabled("Undo")
   expect tab.texts(css("[aria-pressed=true]")) == ["Loom"]
 }
+
+test "a fresh roster leads on to another of the same size" {
+  tab = open_tab("/?roster=small-1")
+  wait(1s)
+  while tab.count(css(".verdict")) == 0 { tab.press("h") }
+  tab.click("Next roster")
+  wait(1s)
+  expect tab.address().starts_with("/?roster=small-") and tab.address() != "/?roster=small-1"
+  expect tab.count(css(".worker")) == 6 and tab.is_disabled("Start again")
+}

@@ -26,3 +26,12 @@ test "a lamp is lit for each machine that has someone" {
   expect tab.count(css(".lamps .lit[data-machine=spinner]")) == 8
   expect tab.count(css(`.lamps[aria-label="Nobody yet on the loom and the spinner"]`)) == 2
 }
+
+test "each end of the week has the other end shown beside it" {
+  tab = open_tab("/")
+  expect tab.count(css(".echo .machine")) == 2
+
+  // Cleo has the loom on Sunday night, and Ada on Monday. The headings are the first row.
+  expect tab.count(css("[role=row]:nth-child(4) .worker + .echo .machine")) == 1
+  expect tab.count(css("[role=row]:nth-child(2) .echo:last-child .machine")) == 1
+}

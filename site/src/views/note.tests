@@ -39,3 +39,35 @@ test "a shortage names the machines and the fewer workers who are left, and draw
   expect tab.texts(css(".warning-text")).first()
     == "Shortage on Friday’s day shift: nobody is available for the loom."
 }
+
+test "a crowded machine is blamed on just the people who are on it" {
+  tab = open_tab("/?roster=3")
+  tab.click(square(4, 1))
+  expect tab.texts(css(".warning-text")).first()
+    == "The loom takes one worker, but has Cleo and Edie on Monday night."
+  expect tab.count(css(".blamed")) == 2 and tab.attribute(square(2, 1), "aria-invalid") == "true"
+}
+
+test "warnings past the third are counted" {
+  tab = open_tab("/")
+
+  // Three shifts have nobody, and Ada and Bram have no room for what they owe.
+  for shift in [6, 7, 8] {
+    for worker in 0..3 { tab.right_click(square(worker, shift)) }
+  }
+
+  expect tab.count(css(".warning-text")) == 3 and tab.texts(css(".more")) == ["And 2 more."]
+}
+
+test "a hint's drawing joins each machine to just those who could run it" {
+  set_time_limit(120s)
+  tab = open_tab("/?roster=8")
+  while tab.count(css(".cover .plate")) < 3 { tab.press("h") }
+
+  // Ada knows all three machines, Hal doesn't know the dye vat, and Jem knows nothing else.
+  expect tab.texts(css(".cover .who")) == ["Ada", "Hal", "Jem"]
+  lines = [0, 7, 9].map(worker => tab.count(css(".cover line[data-worker='{worker}']")))
+  expect lines == [3, 2, 1]
+    and tab.count(css(".cover line[data-worker='9'][data-machine=vat]")) == 1
+  expect tab.count(css(".advised .preview [data-machine=vat]")) == 1
+}

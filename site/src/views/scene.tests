@@ -48,3 +48,15 @@ test "the wheel keeps still for someone who has asked for less motion" {
   wait(5s)
   expect tab.count(css(".verdict")) == 1 and tab.count(css(".wheel.turning")) == 0
 }
+
+fn coordinate(tab: BrowserTab, shift: Int, axis: Str) -> F64 {
+  letter = css(".bucket:nth-child({shift + 1} of .bucket) text")
+  tab.attribute(letter, axis)?.to_float() else panic("the initial has no position")
+}
+
+test "the week goes clockwise from the top, so its two ends meet there" {
+  tab = open_tab("/")
+  (monday, sunday) = (coordinate(tab, 0, "x"), coordinate(tab, 13, "x"))
+  expect monday > 0.0 and (monday + sunday).abs() < 0.01 and coordinate(tab, 0, "y") < -80.0
+  expect coordinate(tab, 3, "x") > 80.0 and coordinate(tab, 3, "y").abs() < 0.01
+}

@@ -37,3 +37,8 @@ test "a workload's hint says what's owed, and which squares follow" {
   expect said(two_machine_mill(), ["-L -L -L -L -. .. --"], :needs_shifts(ada))
     .ends_with("Every way of fitting that in uses Friday night and Saturday night.")
 }
+
+test "a handover with one place left is named by the shift that it ends" {
+  expect handover_said(:sometime(:loom), [".- .- .- .- .- .- ..", ".- .- .- .- .- .- .-"])
+    == "There’s just one place left for Ada’s remark (1), at the end of Sunday night."
+}
