@@ -27,6 +27,7 @@ fn hand(row: Str, shifts: Workload, min_break: Break, skills: List<Machine>) -> 
 
 fn remark(giver: Worker, taker: Worker, says: Saying) -> Remark { Remark { giver, taker, says } }
 
+// A remark knows its people by their places in the crew, counted from 0.
 pub const chapters: List<Chapter> = [
   Chapter {
     title: "A Ring of Tea",

@@ -1,5 +1,4 @@
-// Makes up a crew and a roster for it. Nothing here is trusted, since `Puzzle.of` has the last
-// word.
+// Makes up a crew and a roster for it. None of this is trusted, since `Puzzle.of` checks it all.
 import random { Rng }
 import ../rules/mill { Break, Card, Machine, Mill, Worker }
 import ../rules/roster
@@ -8,8 +7,10 @@ import ../rules/week { Shift, shift_count }
 
 // A search that has gone wrong early seldom recovers, so it's quicker to start again.
 const steps_per_attempt = 400
-const extra_skills = [0, 1, 1, 1, 1, 2]
 const fewest_shifts = 2
+
+// Each worker draws one of these, as the number of machines that they know beyond their first.
+const extra_skills = [0, 1, 1, 1, 1, 2]
 
 // Returns a mill with a worker for each of the breaks, and a finished roster for it.
 pub fn hire(edit rng: Rng, machines: List<Machine>, breaks: [Break]) -> (Mill, Sheet) {
