@@ -67,3 +67,15 @@ test "what's redone is saved too" {
   tab.reload()
   expect row(tab, 1) == "-L--Lx...xL-L-"
 }
+
+test "marks that an earlier visit saved come back, each as the mark that it was" {
+  tab = open_tab("/?roster=1")
+  tab.store(
+    :local,
+    "mill",
+    `{"last_opened":"8","rosters":{"8":{"rows":["L.S.....V.B.*-"]},"2":{"was_mended":true}}}`,
+  )
+  tab.visit("/")
+  expect tab.address() == "/?roster=8" and tab.texts(css("nav .mended")) == ["2"]
+  expect row(tab, 0) == "LxSxxLxxVxBx*-"
+}

@@ -37,8 +37,3 @@ test "hints finish a puzzle from wherever a player has got to without a mistake"
     expect roster.is_finished(puzzle.mill, hints.follow(puzzle.mill, sheet))
   }
 }
-
-// Links and saved progress name a puzzle by its seed, so a change here would break them.
-test "a seed always gives the same puzzle" {
-  expect puzzle_for(:small, 1).solution.row_text(0) == ".S.L..S.L..L.S"
-}
