@@ -42,7 +42,7 @@ pub fn Puzzle.of(mill: Mill, ink: Sheet) -> Puzzle? {
 pub fn Puzzle.with_marks(self, marks: Sheet) -> Sheet {
   claim every worker: Worker {
     every shift: Shift {
-      result.at(worker, shift) == top_mark(@ink, marks, worker, shift)
+      if @ink.at(worker, shift) is :blank { result.at(worker, shift) == marks.at(worker, shift) }
     }
   }
 

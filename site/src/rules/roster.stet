@@ -128,13 +128,31 @@ pub proof fn break_keeps_apart(
   prove (one + ahead) % shift_count == other and (other + behind) % shift_count == one
 }
 
+// The worker isn't down for anything within a break's length of this shift, on either side.
+pub spec fn is_clear(sheet: Sheet, worker: Worker, shift: Shift, min_break: Break) -> Bool {
+  every apart in 1..=min_break {
+    not sheet.works(worker, (shift + apart) % shift_count)
+      and not sheet.works(worker, (shift + shift_count - apart) % shift_count)
+  }
+}
+
 // Another shift that the worker is down for, which is too close to this one.
 pub fn clash(sheet: Sheet, worker: Worker, shift: Shift, min_break: Break) -> Shift? {
+  claim if result is some(other) {
+    sheet.works(worker, other) and are_too_close(shift, other, min_break)
+  }
+
+  claim (result is none) == is_clear(sheet, worker, shift, min_break)
+
   shifts.first_where(other => sheet.works(worker, other) and are_too_close(shift, other, min_break))
 }
 
 // Whether the remark's giver hands this machine to its taker at the end of this shift.
 pub fn hands_over(sheet: Sheet, remark: Remark, shift: Shift, machine: Machine) -> Bool {
+  claim result
+    == (sheet.rows[remark.giver][shift] == :runs(machine)
+      and sheet.rows[remark.taker][(shift + 1) % shift_count] == :runs(machine))
+
   sheet.runs(remark.giver, shift, machine) and sheet.runs(remark.taker, week.after(shift), machine)
 }
 

@@ -7,10 +7,22 @@ const every_worker: List<Worker> = [0, 1, 2, 3, 4, 5, 6, 7, 8, 9, 10]
 // `duty` is a note that someone works a shift, made before it's known on which machine.
 pub type Mark = blank | rest | duty | runs(Machine)
 
-pub fn Mark.is_work(self) -> Bool { self is :duty | :runs(_) }
+// The game's rules are written in terms of the small functions in this file. Their claims are
+// about the bare marks, so that a slip in one can't change the rules along with the code.
+pub fn Mark.is_work(self) -> Bool {
+  claim result == (self != :blank and self != :rest)
+
+  self is :duty | :runs(_)
+}
 
 // Whether a square with this mark could turn out to hold `final`.
 pub fn Mark.allows(self, final: Mark) -> Bool {
+  claim result
+    == (self == final
+      or self == :blank
+      or (self == :rest and final == :blank)
+      or (self == :duty and final is :runs(_)))
+
   match self {
     :blank => true
     :rest => not final.is_work()
@@ -27,12 +39,29 @@ pub data Sheet { rows: [[Mark; shift_count]; max_workers] = [[:blank; shift_coun
 pub fn Sheet.at(self, worker: Worker, shift: Shift) -> Mark { @rows[worker][shift] }
 
 pub fn Sheet.set(edit self, worker: Worker, shift: Shift, mark: Mark) {
+  claim every row: Worker {
+    every column: Shift {
+      @rows[row][column]
+        == if row == worker and column == shift { mark } else { (old @rows)[row][column] }
+    }
+  }
+
   @rows[worker][shift] = mark
 }
 
-pub fn Sheet.holds(self, square: Square) -> Mark { @at(square.worker, square.shift) }
+pub fn Sheet.holds(self, square: Square) -> Mark {
+  claim result == @rows[square.worker][square.shift]
 
-pub fn Sheet.put(edit self, square: Square, mark: Mark) { @set(square.worker, square.shift, mark) }
+  @at(square.worker, square.shift)
+}
+
+pub fn Sheet.put(edit self, square: Square, mark: Mark) {
+  claim every other: Square {
+    @holds(other) == if other == square { mark } else { (old self).holds(other) }
+  }
+
+  @set(square.worker, square.shift, mark)
+}
 
 // Whether `full` keeps every mark on this sheet.
 pub spec fn Sheet.allows(self, full: Sheet) -> Bool {
@@ -47,13 +76,21 @@ pub fn Sheet.is_kept_by(self, full: Sheet) -> Bool {
   every_worker.all(worker => shifts.all(shift => @at(worker, shift).allows(full.at(worker, shift))))
 }
 
-pub fn Sheet.works(self, worker: Worker, shift: Shift) -> Bool { @at(worker, shift).is_work() }
+pub fn Sheet.works(self, worker: Worker, shift: Shift) -> Bool {
+  claim result == (@rows[worker][shift] is :duty | :runs(_))
+
+  @at(worker, shift).is_work()
+}
 
 pub fn Sheet.runs(self, worker: Worker, shift: Shift, machine: Machine) -> Bool {
+  claim result == (@rows[worker][shift] == :runs(machine))
+
   @at(worker, shift) is :runs(marked) and marked == machine
 }
 
 pub fn Sheet.shifts_worked(self, worker: Worker) -> Int {
+  claim result == @rows[worker].count(mark => mark is :duty | :runs(_))
+
   shifts.count(shift => @works(worker, shift))
 }
 

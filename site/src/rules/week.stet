@@ -6,6 +6,11 @@ pub type Shift = Int where 0 <= it < shift_count
 
 pub const shifts: List<Shift> = [0, 1, 2, 3, 4, 5, 6, 7, 8, 9, 10, 11, 12, 13]
 
+// So whatever is counted over `shifts` is counted once for each shift of the week.
+pub proof fn shifts_are_the_whole_week() {
+  claim shifts.size == shift_count and every shift: Shift { shifts[shift] == shift }
+}
+
 pub fn after(shift: Shift) -> Shift {
   claim result == (shift + 1) % shift_count
 
@@ -20,12 +25,19 @@ pub fn before(shift: Shift) -> Shift {
 
 // How many steps apart two shifts are, going round the week by the shorter way.
 pub fn distance(one: Shift, other: Shift) -> Int {
+  claim 0 <= result <= shift_count / 2
+  claim (one + result) % shift_count == other or (other + result) % shift_count == one
+
   steps = (one - other).abs()
   min(steps, shift_count - steps)
 }
 
 // Whether someone who worked both shifts would get less than their break between them.
 pub fn are_too_close(one: Shift, other: Shift, min_break: Int) -> Bool {
+  spec ahead = (other - one).floor_mod(shift_count)
+  spec behind = (one - other).floor_mod(shift_count)
+  claim result == (1 <= ahead <= min_break or 1 <= behind <= min_break)
+
   one != other and distance(one, other) <= min_break
 }
 

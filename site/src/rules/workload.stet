@@ -37,6 +37,9 @@ pub fn can_fit(open: [Shift], count: Int, min_break: Break) -> Bool {
 // The shifts that are still possible for someone who works `worked`.
 pub fn clear_of(open: [Shift], worked: Shift, min_break: Break) -> List<Shift> {
   claim result.size <= open.size
+  claim every shift: Shift {
+    result.has(shift) == (open.has(shift) and not are_too_close(worked, shift, min_break))
+  }
 
   open.filter(shift => not are_too_close(worked, shift, min_break))
 }
