@@ -48,3 +48,16 @@ test "a dated handover has to be on a machine that both people know" {
   expect choices(mill, Sheet {}, cleo, 8) == [:spinner]
   expect choices(mill, Sheet {}, cleo, 9) == [:loom, :spinner]
 }
+
+test "a note that someone is on duty doesn't make them rested, or give them another shift" {
+  mill = two_machine_mill()
+  expect obstacle(mill, sheet_of(["*. .. .. .. .. .. .L"]), ada, 0, :loom) == :on_break
+  expect obstacle(mill, sheet_of(["*. L. L. L. L. L. L."]), ada, 0, :loom) == :no_shifts_left
+  expect obstacle(mill, sheet_of(["*. L. L. L. L. L. .."]), ada, 0, :loom) is none
+}
+
+test "a remark about handing over to oneself is read from both ends" {
+  sheet = sheet_of([".. .. -. .. .. .. .."])
+  expect obstacle(said(ada, ada, :always_to(:loom)), sheet, ada, 3, :loom) == :remark(0)
+  expect obstacle(said(ada, ada, :always_from(:loom)), sheet, ada, 5, :loom) == :remark(0)
+}

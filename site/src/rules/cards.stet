@@ -10,6 +10,29 @@ pub spec fn completes(mill: Mill, sheet: Sheet, full: Sheet) -> Bool {
   keeps_rules(mill, full) and sheet.allows(full)
 }
 
+// What "available" means, leaving the remarks aside. It's written for the prover.
+pub spec fn could_take(
+  mill: Mill,
+  sheet: Sheet,
+  worker: Worker,
+  shift: Shift,
+  machine: Machine,
+) -> Bool {
+  if worker >= mill.cards.size { return false }
+  if sheet.runs(worker, shift, machine) { return true }
+
+  card = mill.cards[worker]
+  card.skills.has(machine)
+    and sheet.at(worker, shift) is :blank | :duty
+    and roster.is_clear(sheet, worker, shift, card.min_break)
+    and other_shifts(sheet, worker, shift) < card.shifts
+    and every other in mill.workers() { not sheet.runs(other, shift, machine) }
+}
+
+spec fn other_shifts(sheet: Sheet, worker: Worker, shift: Shift) -> Int {
+  sheet.shifts_worked(worker) - Int(sheet.works(worker, shift))
+}
+
 pub type Obstacle =
   | untrained
   | resting
@@ -28,6 +51,21 @@ pub fn obstacle(
   machine: Machine,
 ) -> Obstacle? {
   require worker < mill.cards.size
+  claim (result is none) == could_take(mill, sheet, worker, shift, machine)
+
+  // The reason that's given is a true one.
+  spec card = mill.cards[worker]
+  claim if result is some(found) {
+    match found {
+      :untrained => not card.skills.has(machine)
+      :resting => sheet.at(worker, shift) is :rest
+      :busy(other) => other != machine and sheet.runs(worker, shift, other)
+      :on_break => not roster.is_clear(sheet, worker, shift, card.min_break)
+      :no_shifts_left => other_shifts(sheet, worker, shift) >= card.shifts
+      :taken => any other in mill.workers() { sheet.runs(other, shift, machine) }
+      :remark(_) => false
+    }
+  }
 
   if sheet.runs(worker, shift, machine) { return none }
   if not mill.cards[worker].skills.has(machine) { return :untrained }
@@ -43,11 +81,12 @@ pub fn shift_obstacle(mill: Mill, sheet: Sheet, worker: Worker, shift: Shift) ->
   match sheet.at(worker, shift) {
     :rest => :resting
     :runs(other) => :busy(other)
-    :duty => none
-    :blank => {
+    :blank | :duty => {
       if roster.clash(sheet, worker, shift, card.min_break) is not none { return :on_break }
 
-      if sheet.shifts_worked(worker) >= card.shifts { :no_shifts_left } else { none }
+      // A note that they're on duty has counted this shift already.
+      elsewhere = sheet.shifts_worked(worker) - Int(sheet.works(worker, shift))
+      if elsewhere >= card.shifts { :no_shifts_left } else { none }
     }
   }
 }
@@ -64,6 +103,8 @@ pub fn is_taken(mill: Mill, sheet: Sheet, shift: Shift, machine: Machine) -> Boo
 }
 
 pub fn allow(mill: Mill, sheet: Sheet, worker: Worker, shift: Shift, machine: Machine) -> Bool {
+  claim result == could_take(mill, sheet, worker, shift, machine)
+
   worker < mill.cards.size and obstacle(mill, sheet, worker, shift, machine) is none
 }
 
@@ -85,6 +126,7 @@ pub proof fn nobody_is_wrongly_ruled_out(
   }
 
   if sheet.at(worker, shift) is :blank { has_a_shift_left(sheet, full, worker, shift) }
+  counting.no_more(shifts, other => sheet.works(worker, other), other => full.works(worker, other))
   if mill.workers().first_where(other => sheet.runs(other, shift, machine)) is some(other) {
     only_one_runs_it(mill, full, worker, other, shift, machine)
   }

@@ -110,6 +110,7 @@ fn is_ruled_out(square: Square) -> Bool {
   mill = desk.puzzle.mill
   not desk.is_finished
     and square.worker < mill.cards.size
+    and desk.sheet.holds(square) is :blank
     and cards.shift_obstacle(mill, desk.sheet, square.worker, square.shift)
       is some(:on_break | :no_shifts_left)
 }

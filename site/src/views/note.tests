@@ -71,3 +71,14 @@ test "a hint's drawing joins each machine to just those who could run it" {
     and tab.count(css(".cover line[data-worker='9'][data-machine=vat]")) == 1
   expect tab.count(css(".advised .preview [data-machine=vat]")) == 1
 }
+
+test "someone who's noted as on duty during their break isn't counted as available" {
+  tab = open_tab("/?roster=3")
+
+  // Cleo is between two shifts on Friday's day shift, so Ada is still the only one left.
+  for worker in [1, 3, 4] { tab.right_click(square(worker, 8)) }
+  tab.press("d")
+  tab.click(square(2, 8))
+  expect tab.count(css(".heading.short[aria-label='Friday day']")) == 1
+  expect tab.count(css(".off #square-2-8")) == 0 and tab.count(css(".off #square-2-6")) == 1
+}
