@@ -1,5 +1,5 @@
 // Finds a group of machines that has fewer available workers than machines.
-import ./availability { is_available }
+import ./availability { counts_as_available, is_available }
 import ./cards { completes }
 import ./counting
 import ./mill { Machine, Mill, Worker }
@@ -37,8 +37,20 @@ pub fn is_group(mill: Mill, machines: [Machine]) -> Bool {
   true
 }
 
-// Everyone who's available for at least one of these machines.
+// Everyone who's available for at least one of these machines, written for the prover.
+pub spec fn available_for(mill: Mill, sheet: Sheet, shift: Shift, machines: [Machine]) -> [Worker] {
+  mill.workers().filter(worker => any machine in machines {
+    counts_as_available(mill, sheet, worker, shift, machine)
+  })
+}
+
+pub spec fn is_short(mill: Mill, sheet: Sheet, shift: Shift, machines: [Machine]) -> Bool {
+  is_group(mill, machines) and available_for(mill, sheet, shift, machines).size < machines.size
+}
+
 pub fn workers_for(mill: Mill, sheet: Sheet, shift: Shift, machines: [Machine]) -> List<Worker> {
+  claim result == available_for(mill, sheet, shift, machines)
+
   mill.workers()
     .filter(worker => machines.any(machine => is_available(mill, sheet, worker, shift, machine)))
 }
@@ -47,14 +59,12 @@ pub fn find(mill: Mill, sheet: Sheet, shift: Shift) -> Shortage? {
   claim if result is some(found) {
     found.shift == shift
       and is_group(mill, found.machines)
-      and found.workers == workers_for(mill, sheet, shift, found.machines)
+      and found.workers == available_for(mill, sheet, shift, found.machines)
   }
 
-  claim if result is none {
-    every machines in groups {
-      if is_group(mill, machines) {
-        workers_for(mill, sheet, shift, machines).size >= machines.size
-      }
+  claim every machines in groups {
+    if is_short(mill, sheet, shift, machines) {
+      result is some(found) and found.machines.size <= machines.size
     }
   }
 
@@ -65,6 +75,24 @@ pub fn find(mill: Mill, sheet: Sheet, shift: Shift) -> Shortage? {
   }
 
   none
+}
+
+// If any machines at all are short, there's a shortage, and it names no more machines than those.
+pub proof fn the_smallest_is_found(mill: Mill, sheet: Sheet, shift: Shift, machines: [Machine]) {
+  require is_short(mill, sheet, shift, machines)
+  claim find(mill, sheet, shift) is some(found) and found.machines.size <= machines.size
+
+  listed = Machine.all.filter(machine => machines.has(machine))
+  each_is_listed_once(mill, machines)
+  prove groups.has(listed)
+  prove is_short(mill, sheet, shift, listed)
+}
+
+proof fn each_is_listed_once(mill: Mill, machines: [Machine]) {
+  require is_group(mill, machines)
+  claim Machine.all.count(machine => machines.has(machine)) == machines.size
+
+  if machines.size > 0 { each_is_listed_once(mill, machines[..machines.size - 1]) }
 }
 
 // A sheet that can still be finished never gets a shortage warning.

@@ -41,3 +41,10 @@ test "a machine that nobody can take is a shortage by itself" {
   found = find(two_machine_mill(), sheet, 6) else panic("there's a shortage")
   expect found.machines == [:loom] and found.workers.is_empty()
 }
+
+test "of two groups that are short, the smaller is named, even if it comes later in the mill" {
+  both = Card { skills: [:loom, :spinner], shifts: 7, min_break: 1 }
+  mill = Mill { machines: [:loom, :spinner, :boiler], cards: [both] }
+  found = find(mill, Sheet {}, 0) else panic("there's a shortage")
+  expect found.machines == [:boiler] and found.workers.is_empty()
+}
