@@ -2,12 +2,13 @@
 import ./availability { is_available }
 import ./cards { completes }
 import ./counting
+import ./due { cuts_break_short, is_due, is_lost }
 import ./mill { Break, Machine, Mill, Remark, Worker }
 import ./roster { bears_out, keeps_card }
 import ./sheet { Sheet, Square }
 import ./shortage { Shortage }
 import ./week { Shift, shifts }
-import ./workload { can_fit, openings, shifts_owed }
+import ./workload { has_room, openings, shifts_owed }
 
 pub type Trouble =
   | untrained(Square, Machine)
@@ -31,6 +32,8 @@ pub fn Trouble.blames(self, sheet: Sheet, square: Square) -> Bool {
 
 // Plain slips come first, since the other troubles often follow from one.
 pub fn find(mill: Mill, sheet: Sheet) -> List<Trouble> {
+  claim every trouble in result { is_due(mill, sheet, trouble) }
+
   workers = mill.workers()
   workers.flat_map(worker => slips(mill, sheet, worker))
     + shifts.flat_map(shift => crowding(mill, sheet, shift))
@@ -45,6 +48,9 @@ pub fn find(mill: Mill, sheet: Sheet) -> List<Trouble> {
 fn slips(mill: Mill, sheet: Sheet, worker: Worker) -> List<Trouble> {
   require worker < mill.cards.size
   claim if is_tidy(mill, sheet, worker) { result.is_empty() }
+  claim every trouble in result { is_due(mill, sheet, trouble) }
+  claim every shift: Shift { lists_slips_on(result, mill, sheet, worker, shift) }
+  claim if is_due(mill, sheet, :too_many(worker)) { result.has(:too_many(worker)) }
 
   card = mill.cards[worker]
   var found = List<Trouble>()
@@ -61,6 +67,25 @@ fn slips(mill: Mill, sheet: Sheet, worker: Worker) -> List<Trouble> {
 
   if shifts_owed(mill, sheet, worker) < 0 { found.push(:too_many(worker)) }
   found
+}
+
+spec fn lists_slips_on(
+  found: [Trouble],
+  mill: Mill,
+  sheet: Sheet,
+  worker: Worker,
+  shift: Shift,
+) -> Bool {
+  require worker < mill.cards.size
+
+  card = mill.cards[worker]
+  (if sheet.at(worker, shift) is :runs(machine) and not card.skills.has(machine) {
+    found.has(:untrained(Square { worker, shift }, machine))
+  })
+    and if sheet.works(worker, shift)
+        and called_back(sheet, worker, shift, card.min_break) is some(next) {
+          found.has(:too_close(worker, shift, next))
+        }
 }
 
 spec fn is_tidy(mill: Mill, sheet: Sheet, worker: Worker) -> Bool {
@@ -80,6 +105,10 @@ fn called_back(sheet: Sheet, worker: Worker, shift: Shift, min_break: Break) -> 
     result is none
   }
 
+  claim every next: Shift {
+    (result == some(next)) == cuts_break_short(sheet, worker, shift, next, min_break)
+  }
+
   for later in 1..=min_break {
     next = (shift + later) % week.shift_count
     if sheet.works(worker, next) { return next }
@@ -89,6 +118,11 @@ fn called_back(sheet: Sheet, worker: Worker, shift: Shift, min_break: Break) -> 
 }
 
 fn crowding(mill: Mill, sheet: Sheet, shift: Shift) -> List<Trouble> {
+  claim every trouble in result { is_due(mill, sheet, trouble) }
+  claim every machine in mill.machines {
+    if is_due(mill, sheet, :crowded(shift, machine)) { result.has(:crowded(shift, machine)) }
+  }
+
   mill.machines
     .filter(machine => roster.operators(mill, sheet, shift, machine).size > 1)
     .map(machine => Trouble.crowded(shift, machine))
@@ -96,6 +130,10 @@ fn crowding(mill: Mill, sheet: Sheet, shift: Shift) -> List<Trouble> {
 
 fn contradictions(mill: Mill, sheet: Sheet) -> List<Trouble> {
   claim result.is_empty() == mill.remarks.all(remark => could_be_true(mill, sheet, remark))
+  claim every trouble in result { is_due(mill, sheet, trouble) }
+  claim every index, remark in mill.remarks {
+    if is_lost(mill, sheet, remark) { result.has(:contradicts(index)) }
+  }
 
   var found = List<Trouble>()
   for index, remark in mill.remarks {
@@ -105,17 +143,9 @@ fn contradictions(mill: Mill, sheet: Sheet) -> List<Trouble> {
   found
 }
 
-fn has_room(mill: Mill, sheet: Sheet, worker: Worker) -> Bool {
-  require worker < mill.cards.size
-
-  can_fit(
-    openings(mill, sheet, worker),
-    shifts_owed(mill, sheet, worker),
-    mill.cards[worker].min_break,
-  )
-}
-
 pub fn could_be_true(mill: Mill, sheet: Sheet, remark: Remark) -> Bool {
+  claim result == not is_lost(mill, sheet, remark)
+
   match remark.says {
     :ending(shift) =>
       Machine.all.any(machine => could_hand_over(mill, sheet, remark, shift, machine))
@@ -141,6 +171,57 @@ pub fn could_hand_over(
 ) -> Bool {
   is_available(mill, sheet, remark.giver, shift, machine)
     and is_available(mill, sheet, remark.taker, week.after(shift), machine)
+}
+
+// Every warning that's due is given.
+pub proof fn none_is_left_out(mill: Mill, sheet: Sheet, trouble: Trouble) {
+  require is_due(mill, sheet, trouble)
+  claim find(mill, sheet).has(trouble)
+
+  match trouble {
+    :untrained(square, _) => {
+      prove lists_slips_on(
+        slips(mill, sheet, square.worker),
+        mill,
+        sheet,
+        square.worker,
+        square.shift,
+      )
+      slip_is_found(mill, sheet, square.worker, trouble)
+    }
+    :too_close(worker, first, _) => {
+      prove lists_slips_on(slips(mill, sheet, worker), mill, sheet, worker, first)
+      slip_is_found(mill, sheet, worker, trouble)
+    }
+    :too_many(worker) => slip_is_found(mill, sheet, worker, trouble)
+    :crowded(shift, _) => {
+      prove crowding(mill, sheet, shifts[shift]).has(trouble)
+      prove shifts.flat_map(it => crowding(mill, sheet, it)).has(trouble)
+    }
+    :short(found) => {
+      prove shifts[found.shift] == found.shift
+      prove shifts
+        .filter_map(shift => Trouble.short(try shortage.find(mill, sheet, shift)))
+        .has(trouble)
+    }
+    :contradicts(_) => prove contradictions(mill, sheet).has(trouble)
+    :no_room(worker) => {
+      prove mill.workers()[worker] == worker
+      prove mill.workers().filter(it => not has_room(mill, sheet, it)).has(worker)
+      prove mill.workers()
+        .filter(it => not has_room(mill, sheet, it))
+        .map(it => Trouble.no_room(it))
+        .has(trouble)
+    }
+  }
+}
+
+proof fn slip_is_found(mill: Mill, sheet: Sheet, worker: Worker, trouble: Trouble) {
+  require worker < mill.cards.size, slips(mill, sheet, worker).has(trouble)
+  claim find(mill, sheet).has(trouble)
+
+  prove mill.workers()[worker] == worker
+  prove mill.workers().flat_map(it => slips(mill, sheet, it)).has(trouble)
 }
 
 // A sheet that can still be finished never gets a warning of any kind.

@@ -1,5 +1,5 @@
 // Whether a worker can still fit in the shifts that their card asks for.
-import ./availability { is_available }
+import ./availability { counts_as_available, is_available }
 import ./cards { completes }
 import ./counting
 import ./mill { Break, Mill, Worker }
@@ -16,12 +16,28 @@ pub fn shifts_owed(mill: Mill, sheet: Sheet, worker: Worker) -> Int {
 
 // The blank squares in which the worker could take some machine.
 pub fn openings(mill: Mill, sheet: Sheet, worker: Worker) -> List<Shift> {
+  claim result == shifts.filter(
+    shift => sheet.at(worker, shift) is :blank
+      and any machine in mill.machines { counts_as_available(mill, sheet, worker, shift, machine) }
+  )
+
   shifts.filter(shift => is_opening(mill, sheet, worker, shift))
 }
 
 fn is_opening(mill: Mill, sheet: Sheet, worker: Worker, shift: Shift) -> Bool {
   sheet.at(worker, shift) is :blank
     and mill.machines.any(machine => is_available(mill, sheet, worker, shift, machine))
+}
+
+// Whether the shifts that the worker owes still fit in their openings.
+pub fn has_room(mill: Mill, sheet: Sheet, worker: Worker) -> Bool {
+  require worker < mill.cards.size
+
+  can_fit(
+    openings(mill, sheet, worker),
+    shifts_owed(mill, sheet, worker),
+    mill.cards[worker].min_break,
+  )
 }
 
 // Whether `count` of these shifts can be worked, with the break kept between every two of them.
