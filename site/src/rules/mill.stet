@@ -45,6 +45,7 @@ pub fn Remark.machine(self) -> Machine? {
 
 pub data Mill { machines: List<Machine>, cards: List<Card>, remarks: List<Remark> = [] }
   where cards.size <= max_workers
+    and cards.all(card => card.skills.all(machine => machines.has(machine)))
     and remarks.all(remark => remark.giver < cards.size and remark.taker < cards.size)
 
 pub fn Mill.workers(self) -> List<Worker> {

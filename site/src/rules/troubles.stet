@@ -33,15 +33,35 @@ pub fn Trouble.blames(self, sheet: Sheet, square: Square) -> Bool {
 // Plain slips come first, since the other troubles often follow from one.
 pub fn find(mill: Mill, sheet: Sheet) -> List<Trouble> {
   claim every trouble in result { is_due(mill, sheet, trouble) }
+  claim every trouble: Trouble {
+    if is_due(mill, sheet, trouble) { result.has(trouble) }
+  } by {
+    none_is_left_out(mill, sheet, trouble)
+  }
 
-  workers = mill.workers()
-  workers.flat_map(worker => slips(mill, sheet, worker))
-    + shifts.flat_map(shift => crowding(mill, sheet, shift))
-    + shifts.filter_map(shift => Trouble.short(try shortage.find(mill, sheet, shift)))
+  all_slips(mill, sheet)
+    + all_crowding(mill, sheet)
+    + shortages(mill, sheet)
     + contradictions(mill, sheet)
-    + workers
-      .filter(worker => not has_room(mill, sheet, worker))
-      .map(worker => Trouble.no_room(worker))
+    + lack_of_room(mill, sheet)
+}
+
+fn all_slips(mill: Mill, sheet: Sheet) -> List<Trouble> {
+  mill.workers().flat_map(worker => slips(mill, sheet, worker))
+}
+
+fn all_crowding(mill: Mill, sheet: Sheet) -> List<Trouble> {
+  shifts.flat_map(shift => crowding(mill, sheet, shift))
+}
+
+fn shortages(mill: Mill, sheet: Sheet) -> List<Trouble> {
+  shifts.filter_map(shift => Trouble.short(try shortage.find(mill, sheet, shift)))
+}
+
+fn lack_of_room(mill: Mill, sheet: Sheet) -> List<Trouble> {
+  mill.workers()
+    .filter(worker => not has_room(mill, sheet, worker))
+    .map(worker => Trouble.no_room(worker))
 }
 
 // The ways in which the worker's row goes against their card.
@@ -173,10 +193,14 @@ pub fn could_hand_over(
     and is_available(mill, sheet, remark.taker, week.after(shift), machine)
 }
 
-// Every warning that's due is given.
-pub proof fn none_is_left_out(mill: Mill, sheet: Sheet, trouble: Trouble) {
+// Every warning that's due is in one of the lists that `find` joins.
+proof fn none_is_left_out(mill: Mill, sheet: Sheet, trouble: Trouble) {
   require is_due(mill, sheet, trouble)
-  claim find(mill, sheet).has(trouble)
+  claim all_slips(mill, sheet).has(trouble)
+    or all_crowding(mill, sheet).has(trouble)
+    or shortages(mill, sheet).has(trouble)
+    or contradictions(mill, sheet).has(trouble)
+    or lack_of_room(mill, sheet).has(trouble)
 
   match trouble {
     :untrained(square, _) => {
@@ -218,7 +242,7 @@ pub proof fn none_is_left_out(mill: Mill, sheet: Sheet, trouble: Trouble) {
 
 proof fn slip_is_found(mill: Mill, sheet: Sheet, worker: Worker, trouble: Trouble) {
   require worker < mill.cards.size, slips(mill, sheet, worker).has(trouble)
-  claim find(mill, sheet).has(trouble)
+  claim all_slips(mill, sheet).has(trouble)
 
   prove mill.workers()[worker] == worker
   prove mill.workers().flat_map(it => slips(mill, sheet, it)).has(trouble)
@@ -247,9 +271,9 @@ pub proof fn is_never_a_false_alarm(mill: Mill, sheet: Sheet, full: Sheet) {
     true_remark_could_be(mill, sheet, full, remark)
   }
 
-  prove mill.workers().flat_map(worker => slips(mill, sheet, worker)).is_empty()
-  prove shifts.flat_map(shift => crowding(mill, sheet, shift)).is_empty()
-  prove shifts.filter_map(shift => Trouble.short(try shortage.find(mill, sheet, shift))).is_empty()
+  prove all_slips(mill, sheet).is_empty()
+  prove all_crowding(mill, sheet).is_empty()
+  prove shortages(mill, sheet).is_empty()
 }
 
 proof fn row_is_sound(mill: Mill, sheet: Sheet, full: Sheet, worker: Worker) {
