@@ -4,6 +4,7 @@ import extra/undo
 import ../puzzles/generate { Draft }
 import ../rules/advice { Advice, advise }
 import ../rules/cards
+import ../rules/progress
 import ../rules/puzzle { Puzzle }
 import ../rules/reasons { Move }
 import ../rules/roster
@@ -83,10 +84,7 @@ pub fn write(square: Square, mark: Mark) { make_moves([Move { square, mark }]) }
 
 fn make_moves(moves: [Move]) {
   if @is_finished { return }
-  @history.change(edit @marks, it => {
-    for move in moves { it.put(move.square, move.mark) }
-  })
-
+  @history.change(edit @marks, it => progress.make(edit it, moves))
   marks_changed()
 }
 

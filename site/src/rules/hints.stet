@@ -1,6 +1,7 @@
 // Finds the plainest next step on a sheet, and solves a sheet by taking one step after another.
 import ./cards { completes }
 import ./mill { Machine, Mill }
+import ./progress { doubt, is_made, is_news }
 import ./reasons { Move, Reason }
 import ./sheet { Sheet, Square }
 import ./shortage
@@ -8,6 +9,13 @@ import ./soundness { agrees }
 import ./week { Shift, shifts }
 
 pub data Hint { reason: Reason, moves: List<Move> }
+
+// There's something to stamp, and each move tells the player something new about one of the crew.
+pub spec fn is_useful(mill: Mill, sheet: Sheet, moves: [Move]) -> Bool {
+  not moves.is_empty() and every move in moves {
+    move.square.worker < mill.cards.size and is_news(sheet, move)
+  }
+}
 
 spec fn is_forced(mill: Mill, sheet: Sheet, moves: [Move]) -> Bool {
   every full: Sheet {
@@ -21,7 +29,7 @@ spec fn is_forced(mill: Mill, sheet: Sheet, moves: [Move]) -> Bool {
 pub fn next(mill: Mill, sheet: Sheet) -> Hint? {
   // A hint is never a guess: every way of finishing the sheet has the marks that it gives.
   claim if result is some(hint) {
-    not hint.moves.is_empty() and is_forced(mill, sheet, hint.moves)
+    is_useful(mill, sheet, hint.moves) and is_forced(mill, sheet, hint.moves)
   }
 
   if first_useful(mill, sheet, plain_reasons(mill, sheet)) is some(hint) { return hint }
@@ -31,7 +39,7 @@ pub fn next(mill: Mill, sheet: Sheet) -> Hint? {
 
 fn first_useful(mill: Mill, sheet: Sheet, candidates: [Reason]) -> Hint? {
   claim if result is some(hint) {
-    not hint.moves.is_empty() and is_forced(mill, sheet, hint.moves)
+    is_useful(mill, sheet, hint.moves) and is_forced(mill, sheet, hint.moves)
   }
 
   for reason in candidates {
@@ -107,21 +115,13 @@ fn idle_machines(mill: Mill, sheet: Sheet, shift: Shift) -> List<Machine> {
   mill.machines.filter(machine => not cards.is_taken(mill, sheet, shift, machine))
 }
 
-// Whether the move says more about its square than the sheet does already.
-fn is_news(sheet: Sheet, move: Move) -> Bool {
-  match sheet.holds(move.square) {
-    :blank => true
-    :duty => move.mark is :runs(_)
-    :rest | :runs(_) => false
-  }
-}
-
 pub fn Hint.apply(self, edit sheet: Sheet) {
+  claim is_made(old sheet, @moves, sheet)
   claim every full: Sheet {
     if (old sheet).allows(full) and @moves.all(move => agrees(full, move)) { sheet.allows(full) }
   }
 
-  for move in @moves { sheet.put(move.square, move.mark) }
+  progress.make(edit sheet, @moves)
 }
 
 // Follows hints until there are no more, and returns the sheet that they lead to.
@@ -131,8 +131,18 @@ pub fn follow(mill: Mill, start: Sheet) -> Sheet {
     if completes(mill, start, full) { completes(mill, result, full) }
   }
 
+  claim next(mill, result) is none
+  claim terminates
+
   var sheet = start
-  while next(mill, sheet) is some(hint) { hint.apply(edit sheet) }
+  loop {
+    decreases doubt(sheet)
+
+    hint = next(mill, sheet) else break
+    spec before = sheet
+    hint.apply(edit sheet)
+    proof progress.news_lessens_doubt(before, hint.moves, sheet)
+  }
 
   sheet
 }

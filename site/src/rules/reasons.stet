@@ -23,6 +23,8 @@ pub data Move { square: Square, mark: Mark }
 
 // The marks that follow from a reason. There are none if it doesn't apply to this sheet.
 pub fn moves(mill: Mill, sheet: Sheet, reason: Reason) -> List<Move> {
+  claim every move in result { move.square.worker < mill.cards.size }
+
   match reason {
     :group(shift, machines) => group_moves(mill, sheet, shift, machines)
     :on_duty(square) => duty_moves(mill, sheet, square)
