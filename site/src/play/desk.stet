@@ -103,7 +103,7 @@ pub fn do_again() {
 
 pub fn ask_for_hint() {
   if @is_finished or @hint is not none { return }
-  found = advise(@puzzle, @sheet) else panic("no hint was found for an unfinished roster")
+  found = advise(@puzzle, @marks) else panic("no hint was found for an unfinished roster")
   hand.look_at(found.moves()[0].square)
   @hint = found
   saves.note_hint(@chosen)

@@ -3,7 +3,7 @@ import ./cards { completes }
 import ./hints
 import ./mill { Mill, Worker, max_workers }
 import ./roster
-import ./sheet { Mark, Sheet }
+import ./sheet { Mark, Sheet, Square }
 import ./week { Shift, shift_count }
 
 pub type Puzzle { pub readonly mill: Mill, pub readonly ink: Sheet, pub readonly solution: Sheet }
@@ -12,6 +12,8 @@ pub type Puzzle { pub readonly mill: Mill, pub readonly ink: Sheet, pub readonly
   claim every full: Sheet {
     if completes(@mill, @ink, full) { is_same_roster(@mill, full, @solution) }
   }
+  // Ink can't be stamped over, so an on-duty note in it could never be given its machine.
+  claim every square: Square { @ink.holds(square) is not :duty }
 
 spec fn is_same_roster(mill: Mill, one: Sheet, other: Sheet) -> Bool {
   every worker in mill.workers() {
@@ -23,10 +25,11 @@ spec fn is_same_roster(mill: Mill, one: Sheet, other: Sheet) -> Bool {
   }
 }
 
-// Returns none unless hints alone lead from the ink to a finished roster.
+// Returns none unless hints alone lead from the ink to a finished roster that a player could stamp.
 pub fn Puzzle.of(mill: Mill, ink: Sheet) -> Puzzle? {
   claim if result is some(puzzle) { puzzle.mill == mill and puzzle.ink == ink }
 
+  if ink.rows.any(row => row.has(:duty)) { return none }
   solution = hints.follow(mill, ink)
   if not roster.is_finished(mill, solution) or not ink.is_kept_by(solution) { return none }
   prove every full: Sheet {
@@ -38,11 +41,15 @@ pub fn Puzzle.of(mill: Mill, ink: Sheet) -> Puzzle? {
   Puzzle { mill, ink, solution }
 }
 
-// The sheet that the player sees, which is the ink with their own marks in its blanks.
+// The sheet that the player sees, which is the ink with their own marks in its blanks. Saved data
+// may have more rows than the mill has workers, and those are left out.
 pub fn Puzzle.with_marks(self, marks: Sheet) -> Sheet {
   claim every worker: Worker {
     every shift: Shift {
-      if @ink.at(worker, shift) is :blank { result.at(worker, shift) == marks.at(worker, shift) }
+      if @ink.at(worker, shift) is :blank {
+        result.at(worker, shift)
+          == if worker < @mill.cards.size { marks.at(worker, shift) } else { :blank }
+      }
     }
   }
 
@@ -53,8 +60,8 @@ pub fn Puzzle.with_marks(self, marks: Sheet) -> Sheet {
     }
   }
 
-  var sheet = Sheet {}
-  for worker in 0..max_workers {
+  var sheet = copy @ink
+  for worker in 0..@mill.cards.size {
     var row = [Mark.blank; shift_count]
     for shift in 0..shift_count { row[shift] = top_mark(@ink, marks, worker, shift) }
     sheet.rows[worker] = row

@@ -15,3 +15,18 @@ test "a sheet with many solutions isn't a puzzle, and nor is one with none" {
   expect Puzzle.of(two_machine_mill(), Sheet {}) is none
   expect Puzzle.of(two_machine_mill(), sheet_of(["LL .. .. .. .. .. .."])) is none
 }
+
+test "an on-duty note in the ink isn't a puzzle, since the player couldn't stamp its machine" {
+  var ink = two_machine_roster()
+  ink.set(ada, 0, :blank)
+  expect Puzzle.of(two_machine_mill(), ink) is not none
+  ink.set(ada, 0, :duty)
+  expect Puzzle.of(two_machine_mill(), ink) is none
+}
+
+test "marks in rows past the end of the crew aren't part of the sheet" {
+  puzzle = Puzzle.of(two_machine_mill(), two_machine_roster()) else panic("it's solved already")
+  var marks = Sheet {}
+  marks.set(6, 0, :runs(:loom))
+  expect puzzle.with_marks(marks) == puzzle.ink
+}
