@@ -102,8 +102,10 @@ pub fn do_again() {
 }
 
 pub fn ask_for_hint() {
-  if @is_finished or @hint is not none { return }
-  found = advise(@puzzle, @marks) else panic("no hint was found for an unfinished roster")
+  if @hint is not none { return }
+
+  // There's no advice only once the roster is finished.
+  found = advise(@puzzle, @marks) else return
   hand.look_at(found.moves()[0].square)
   @hint = found
   saves.note_hint(@chosen)

@@ -58,12 +58,12 @@ fn worked_squares(mill: Mill, full: Sheet) -> List<Square> {
 
 // Solves the puzzle by hints, and gives another square away whenever they run out.
 fn enough_ink(mill: Mill, full: Sheet, worked: [Square]) -> Sheet {
-  var ink = Sheet {}, known = hints.follow(mill, ink)
+  var ink = Sheet {}, known = hints.follow(mill, ink).end
   for square in worked {
     if known.holds(square) == full.holds(square) { continue }
     ink.put(square, full.holds(square))
     known.put(square, full.holds(square))
-    known = hints.follow(mill, known)
+    known = hints.follow(mill, known).end
   }
 
   ink

@@ -34,6 +34,6 @@ test "hints finish a puzzle from wherever a player has got to without a mistake"
       )
     }
 
-    expect roster.is_finished(puzzle.mill, hints.follow(puzzle.mill, sheet))
+    expect roster.is_finished(puzzle.mill, hints.follow(puzzle.mill, sheet).end)
   }
 }

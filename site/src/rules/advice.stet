@@ -2,8 +2,10 @@
 import ./cards { completes }
 import ./hints { Hint }
 import ./mill { Worker }
-import ./puzzle { Puzzle }
+import ./progress { is_news }
+import ./puzzle { Puzzle, same_roster_is_finished }
 import ./reasons { Move }
+import ./roster
 import ./sheet { Sheet, Square }
 import ./soundness { agrees }
 import ./week { Shift, shifts }
@@ -19,6 +21,11 @@ spec fn is_wrong(puzzle: Puzzle, sheet: Sheet, square: Square) -> Bool {
 // first.
 pub fn advise(puzzle: Puzzle, marks: Sheet) -> Advice? {
   spec seen = puzzle.with_marks(marks)
+
+  // There's advice for every sheet that isn't finished.
+  claim (result is none) == roster.keeps_rules(puzzle.mill, seen)
+
+  // What's to be rubbed out is every wrong mark, and nothing else.
   claim if result is some(:rub_out(squares)) {
     not squares.is_empty()
       and every square: Square { squares.has(square) == is_wrong(puzzle, seen, square) }
@@ -28,10 +35,12 @@ pub fn advise(puzzle: Puzzle, marks: Sheet) -> Advice? {
   claim if result is some(:step(hint)) {
     seen.allows(puzzle.solution)
       and hints.is_useful(puzzle.mill, seen, hint.moves)
+      and hints.is_forced(puzzle.mill, seen, hint.moves)
       and every move in hint.moves { agrees(puzzle.solution, move) }
   }
 
   sheet = puzzle.with_marks(marks)
+  if roster.is_finished(puzzle.mill, sheet) { return none }
   wrong = all_mistakes(puzzle, sheet)
   prove every square: Square {
     if is_wrong(puzzle, sheet, square) { is_writable(puzzle, square) }
@@ -40,7 +49,77 @@ pub fn advise(puzzle: Puzzle, marks: Sheet) -> Advice? {
   }
 
   proof nothing_is_wrong(puzzle, sheet)
-  if wrong.is_empty() { :step(try hints.next(puzzle.mill, sheet)) } else { :rub_out(wrong) }
+  if not wrong.is_empty() { return :rub_out(wrong) }
+  if hints.next(puzzle.mill, sheet) is some(hint) { return :step(hint) }
+  proof has_ink(puzzle, marks)
+  missed = missed_step(puzzle, sheet)
+  if missed is none {
+    proof nothing_missed_is_finished(puzzle, sheet)
+  }
+
+  :step(try missed)
+}
+
+// Once in a long while, a right mark hides a step that later ones rely on, since a remark makes
+// more of a marked rest than of a square that another remark rules out. The steps from the ink
+// still have it.
+fn missed_step(puzzle: Puzzle, sheet: Sheet) -> Hint? {
+  claim if result is some(hint) {
+    hints.is_useful(puzzle.mill, sheet, hint.moves)
+      and hints.is_forced(puzzle.mill, puzzle.ink, hint.moves)
+  } else {
+    has_every_step(puzzle, sheet)
+  }
+
+  for step in puzzle.steps {
+    moves = step.moves.filter(move => is_news(sheet, move))
+    if not moves.is_empty() { return Hint { reason: step.reason, moves } }
+  }
+
+  none
+}
+
+spec fn has_every_step(puzzle: Puzzle, sheet: Sheet) -> Bool {
+  every step in puzzle.steps {
+    every move in step.moves { not is_news(sheet, move) }
+  }
+}
+
+spec fn shows_ink(puzzle: Puzzle, sheet: Sheet) -> Bool {
+  every worker: Worker {
+    every shift: Shift {
+      puzzle.ink.at(worker, shift) is :blank
+        or sheet.at(worker, shift) == puzzle.ink.at(worker, shift)
+    }
+  }
+}
+
+proof fn has_ink(puzzle: Puzzle, marks: Sheet) {
+  claim shows_ink(puzzle, puzzle.with_marks(marks))
+  claim every full: Sheet {
+    if puzzle.with_marks(marks).allows(full) { puzzle.ink.allows(full) }
+  }
+}
+
+proof fn nothing_missed_is_finished(puzzle: Puzzle, sheet: Sheet) {
+  require has_every_step(puzzle, sheet), shows_ink(puzzle, sheet), sheet.allows(puzzle.solution)
+  claim roster.keeps_rules(puzzle.mill, sheet)
+
+  prove every worker in puzzle.mill.workers() {
+    every shift: Shift {
+      if sheet.works(worker, shift) or puzzle.solution.works(worker, shift) {
+        sheet.at(worker, shift) == puzzle.solution.at(worker, shift)
+      }
+    }
+  } by {
+    square = Square { worker, shift }
+    prove roster.keeps_card(puzzle.mill, puzzle.solution, worker)
+    prove puzzle.solution.holds(square) is :runs(_)
+    prove puzzle.solution.holds(square) == puzzle.ink.holds(square)
+      or hints.gives(puzzle.steps, square, puzzle.solution.holds(square))
+  }
+
+  same_roster_is_finished(puzzle.mill, puzzle.solution, sheet)
 }
 
 // The square is one of the crew's, and has no ink in it.

@@ -3,7 +3,7 @@ import ./cards { completes }
 import ./mill { Machine, Mill }
 import ./progress { doubt, is_made, is_news }
 import ./reasons { Move, Reason }
-import ./sheet { Sheet, Square }
+import ./sheet { Mark, Sheet, Square }
 import ./shortage
 import ./soundness { agrees }
 import ./week { Shift, shifts }
@@ -17,7 +17,8 @@ pub spec fn is_useful(mill: Mill, sheet: Sheet, moves: [Move]) -> Bool {
   }
 }
 
-spec fn is_forced(mill: Mill, sheet: Sheet, moves: [Move]) -> Bool {
+// Every way of finishing the sheet has the marks that these moves give.
+pub spec fn is_forced(mill: Mill, sheet: Sheet, moves: [Move]) -> Bool {
   every full: Sheet {
     if completes(mill, sheet, full) {
       every move in moves { agrees(full, move) }
@@ -124,25 +125,52 @@ pub fn Hint.apply(self, edit sheet: Sheet) {
   progress.make(edit sheet, @moves)
 }
 
-// Follows hints until there are no more, and returns the sheet that they lead to.
-pub fn follow(mill: Mill, start: Sheet) -> Sheet {
+// The hints that were followed, in order, and the sheet that they led to.
+pub data Trail { steps: List<Hint>, end: Sheet }
+
+// Each of the steps follows from `start`, and each mark that `end` adds to it comes from a step.
+pub spec fn leads(mill: Mill, start: Sheet, steps: [Hint], end: Sheet) -> Bool {
+  (every hint in steps {
+    is_forced(mill, start, hint.moves)
+      and every move in hint.moves { move.square.worker < mill.cards.size }
+  })
+    and every square: Square {
+      end.holds(square) == start.holds(square) or gives(steps, square, end.holds(square))
+    }
+}
+
+pub spec fn gives(steps: [Hint], square: Square, mark: Mark) -> Bool {
+  any hint in steps {
+    any move in hint.moves { move.square == square and move.mark == mark }
+  }
+}
+
+// Follows hints until there are no more.
+pub fn follow(mill: Mill, start: Sheet) -> Trail {
   // No way of finishing the sheet is lost on the way.
   claim every full: Sheet {
-    if completes(mill, start, full) { completes(mill, result, full) }
+    if completes(mill, start, full) { completes(mill, result.end, full) }
   }
 
-  claim next(mill, result) is none
+  claim leads(mill, start, result.steps, result.end)
+  claim next(mill, result.end) is none
   claim terminates
 
-  var sheet = start
+  var sheet = start, steps = List<Hint>()
   loop {
+    invariant every full: Sheet {
+      if completes(mill, start, full) { completes(mill, sheet, full) }
+    }
+
+    invariant leads(mill, start, steps, sheet)
     decreases doubt(sheet)
 
     hint = next(mill, sheet) else break
     spec before = sheet
     hint.apply(edit sheet)
     proof progress.news_lessens_doubt(before, hint.moves, sheet)
+    steps.push(hint)
   }
 
-  sheet
+  Trail { steps, end: sheet }
 }

@@ -66,7 +66,7 @@ test "hints never go against a roster that fits the sheet" (kept: List<Square>) 
     sheet.set(square.worker, square.shift, roster.at(square.worker, square.shift))
   }
 
-  reached = follow(mill, sheet)
+  reached = follow(mill, sheet).end
   for worker in mill.workers() {
     for shift in shifts {
       expect reached.at(worker, shift).allows(roster.at(worker, shift))

@@ -1,21 +1,28 @@
 // A puzzle is a mill, and what can still be read of its roster.
 import ./cards { completes }
-import ./hints
-import ./mill { Mill, Worker, max_workers }
+import ./hints { Hint }
+import ./mill { Machine, Mill, Worker, max_workers }
 import ./roster
 import ./sheet { Mark, Sheet, Square }
 import ./week { Shift, shift_count }
 
-pub type Puzzle { pub readonly mill: Mill, pub readonly ink: Sheet, pub readonly solution: Sheet }
+pub type Puzzle {
+  pub readonly mill: Mill,
+  pub readonly ink: Sheet,
+  pub readonly solution: Sheet,
+  pub readonly steps: List<Hint>,
+}
   // There's a roster that keeps all of the ink, and any other has everyone on the same machines.
   claim completes(@mill, @ink, @solution)
   claim every full: Sheet {
     if completes(@mill, @ink, full) { is_same_roster(@mill, full, @solution) }
   }
+  // These hints lead from the ink to that roster.
+  claim hints.leads(@mill, @ink, @steps, @solution)
   // Ink can't be stamped over, so an on-duty note in it could never be given its machine.
   claim every square: Square { @ink.holds(square) is not :duty }
 
-spec fn is_same_roster(mill: Mill, one: Sheet, other: Sheet) -> Bool {
+pub spec fn is_same_roster(mill: Mill, one: Sheet, other: Sheet) -> Bool {
   every worker in mill.workers() {
     every shift: Shift {
       if one.works(worker, shift) or other.works(worker, shift) {
@@ -30,7 +37,8 @@ pub fn Puzzle.of(mill: Mill, ink: Sheet) -> Puzzle? {
   claim if result is some(puzzle) { puzzle.mill == mill and puzzle.ink == ink }
 
   if ink.rows.any(row => row.has(:duty)) { return none }
-  solution = hints.follow(mill, ink)
+  trail = hints.follow(mill, ink)
+  solution = trail.end
   if not roster.is_finished(mill, solution) or not ink.is_kept_by(solution) { return none }
   prove every full: Sheet {
     if completes(mill, ink, full) { is_same_roster(mill, full, solution) }
@@ -38,7 +46,7 @@ pub fn Puzzle.of(mill: Mill, ink: Sheet) -> Puzzle? {
     nothing_can_be_added(mill, solution, full)
   }
 
-  Puzzle { mill, ink, solution }
+  Puzzle { mill, ink, solution, steps: trail.steps }
 }
 
 // The sheet that the player sees, which is the ink with their own marks in its blanks. Saved data
@@ -78,4 +86,42 @@ fn top_mark(ink: Sheet, marks: Sheet, worker: Worker, shift: Shift) -> Mark {
 proof fn nothing_can_be_added(mill: Mill, finished: Sheet, full: Sheet) {
   require roster.keeps_rules(mill, finished), completes(mill, finished, full)
   claim is_same_roster(mill, full, finished)
+}
+
+// Only who works where matters to the rules, and not whether the rests are marked.
+pub proof fn same_roster_is_finished(mill: Mill, finished: Sheet, other: Sheet) {
+  require roster.keeps_rules(mill, finished), is_same_roster(mill, other, finished)
+  claim roster.keeps_rules(mill, other)
+
+  prove every shift: Shift {
+    every machine in mill.machines {
+      mill.workers().count(worker => other.runs(worker, shift, machine)) == 1
+    }
+  } by {
+    count_same(
+      mill.workers(),
+      worker => other.runs(worker, shift, machine),
+      worker => finished.runs(worker, shift, machine),
+    )
+  }
+
+  prove every worker in mill.workers() { roster.keeps_card(mill, other, worker) } by {
+    count_same(
+      week.shifts,
+      shift => other.works(worker, shift),
+      shift => finished.works(worker, shift),
+    )
+  }
+
+  prove every remark in mill.remarks { roster.bears_out(other, remark) } by {
+    prove mill.workers()[remark.giver] == remark.giver
+      and mill.workers()[remark.taker] == remark.taker
+    prove every shift: Shift {
+      every machine: Machine {
+        other.runs(remark.giver, shift, machine) == finished.runs(remark.giver, shift, machine)
+          and other.runs(remark.taker, shift, machine)
+            == finished.runs(remark.taker, shift, machine)
+      }
+    }
+  }
 }

@@ -1,0 +1,50 @@
+import ./mill { Card, Mill, Remark }
+import ./samples { sheet_of }
+import ./sheet { Mark }
+
+// From the ink, the first hint is that Bram rests on Thursday's day shift. So Dov can't take the
+// dye vat from him that night, which leaves just one place for Dov to hand it to Hal.
+fn fragile_puzzle() -> Puzzle {
+  mill = Mill {
+    machines: [:loom, :spinner, :vat],
+    cards: [
+      Card { skills: [:loom, :spinner], shifts: 5, min_break: 1 },
+      Card { skills: [:spinner, :vat], shifts: 4, min_break: 2 },
+      Card { skills: [:loom], shifts: 4, min_break: 2 },
+      Card { skills: [:spinner, :vat], shifts: 6, min_break: 1 },
+      Card { skills: [:loom, :spinner, :vat], shifts: 6, min_break: 1 },
+      Card { skills: [:spinner, :vat], shifts: 6, min_break: 1 },
+      Card { skills: [:loom, :spinner], shifts: 5, min_break: 1 },
+      Card { skills: [:loom, :vat], shifts: 6, min_break: 1 },
+    ],
+    remarks: [
+      Remark { giver: 3, taker: 7, says: :sometime(:vat) },
+      Remark { giver: 7, taker: 1, says: :always_from(:vat) },
+      Remark { giver: 1, taker: 3, says: :always_from(:vat) },
+    ],
+  }
+
+  ink = sheet_of([
+    "L. .. L. .L .S .. ..",
+    ".. .. .. .. .. .V ..",
+    ".. L. .L .. L. .. .L",
+    ".S .S .S .. .. .. V.",
+    ".V .L .. L. .L .L .V",
+    ".. .V .. .. .. .. ..",
+    ".L .. .. .. .. L. ..",
+    "V. V. V. .. .. V. L.",
+  ])
+
+  Puzzle.of(mill, ink) else panic("it has one solution")
+}
+
+// With Gwen on the spinner, a remark keeps Bram off the only machine that's left on that shift. No
+// hint then has him rest there, and the rest of the reasoning depends on that mark.
+test "there's still a hint when a right mark has hidden the next step" {
+  puzzle = fragile_puzzle()
+  var marks = Sheet {}
+  marks.set(6, 6, :runs(:spinner))
+  expect hints.next(puzzle.mill, puzzle.with_marks(marks)) is none
+  expect advise(puzzle, marks)?.moves()
+    == [Move { square: Square { worker: 1, shift: 6 }, mark: :rest }]
+}
