@@ -24,6 +24,8 @@ pub var is_loading = true
 // The hint that's showing. It's about the sheet as it stands, so any change puts it away.
 pub var hint: Advice? = none
 
+tested claim if @hint is not none { @hint == advise(@puzzle, @marks) }
+
 var marks = Sheet {}
 var history = undo.History<Sheet>.new()
 

@@ -97,3 +97,16 @@ test "holding the hint key down shows one hint, and stamps nothing" {
   tab.key_up("h")
   expect tab.count(css(".hint-text")) == 1 and tab.is_disabled("Undo")
 }
+
+test "saved rows past the end of the crew don't count as marks, or get in the way of hints" {
+  tab = open_tab("/?roster=1")
+  tab.store(
+    :local,
+    "mill",
+    `{"rosters":{"1":{"rows":["..............","..............","..............","LLLLLLLLLLLLLL"]}}}`,
+  )
+  tab.reload()
+  expect tab.is_disabled("Start again")
+  for _ in 0..10 { tab.press("h") }
+  expect tab.count(css(".verdict")) == 1
+}

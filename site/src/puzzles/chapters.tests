@@ -1,10 +1,24 @@
+import random
 import ../rules/hints
 import ../rules/puzzle { Puzzle }
 import ../rules/reasons { Reason }
+import ../rules/roster
+import ./players { right_marks }
 
 test "every chapter has exactly one solution" {
   draft = chapters[each(0..chapters.size)].draft()
   expect Puzzle.of(draft.mill, draft.ink) is not none
+}
+
+test "hints finish every chapter from wherever a player has got to without a mistake" {
+  set_time_limit(120s)
+  draft = chapters[each(0..chapters.size)].draft()
+  puzzle = Puzzle.of(draft.mill, draft.ink) else panic("it has one solution")
+  var rng = random.new(0)
+  for _ in 0..50 {
+    sheet = puzzle.with_marks(right_marks(edit rng, puzzle))
+    expect roster.is_finished(puzzle.mill, hints.follow(puzzle.mill, sheet).end)
+  }
 }
 
 fn reasons_for(title: Str) -> List<Reason> {

@@ -1,5 +1,6 @@
 import ../rules/puzzle { Puzzle }
 import ../rules/week { shift_count }
+import ./players { right_marks }
 import ./sizes { MillSize }
 
 fn puzzle_for(size: MillSize, seed: Int) -> Puzzle {
@@ -19,21 +20,12 @@ test "every size gives puzzles that leave most of the roster to be found" {
 
 test "hints finish a puzzle from wherever a player has got to without a mistake" {
   set_time_limit(120s)
+  size = each(MillSize.small, MillSize.medium, MillSize.large)
   seed = each(0..12)
-  puzzle = puzzle_for(:medium, seed)
+  puzzle = puzzle_for(size, seed)
   var rng = random.new(seed)
   for _ in 0..20 {
-    var sheet = copy puzzle.ink
-    for _ in 0..rng.below(60) {
-      square = Square { worker: rng.below(puzzle.mill.cards.size), shift: rng.below(shift_count) }
-      answer = puzzle.solution.holds(square)
-      if sheet.holds(square) is not :blank { continue }
-      sheet.put(
-        square,
-        if not answer.is_work() { :rest } else if rng.chance(0.5) { :duty } else { answer },
-      )
-    }
-
+    sheet = puzzle.with_marks(right_marks(edit rng, puzzle))
     expect roster.is_finished(puzzle.mill, hints.follow(puzzle.mill, sheet).end)
   }
 }

@@ -2,7 +2,7 @@
 import ./cards { completes }
 import ./hints { Hint }
 import ./mill { Worker }
-import ./progress { is_news }
+import ./progress { doubt, is_made, is_news }
 import ./puzzle { Puzzle, same_roster_is_finished }
 import ./reasons { Move }
 import ./roster
@@ -188,4 +188,37 @@ pub fn Advice.moves(self) -> List<Move> {
     :rub_out(squares) => squares.map(square => Move { square, mark: :blank })
     :step(hint) => hint.moves
   }
+}
+
+// Once advice is taken, no mark is wrong, and each step leaves less to settle. So a player who
+// keeps asking gets to a finished roster, which is the only place where advice runs out.
+pub proof fn taking_it_helps(puzzle: Puzzle, marks: Sheet, advice: Advice, after: Sheet) {
+  require advise(puzzle, marks) == some(advice), is_made(marks, advice.moves(), after)
+  claim puzzle.with_marks(after).allows(puzzle.solution)
+  claim if advice is :step(_) {
+    doubt(puzzle.with_marks(after)) < doubt(puzzle.with_marks(marks))
+  }
+
+  (seen, next) = (puzzle.with_marks(marks), puzzle.with_marks(after))
+  prove every move in advice.moves() { is_writable(puzzle, move.square) } by {
+    ink_is_never_wrong(puzzle, marks, move.square)
+  }
+
+  moves_show(puzzle, marks, advice.moves(), after)
+  prove every move in advice.moves() { agrees(puzzle.solution, move) }
+  prove every square: Square {
+    if is_wrong(puzzle, seen, square) {
+      any move in advice.moves() { move.square == square }
+    }
+  }
+
+  prove every square: Square { not is_wrong(puzzle, next, square) }
+  nothing_is_wrong(puzzle, next)
+  if advice is :step(hint) { progress.news_lessens_doubt(seen, hint.moves, next) }
+}
+
+// Moves that are made clear of the ink change the sheet that's seen just as they change the marks.
+proof fn moves_show(puzzle: Puzzle, marks: Sheet, moves: [Move], after: Sheet) {
+  require is_made(marks, moves, after), every move in moves { is_writable(puzzle, move.square) }
+  claim is_made(puzzle.with_marks(marks), moves, puzzle.with_marks(after))
 }

@@ -1,3 +1,10 @@
+import random
+import ../puzzles/chapters { chapters }
+import ../puzzles/players { careless_marks }
+import ../rules/advice { advise }
+import ../rules/progress
+import ../rules/puzzle { Puzzle }
+import ../rules/troubles
 import ../rules/mill { Card, Remark, Saying }
 import ../rules/reasons { Reason }
 import ../rules/samples { ada, bram, sheet_of, two_machine_mill }
@@ -41,4 +48,29 @@ test "a workload's hint says what's owed, and which squares follow" {
 test "a handover with one place left is named by the shift that it ends" {
   expect handover_said(:sometime(:loom), [".- .- .- .- .- .- ..", ".- .- .- .- .- .- .-"])
     == "There’s just one place left for Ada’s remark (1), at the end of Sunday night."
+}
+
+// The proofs stop before the words, and say nothing of a call that panics.
+test "a careless player has a sentence for every warning and hint, all the way to the solution" (
+  seed: u32,
+) {
+  set_time_limit(120s)
+  draft = chapters[seed % chapters.size].draft()
+  puzzle = Puzzle.of(draft.mill, draft.ink) else panic("it has one solution")
+  var rng = random.new(seed)
+  var marks = careless_marks(edit rng, puzzle)
+  while advise(puzzle, marks) is some(advice) {
+    sheet = puzzle.with_marks(marks)
+    expect explain(puzzle.mill, sheet, advice).ends_with(".")
+    for trouble in troubles.find(puzzle.mill, sheet) {
+      expect advice is :rub_out(_) and warnings.describe(puzzle.mill, sheet, trouble).ends_with(".")
+    }
+
+    progress.make(edit marks, advice.moves())
+  }
+
+  for worker in puzzle.mill.workers() {
+    expect puzzle.with_marks(marks).row_text(worker).replace("-", ".")
+      == puzzle.solution.row_text(worker).replace("-", ".")
+  }
 }
