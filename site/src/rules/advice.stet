@@ -42,16 +42,10 @@ pub fn advise(puzzle: Puzzle, marks: Sheet) -> Advice? {
   sheet = puzzle.with_marks(marks)
   if roster.is_finished(puzzle.mill, sheet) { return none }
   wrong = all_mistakes(puzzle, sheet)
-  prove every square: Square {
-    if is_wrong(puzzle, sheet, square) { is_writable(puzzle, square) }
-  } by {
-    ink_is_never_wrong(puzzle, marks, square)
-  }
 
   proof nothing_is_wrong(puzzle, sheet)
   if not wrong.is_empty() { return :rub_out(wrong) }
   if hints.next(puzzle.mill, sheet) is some(hint) { return :step(hint) }
-  proof has_ink(puzzle, marks)
   missed = missed_step(puzzle, sheet)
   if missed is none {
     proof nothing_missed_is_finished(puzzle, sheet)
@@ -94,13 +88,6 @@ spec fn shows_ink(puzzle: Puzzle, sheet: Sheet) -> Bool {
   }
 }
 
-proof fn has_ink(puzzle: Puzzle, marks: Sheet) {
-  claim shows_ink(puzzle, puzzle.with_marks(marks))
-  claim every full: Sheet {
-    if puzzle.with_marks(marks).allows(full) { puzzle.ink.allows(full) }
-  }
-}
-
 proof fn nothing_missed_is_finished(puzzle: Puzzle, sheet: Sheet) {
   require has_every_step(puzzle, sheet), shows_ink(puzzle, sheet), sheet.allows(puzzle.solution)
   claim roster.keeps_rules(puzzle.mill, sheet)
@@ -113,8 +100,6 @@ proof fn nothing_missed_is_finished(puzzle: Puzzle, sheet: Sheet) {
     }
   } by {
     square = Square { worker, shift }
-    prove roster.keeps_card(puzzle.mill, puzzle.solution, worker)
-    prove puzzle.solution.holds(square) is :runs(_)
     prove puzzle.solution.holds(square) == puzzle.ink.holds(square)
       or hints.gives(puzzle.steps, square, puzzle.solution.holds(square))
   }
@@ -129,9 +114,6 @@ spec fn is_writable(puzzle: Puzzle, square: Square) -> Bool {
 
 proof fn ink_is_never_wrong(puzzle: Puzzle, marks: Sheet, square: Square) {
   claim if is_wrong(puzzle, puzzle.with_marks(marks), square) { is_writable(puzzle, square) }
-
-  prove puzzle.ink.at(square.worker, square.shift)
-    .allows(puzzle.solution.at(square.worker, square.shift))
 }
 
 proof fn nothing_is_wrong(puzzle: Puzzle, sheet: Sheet) {
@@ -204,21 +186,12 @@ pub proof fn taking_it_helps(puzzle: Puzzle, marks: Sheet, advice: Advice, after
     ink_is_never_wrong(puzzle, marks, move.square)
   }
 
-  moves_show(puzzle, marks, advice.moves(), after)
-  prove every move in advice.moves() { agrees(puzzle.solution, move) }
   prove every square: Square {
     if is_wrong(puzzle, seen, square) {
       any move in advice.moves() { move.square == square }
     }
   }
 
-  prove every square: Square { not is_wrong(puzzle, next, square) }
   nothing_is_wrong(puzzle, next)
   if advice is :step(hint) { progress.news_lessens_doubt(seen, hint.moves, next) }
-}
-
-// Moves that are made clear of the ink change the sheet that's seen just as they change the marks.
-proof fn moves_show(puzzle: Puzzle, marks: Sheet, moves: [Move], after: Sheet) {
-  require is_made(marks, moves, after), every move in moves { is_writable(puzzle, move.square) }
-  claim is_made(puzzle.with_marks(marks), moves, puzzle.with_marks(after))
 }

@@ -158,11 +158,6 @@ pub fn follow(mill: Mill, start: Sheet) -> Trail {
 
   var sheet = start, steps = List<Hint>()
   loop {
-    invariant every full: Sheet {
-      if completes(mill, start, full) { completes(mill, sheet, full) }
-    }
-
-    invariant leads(mill, start, steps, sheet)
     decreases doubt(sheet)
 
     hint = next(mill, sheet) else break

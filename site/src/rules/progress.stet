@@ -27,11 +27,7 @@ pub spec fn vagueness(mark: Mark) -> Int {
 pub fn make(edit sheet: Sheet, moves: [Move]) {
   claim is_made(old sheet, moves, sheet)
 
-  for done, move in moves {
-    invariant is_made(old sheet, moves[..done], sheet)
-
-    sheet.put(move.square, move.mark)
-  }
+  for move in moves { sheet.put(move.square, move.mark) }
 }
 
 // Each square that has a move holds a move's mark, and the others are as they were.
@@ -66,10 +62,6 @@ pub proof fn news_lessens_doubt(before: Sheet, moves: [Move], after: Sheet) {
   require every move in moves { is_news(before, move) }
   claim doubt(after) < doubt(before)
 
-  prove every square: Square {
-    vagueness(after.holds(square)) <= vagueness(before.holds(square))
-  }
-
   prove every index in 0..square_count {
     vagueness_at(after, index) <= vagueness_at(before, index)
   } by {
@@ -77,22 +69,10 @@ pub proof fn news_lessens_doubt(before: Sheet, moves: [Move], after: Sheet) {
       <= vagueness(before.holds(Square { worker: index / shift_count, shift: index % shift_count }))
   }
 
+  // No square gets vaguer, and the first move's gets less so.
   square = moves[0].square
   at = square.worker * shift_count + square.shift
-  prove vagueness(after.holds(square)) < vagueness(before.holds(square))
-  prove at / shift_count == square.worker and at % shift_count == square.shift
-  prove vagueness_at(after, at) < vagueness_at(before, at)
   all = range_list(0, square_count)
-  counting.no_more(
-    all,
-    index => vagueness_at(after, index) > 0,
-    index => vagueness_at(before, index) > 0,
-  )
-  counting.no_more(
-    all,
-    index => vagueness_at(after, index) > 1,
-    index => vagueness_at(before, index) > 1,
-  )
   if vagueness_at(after, at) == 0 {
     counting.fewer(
       all,

@@ -40,6 +40,8 @@ pub fn Puzzle.of(mill: Mill, ink: Sheet) -> Puzzle? {
   trail = hints.follow(mill, ink)
   solution = trail.end
   if not roster.is_finished(mill, solution) or not ink.is_kept_by(solution) { return none }
+
+  // Hints lose no solution, so any other one keeps every mark of this one.
   prove every full: Sheet {
     if completes(mill, ink, full) { is_same_roster(mill, full, solution) }
   } by {
@@ -93,35 +95,8 @@ pub proof fn same_roster_is_finished(mill: Mill, finished: Sheet, other: Sheet) 
   require roster.keeps_rules(mill, finished), is_same_roster(mill, other, finished)
   claim roster.keeps_rules(mill, other)
 
-  prove every shift: Shift {
-    every machine in mill.machines {
-      mill.workers().count(worker => other.runs(worker, shift, machine)) == 1
-    }
-  } by {
-    count_same(
-      mill.workers(),
-      worker => other.runs(worker, shift, machine),
-      worker => finished.runs(worker, shift, machine),
-    )
-  }
-
-  prove every worker in mill.workers() { roster.keeps_card(mill, other, worker) } by {
-    count_same(
-      week.shifts,
-      shift => other.works(worker, shift),
-      shift => finished.works(worker, shift),
-    )
-  }
-
   prove every remark in mill.remarks { roster.bears_out(other, remark) } by {
     prove mill.workers()[remark.giver] == remark.giver
       and mill.workers()[remark.taker] == remark.taker
-    prove every shift: Shift {
-      every machine: Machine {
-        other.runs(remark.giver, shift, machine) == finished.runs(remark.giver, shift, machine)
-          and other.runs(remark.taker, shift, machine)
-            == finished.runs(remark.taker, shift, machine)
-      }
-    }
   }
 }

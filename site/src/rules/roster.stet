@@ -102,8 +102,6 @@ pub fn is_rested(sheet: Sheet, worker: Worker, min_break: Break) -> Bool {
         not are_too_close(one, other, min_break)
       }
     }
-  } by {
-    break_keeps_apart(sheet, worker, min_break, one, other)
   }
 
   shifts.all(
@@ -122,10 +120,6 @@ pub proof fn break_keeps_apart(
   claim if keeps_break(sheet, worker, min_break) and are_too_close(one, other, min_break) {
     not (sheet.works(worker, one) and sheet.works(worker, other))
   }
-
-  ahead = (other - one).floor_mod(shift_count)
-  behind = (one - other).floor_mod(shift_count)
-  prove (one + ahead) % shift_count == other and (other + behind) % shift_count == one
 }
 
 // The worker isn't down for anything within a break's length of this shift, on either side.

@@ -29,8 +29,6 @@ pub proof fn no_card_is_broken(mill: Mill, sheet: Sheet, worker: Worker) {
     every second: Shift {
       not due.is_due(mill, sheet, :too_close(worker, first, second))
     }
-  } by {
-    nothing_is_due(mill, sheet, :too_close(worker, first, second))
   }
 
   nothing_is_due(mill, sheet, :too_many(worker))
@@ -50,8 +48,6 @@ pub proof fn no_group_is_short(mill: Mill, sheet: Sheet, shift: Shift, machines:
   if shortage.is_short(mill, sheet, shift, machines) {
     shortage.the_smallest_is_found(mill, sheet, shift, machines)
   }
-
-  if shortage.find(mill, sheet, shift) is some(found) { nothing_is_due(mill, sheet, :short(found)) }
 }
 
 // A player who has nothing left to fill in is never left wondering what's wrong.

@@ -132,8 +132,10 @@ proof fn handover_is_sound(mill: Mill, sheet: Sheet, full: Sheet, remark: Remark
 
     prove hands_over(full, remark, shift, machine)
 
-    // So both of its people are on the machine that it names.
+    // So the giver is on the machine that it names.
     running_one_of(mill, sheet, full, remark.giver, shift, [machine])
+
+    // The taker has it on the shift after.
     running_one_of(mill, sheet, full, remark.taker, week.after(shift), [machine])
   } else {
     working(mill, sheet, full, remark.giver, shift)

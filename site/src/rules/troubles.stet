@@ -245,7 +245,6 @@ proof fn slip_is_found(mill: Mill, sheet: Sheet, worker: Worker, trouble: Troubl
   claim all_slips(mill, sheet).has(trouble)
 
   prove mill.workers()[worker] == worker
-  prove mill.workers().flat_map(it => slips(mill, sheet, it)).has(trouble)
 }
 
 // A sheet that can still be finished never gets a warning of any kind.

@@ -95,8 +95,6 @@ pub proof fn clearing_keeps_work(
 
   prove every shift in open {
     if full.works(worker, shift) { not are_too_close(worked, shift, min_break) }
-  } by {
-    roster.break_keeps_apart(full, worker, min_break, worked, shift)
   }
 }
 
