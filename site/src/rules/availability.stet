@@ -97,8 +97,10 @@ fn forbids(
 ) -> Bool {
   claim result == rules_out(mill, sheet, remark, worker, shift, machine)
 
-  (next, previous) = (week.after(shift), week.before(shift))
   (gives, takes) = (worker == remark.giver, worker == remark.taker)
+  if not gives and not takes { return false }
+
+  (next, previous) = (week.after(shift), week.before(shift))
   if remark.says is :not_once {
     return (gives and sheet.runs(remark.taker, next, machine))
       or (takes and sheet.runs(remark.giver, previous, machine))

@@ -1,6 +1,6 @@
 // Who could still take a machine on a shift, going only by the cards and the marks made so far.
 import ./counting
-import ./mill { Machine, Mill, Worker }
+import ./mill { Break, Machine, Mill, Worker }
 import ./roster { keeps_card, keeps_rules }
 import ./sheet { Sheet }
 import ./week { Shift, shifts }
@@ -81,14 +81,15 @@ pub fn shift_obstacle(mill: Mill, sheet: Sheet, worker: Worker, shift: Shift) ->
   match sheet.at(worker, shift) {
     :rest => :resting
     :runs(other) => :busy(other)
-    :blank | :duty => {
-      if roster.clash(sheet, worker, shift, card.min_break) is not none { return :on_break }
-
-      // A note that they're on duty has counted this shift already.
-      elsewhere = sheet.shifts_worked(worker) - Int(sheet.works(worker, shift))
-      if elsewhere >= card.shifts { :no_shifts_left } else { none }
-    }
+    :blank => overwork(sheet, worker, shift, card.min_break, card.shifts)
+    // The note is itself counted among their shifts.
+    :duty => overwork(sheet, worker, shift, card.min_break, card.shifts + 1)
   }
+}
+
+fn overwork(sheet: Sheet, worker: Worker, shift: Shift, min_break: Break, limit: Int) -> Obstacle? {
+  if roster.clash(sheet, worker, shift, min_break) is not none { return :on_break }
+  if sheet.shifts_worked(worker) >= limit { :no_shifts_left } else { none }
 }
 
 pub fn is_taken(mill: Mill, sheet: Sheet, shift: Shift, machine: Machine) -> Bool {
