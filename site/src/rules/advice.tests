@@ -1,3 +1,4 @@
+import ../words/explanations { explain }
 import ./mill { Card, Mill, Remark }
 import ./samples { sheet_of }
 import ./sheet { Mark }
@@ -45,6 +46,9 @@ test "there's still a hint when a right mark has hidden the next step" {
   var marks = Sheet {}
   marks.set(6, 6, :runs(:spinner))
   expect hints.next(puzzle.mill, puzzle.with_marks(marks)) is none
-  expect advise(puzzle, marks)?.moves()
-    == [Move { square: Square { worker: 1, shift: 6 }, mark: :rest }]
+
+  advice = advise(puzzle, marks) else panic("the roster isn't finished")
+  expect advice.moves() == [Move { square: Square { worker: 1, shift: 6 }, mark: :rest }]
+  expect explain(puzzle.mill, puzzle.with_marks(marks), advice)
+    == "Bram still owes 3 shifts, and can only take a machine in the dotted squares. There’s only room for that by resting on Thursday’s day shift."
 }

@@ -6,7 +6,7 @@ import ./sheet { Sheet }
 import ./shortage
 import ./troubles { Trouble }
 import ./week { Shift }
-import ./workload { has_room }
+import ./workload { can_fit, openings }
 
 pub spec fn is_due(mill: Mill, sheet: Sheet, trouble: Trouble) -> Bool {
   crew = mill.cards.size
@@ -22,7 +22,12 @@ pub spec fn is_due(mill: Mill, sheet: Sheet, trouble: Trouble) -> Bool {
       and mill.workers().count(worker => sheet.runs(worker, shift, machine)) > 1
     :short(found) => shortage.find(mill, sheet, found.shift) == some(found)
     :contradicts(index) => index < mill.remarks.size and is_lost(mill, sheet, mill.remarks[index])
-    :no_room(worker) => worker < crew and not has_room(mill, sheet, worker)
+    :no_room(worker) => worker < crew
+      and not can_fit(
+        openings(mill, sheet, worker),
+        mill.cards[worker].shifts - sheet.shifts_worked(worker),
+        mill.cards[worker].min_break,
+      )
   }
 }
 
