@@ -98,6 +98,11 @@ proof fn nobody_can_be_spared(
     availability.nobody_is_wrongly_ruled_out(mill, sheet, full, worker, shift, machine)
   }
 
+  // The spared worker is counted among the available, but not among those at work.
+  prove mill.workers()[spared] == spared
+  prove mill.workers()
+      .count(worker => machines.any(machine => is_available(mill, sheet, worker, shift, machine)))
+    == machines.size
   counting.fewer(
     mill.workers(),
     worker => machines.any(machine => full.runs(worker, shift, machine)),
