@@ -79,3 +79,18 @@ test "marks that an earlier visit saved come back, each as the mark that it was"
   expect tab.address() == "/?roster=8" and tab.texts(css("nav .mended")) == ["2"]
   expect row(tab, 0) == "LxSxxLxxVxBx*-"
 }
+
+test "a tab that slept through another's marks adds its stamp to them" {
+  tab = open_tab("/?roster=1")
+  tab.store(
+    :local,
+    "mill",
+    `{"rosters":{"1":{"rows":["..............","....L.L......."]}}}`,
+    is_heard: false,
+  )
+  tab.click(square(2, 9))
+  shown = [row(tab, 1), row(tab, 2)]
+  tab.reload()
+  expect [row(tab, 1), row(tab, 2)] == ["-L--LxLx.xL-L-", "--L-x..xxL---L"]
+  expect shown == [row(tab, 1), row(tab, 2)]
+}
