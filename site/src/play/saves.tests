@@ -1,5 +1,7 @@
-import test_tabs { css, open_tab }
+import test_tabs { BrowserTab, css, open_tab }
 import ../reading { row, square }
+import ../rules/mill { Worker }
+import ../rules/week { Shift }
 
 with test_tabs
 
@@ -93,4 +95,62 @@ test "a tab that slept through another's marks adds its stamp to them" {
   tab.reload()
   expect [row(tab, 1), row(tab, 2)] == ["-L--LxLx.xL-L-", "--L-x..xxL---L"]
   expect shown == [row(tab, 1), row(tab, 2)]
+}
+
+type Press = stamp | hint | undo | redo_and_undo | start_again_and_undo
+
+// What another tab does just before a press, and whether this one hears of it.
+type Elsewhere = nothing | heard_stamp | missed_stamp
+type Turns = List<(Elsewhere, Press)> where it.size <= 6
+
+fn press(tab: BrowserTab, what: Press) {
+  match what {
+    :stamp => tab.right_click(square(0, 8))
+    :hint => tab.press("h")
+    :undo => tab.press("ctrl+z")
+    :redo_and_undo => for key in ["ctrl+shift+z", "ctrl+z"] { tab.press(key) }
+    :start_again_and_undo => if tab.is_enabled("Start again") {
+      tab.click("Start again")
+      tab.press("ctrl+z")
+    }
+  }
+}
+
+fn saved_marks(tab: BrowserTab) -> Sheet {
+  saved = json.decode<Saved>(tab.stored(:local, "mill") else panic("opening a roster saves"))
+  Sheet.parse((saved.rosters.get("1") else Progress {}).rows) else panic("the rows are damaged")
+}
+
+fn save_elsewhere(tab: BrowserTab, sheet: Sheet, is_heard: Bool) {
+  rows = json.encode([sheet.row_text(0), sheet.row_text(1), sheet.row_text(2)].list())
+  tab.store(:local, "mill", `{"rosters":{"1":{"rows":` + rows + `}}}`, is_heard: is_heard)
+}
+
+test "no press loses another tab's marks, and what shows is what's saved" (turns: Turns) {
+  set_time_limit(120s)
+
+  // These rests are all right, so no hint rubs one out.
+  rests: List<(Worker, Shift)> = [(0, 6), (1, 5), (1, 7), (2, 6), (2, 7), (2, 8)]
+  var theirs = List<(Worker, Shift)>()
+
+  // There's something to undo and something to redo from the start.
+  tab = open_tab("/?roster=1")
+  for shift in [4, 6] { tab.click(square(1, shift)) }
+  tab.click("Undo")
+  for turn, (elsewhere, what) in turns {
+    if elsewhere is not :nothing {
+      var sheet = saved_marks(tab)
+      sheet.set(rests[turn].0, rests[turn].1, :rest)
+      save_elsewhere(tab, sheet, elsewhere is :heard_stamp)
+      theirs.push(rests[turn])
+    }
+
+    press(tab, what)
+    expect theirs.all(((worker, shift)) => saved_marks(tab).at(worker, shift) is :rest)
+  }
+
+  press(tab, :stamp)
+  shown = [0, 1, 2].map(worker => row(tab, worker))
+  tab.reload()
+  expect shown == [0, 1, 2].map(worker => row(tab, worker))
 }
