@@ -17,6 +17,9 @@ import ./views/toolbar { Toolbar }
 
 const config = site.Config { base: "./" }
 
+// Marks are saved as a whole sheet, so one that's out of date would wipe out another tab's work.
+claim before saves.note_marks(_, _, _, _) { saves.read_again called }
+
 view Page() {
   live code = router.query("roster") else ""
 

@@ -82,7 +82,10 @@ fn marks_changed() {
 
 pub fn is_inked(square: Square) -> Bool { @puzzle.ink.holds(square) is not :blank }
 
-pub fn write(square: Square, mark: Mark) { make_moves([Move { square, mark }]) }
+pub fn write(square: Square, mark: Mark) {
+  saves.read_again()
+  make_moves([Move { square, mark }])
+}
 
 fn make_moves(moves: [Move]) {
   if @is_finished { return }
@@ -91,19 +94,23 @@ fn make_moves(moves: [Move]) {
 }
 
 pub fn start_again() {
+  saves.read_again()
   @history.change(edit @marks, it => it = Sheet {})
   marks_changed()
 }
 
 pub fn take_back() {
+  saves.read_again()
   if @history.undo(edit @marks) { marks_changed() }
 }
 
 pub fn do_again() {
+  saves.read_again()
   if @history.redo(edit @marks) { marks_changed() }
 }
 
 pub fn ask_for_hint() {
+  saves.read_again()
   if @hint is not none { return }
 
   // There's no advice only once the roster is finished.
@@ -113,6 +120,9 @@ pub fn ask_for_hint() {
   saves.note_hint(@chosen)
 }
 
-pub fn follow_hint() { make_moves((@hint else return).moves()) }
+pub fn follow_hint() {
+  saves.read_again()
+  make_moves((@hint else return).moves())
+}
 
 pub fn put_hint_away() { @hint = none }

@@ -16,6 +16,10 @@ live store = storage.slot("mill", Saved {}, on.outside_change: desk.catch_up())
 
 pub live last_opened: Choice = Choice.parse(@store.value.last_opened) else :chapter(0)
 
+// A tab that's frozen, or kept for the Back button, doesn't hear what other tabs save. If it has
+// missed anything, this has the desk catch up.
+pub fn read_again() { @store.read_again() }
+
 pub fn progress(choice: Choice) -> Progress {
   @store.value.rosters.get(choice.code()) else Progress {}
 }

@@ -1,3 +1,4 @@
+import random
 import test_tabs { BrowserTab, css, open_tab }
 import ../reading { row, square }
 import ../rules/mill { Worker }
@@ -101,7 +102,6 @@ type Press = stamp | hint | undo | redo_and_undo | start_again_and_undo
 
 // What another tab does just before a press, and whether this one hears of it.
 type Elsewhere = nothing | heard_stamp | missed_stamp
-type Turns = List<(Elsewhere, Press)> where it.size <= 6
 
 fn press(tab: BrowserTab, what: Press) {
   match what {
@@ -126,8 +126,9 @@ fn save_elsewhere(tab: BrowserTab, sheet: Sheet, is_heard: Bool) {
   tab.store(:local, "mill", `{"rosters":{"1":{"rows":` + rows + `}}}`, is_heard: is_heard)
 }
 
-test "no press loses another tab's marks, and what shows is what's saved" (turns: Turns) {
+test "no press loses another tab's marks, and what shows is what's saved" {
   set_time_limit(120s)
+  var rng = random.new(each(0..30))
 
   // These rests are all right, so no hint rubs one out.
   rests: List<(Worker, Shift)> = [(0, 6), (1, 5), (1, 7), (2, 6), (2, 7), (2, 8)]
@@ -137,15 +138,16 @@ test "no press loses another tab's marks, and what shows is what's saved" (turns
   tab = open_tab("/?roster=1")
   for shift in [4, 6] { tab.click(square(1, shift)) }
   tab.click("Undo")
-  for turn, (elsewhere, what) in turns {
+  for rest in rests {
+    elsewhere = Elsewhere.all[rng.below(Elsewhere.all.size)]
     if elsewhere is not :nothing {
       var sheet = saved_marks(tab)
-      sheet.set(rests[turn].0, rests[turn].1, :rest)
+      sheet.set(rest.0, rest.1, :rest)
       save_elsewhere(tab, sheet, elsewhere is :heard_stamp)
-      theirs.push(rests[turn])
+      theirs.push(rest)
     }
 
-    press(tab, what)
+    press(tab, Press.all[rng.below(Press.all.size)])
     expect theirs.all(((worker, shift)) => saved_marks(tab).at(worker, shift) is :rest)
   }
 
