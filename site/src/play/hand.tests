@@ -72,3 +72,14 @@ test "undo and redo step through the marks, and starting again can be undone too
   tab.press("ctrl+z")
   expect row(tab, 1) == "-L--LxLx.xL-L-"
 }
+
+test "after a hint, Delete still rubs out the square that has the focus" {
+  tab = open_tab("/?roster=1")
+  tab.press("d")
+  tab.click(square(1, 4))
+  tab.press("1")
+  tab.click(square(2, 9))
+  tab.press("h")
+  tab.press("delete")
+  expect [row(tab, 1), row(tab, 2)] == ["-L--*x...xL-L-", "--L-x.....---L"]
+}
