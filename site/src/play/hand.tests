@@ -83,3 +83,36 @@ test "after a hint, Delete still rubs out the square that has the focus" {
   tab.press("delete")
   expect [row(tab, 1), row(tab, 2)] == ["-L--*x...xL-L-", "--L-x.....---L"]
 }
+
+type Interruption = nothing | hint | followed_hint | undo | going_back | other_tab
+
+test "the board's keys go by the square that has the focus, whatever has just happened" {
+  set_time_limit(120s)
+  tab = open_tab("/?roster=1")
+  tab.right_click(square(2, 7))
+  tab.click("2. Round the Corner")
+  tab.back()
+  tab.click(square(0, 7))
+  tab.focus(square(2, 7))
+  match Interruption.all[each(0..Interruption.all.size)] {
+    :nothing => {}
+    :hint => tab.press("h")
+    :followed_hint => for _ in 0..2 { tab.press("h") }
+    :undo => tab.press("ctrl+z")
+    :going_back => {
+      tab.forward()
+      tab.back()
+    }
+    :other_tab => open_tab("/?roster=1").click(square(1, 4))
+  }
+
+  expect tab.is_focused(square(2, 7))
+  (key, label) = each(
+    ("enter", "Cleo, Thursday night: loom"),
+    ("left", "Cleo, Thursday day: blank"),
+    ("up", "Bram, Thursday night: blank"),
+    ("delete", "Cleo, Thursday night: blank"),
+  )
+  tab.press(key)
+  expect tab.name_of(css(":focus")) == label
+}
