@@ -11,6 +11,9 @@ const phone = "(max-width: 46rem)"
 
 // A blank stamp is the eraser.
 pub var stamp = Mark.runs(:loom)
+
+// Where Tab enters the board. A hint or a new roster moves it and leaves the focus behind, so keys
+// don't go by it.
 pub var cursor = Square { worker: 0, shift: 0 }
 
 pub fn id_of(square: Square) -> HtmlName { "square-{square.worker}-{square.shift}" }
@@ -45,7 +48,7 @@ pub fn toggle(square: Square, mark: Mark) {
 }
 
 // The arrow keys stop at the first and last workers, but go round and round the week.
-pub fn steer(event: KeyEvent) {
+pub fn steer(from: Square, event: KeyEvent) {
   if event.ctrl or event.meta or event.alt { return }
   crew = desk.puzzle.mill.cards.size
   is_turned = Window.matches_media(phone)
@@ -56,13 +59,13 @@ pub fn steer(event: KeyEvent) {
   }
 
   if list_keys.move_for(event.key, along_week) is some(move) {
-    shift = list_keys.item_after(move, @cursor.shift, shift_count, :wrap, _ => true) else return
-    @cursor.shift = Shift(shift)
+    shift = list_keys.item_after(move, from.shift, shift_count, :wrap, _ => true) else return
+    @cursor = Square { ..from, shift: Shift(shift) }
   } else if list_keys.move_for(event.key, along_crew) is some(move) {
-    worker = list_keys.item_after(move, @cursor.worker, crew, :stop, _ => true) else return
-    @cursor.worker = Worker(worker)
+    worker = list_keys.item_after(move, from.worker, crew, :stop, _ => true) else return
+    @cursor = Square { ..from, worker: Worker(worker) }
   } else if event.key is "Backspace" | "Delete" {
-    toggle(@cursor, :blank)
+    toggle(from, :blank)
   } else {
     return
   }

@@ -25,13 +25,7 @@ live dotted_squares: List<Square> = if desk.hint is some(:step(hint))
 }
 
 pub view Board() {
-  <div
-    class="board"
-    role="grid"
-    aria-label="Roster"
-    on.keydown={hand.steer(event)}
-    style.--crew={desk.puzzle.mill.cards.size}
-  >
+  <div class="board" role="grid" aria-label="Roster" style.--crew={desk.puzzle.mill.cards.size}>
     <div role="row">
       <div role="columnheader" class="corner">
         <span>"Cards"</span>
@@ -148,6 +142,7 @@ view Cell(square: Square) {
       id={hand.id_of(square)}
       tabindex={if hand.cursor == square { 0 } else { -1 }}
       on.focus={hand.point_at(square)}
+      on.keydown={hand.steer(square, event)}
       on.click={hand.stamp_on(square)}
       on.contextmenu.prevent={hand.toggle(square, :rest)}
       class="plain"
