@@ -57,3 +57,16 @@ test "no run of clicks, keys and reloads breaks the page" {
   tab = open_tab("/?roster={each(1, 4, 7)}")
   tab.run_random_steps(50)
 }
+
+test "on a phone that's on its side, warnings leave a row of the board in sight" {
+  set_time_limit(120s)
+  tab = open_tab("/?roster=3")
+  for shift in [8, 10] {
+    for worker in [1, 3, 4] { tab.right_click(square(worker, shift)) }
+  }
+
+  tab.resize(667, 320)
+  tab.press_in(square(0, 7), "down")
+  wait(1s)
+  expect not tab.bounding_box(square(0, 8)).overlaps(tab.bounding_box(css(".note")))
+}
