@@ -1,4 +1,6 @@
-import test_tabs { css, open_tab, wait }
+import json
+import random
+import test_tabs { BoundingBox, css, open_tab, wait }
 import ./reading { square }
 
 with test_tabs
@@ -69,4 +71,37 @@ test "on a phone that's on its side, warnings leave a row of the board in sight"
   tab.press_in(square(0, 7), "down")
   wait(1s)
   expect not tab.bounding_box(square(0, 8)).overlaps(tab.bounding_box(css(".note")))
+}
+
+test "however long the slip is, the arrows keep their square in sight on each shape of screen" {
+  set_time_limit(240s)
+  (width, height) = each((320, 256), (320, 500), (390, 700), (640, 330), (844, 340), (1280, 600))
+  var rng = random.new(width + height)
+  tab = open_tab("/?roster=8")
+  tab.resize(width, height)
+
+  // Rests make for shortages, which are the longest warnings.
+  rows = List.filled_by(
+    11,
+    _ => List.filled_by(14, _ => if rng.chance(0.4) { "-" } else { "." }).join(""),
+  )
+  tab.store(:local, "mill", `{"rosters":{"8":{"rows":` + json.encode(rows) + `}}}`)
+  tab.reload()
+  expect tab.count(css(".warning-text")) == 3
+  tab.focus(square(0, 0))
+  for key in List.filled(14, "down") + List.filled(14, "up") {
+    tab.press(key)
+    box = tab.bounding_box(css(":focus"))
+
+    // Neighbors share an edge, and scrolling goes by whole pixels.
+    inside = BoundingBox {
+      x: box.x + 1.0,
+      y: box.y + 1.0,
+      width: box.width - 2.0,
+      height: box.height - 2.0,
+    }
+
+    expect inside.y >= 0.0 and inside.y + inside.height <= F64(height)
+    expect not tab.bounding_boxes(css(".note, .stamps, .worker")).any(over => over.overlaps(inside))
+  }
 }
