@@ -6,6 +6,8 @@
 .loading p { display: flex; align-items: center; gap: .7rem; padding: 1.5rem 2rem; font: 1.15rem var(--font-heading) }
 
 .roster {
+  /* The slip grows no taller than this, and a square is scrolled that far clear of the bottom. */
+  --slip-room: min(14rem, 50svh);
   container-type: inline-size;
   display: grid;
   grid-template-columns: minmax(0, 1fr);
@@ -35,7 +37,7 @@ aside { display: grid; gap: 1.1rem }
 
 @media (max-width: 46rem) {
   .wall { padding: 0 .35rem 1rem }
-  .roster { gap: .6rem; padding: .9rem .45rem .6rem }
+  .roster { --slip-room: min(18rem, 50svh); gap: .6rem; padding: .9rem .45rem .6rem }
   hgroup { padding: 0 .3rem }
   h2 { font-size: 1.45rem }
   .story { font-size: .97rem }

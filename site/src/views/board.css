@@ -94,7 +94,7 @@
   border-radius: 0;
   background: none;
   opacity: 1;
-  scroll-margin: 10rem 0 14rem;
+  scroll-margin: 10.5rem 0 calc(var(--slip-room) + .5rem);
   touch-action: manipulation;
 }
 
@@ -170,4 +170,10 @@
 
   .lamps { align-content: center; gap: 1px; padding: 0 0 0 2px }
   .lamps :global(svg) { width: .7rem; height: .7rem }
+}
+
+/* A short screen has no room to keep the cards in sight as well as the slip. */
+@media (max-height: 30rem) {
+  .worker, .corner { position: static }
+  .cell button { scroll-margin-top: 0 }
 }

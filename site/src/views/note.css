@@ -4,9 +4,11 @@
   bottom: .5rem;
   z-index: 3;
   display: flex;
-  align-items: center;
+  align-items: safe center;
   gap: .9rem;
   min-height: 3.4rem;
+  max-height: var(--slip-room);
+  overflow-y: auto;
   padding: .55rem .9rem;
   border-left: 4px solid var(--tone, var(--strong-rule));
   border-radius: 3px;
@@ -18,7 +20,6 @@
 .note:has(.warning-text) { --tone: var(--alarm); background: #fff3ee }
 .note:has(.hint-text) { --tone: #b07d08; background: #fff7d9 }
 .note:has(.verdict) { --tone: var(--good); background: #f0f7e6 }
-.note:focus { outline: none }
 
 .words { flex: 1 }
 .buttons { display: flex; gap: .3rem; font: .9rem var(--font-sans); white-space: nowrap }

@@ -13,7 +13,8 @@ import ./cover { Absences, Cover }
 const most_warnings = 3
 
 pub view Note() {
-  <div class="note" role="status" tabindex="-1">
+  // Tab stops here, so that the arrows can scroll a slip that's too long for the screen.
+  <div class="note" role="status" tabindex="0">
     if desk.is_finished {
       <Finished/>
     } else if desk.hint is some(advice) {

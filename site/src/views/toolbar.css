@@ -31,3 +31,8 @@
   .stamps { position: sticky; top: 0; z-index: 4; margin: 0; box-shadow: 0 2px 5px #3a2a1033 }
   .stamp { flex: 1; min-width: 0 }
 }
+
+/* On a short screen they scroll away, as the cards do. */
+@media (max-height: 30rem) {
+  .stamps { position: static }
+}
