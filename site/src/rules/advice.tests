@@ -50,5 +50,5 @@ test "there's still a hint when a right mark has hidden the next step" {
   advice = advise(puzzle, marks) else panic("the roster isn't finished")
   expect advice.moves() == [Move { square: Square { worker: 1, shift: 6 }, mark: :rest }]
   expect explain(puzzle.mill, puzzle.with_marks(marks), advice)
-    == "Bram still owes 3 shifts, and can only take a machine in the dotted squares. There’s only room for that by resting on Thursday’s day shift."
+    == "Bram isn’t available for any machine on Thursday’s day shift, and so has to rest."
 }
