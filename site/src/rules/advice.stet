@@ -39,6 +39,12 @@ pub fn advise(puzzle: Puzzle, marks: Sheet) -> Advice? {
       and every move in hint.moves { agrees(puzzle.solution, move) }
   }
 
+  // Its reason leads to its marks. For a step that's taken from the puzzle's own, that's only
+  // tested.
+  claim if result is some(:step(hint)) and hints.next(puzzle.mill, seen) is not none {
+    hint.is_explained(puzzle.mill, seen)
+  }
+
   sheet = puzzle.with_marks(marks)
   if roster.is_finished(puzzle.mill, sheet) { return none }
   wrong = all_mistakes(puzzle, sheet)

@@ -1,3 +1,5 @@
+import random
+import ../puzzles/players { right_marks }
 import ../words/explanations { explain }
 import ./mill { Card, Mill, Remark }
 import ./samples { sheet_of }
@@ -51,4 +53,22 @@ test "there's still a hint when a right mark has hidden the next step" {
   expect advice.moves() == [Move { square: Square { worker: 1, shift: 6 }, mark: :rest }]
   expect explain(puzzle.mill, puzzle.with_marks(marks), advice)
     == "Bram isn’t available for any machine on Thursday’s day shift, and so has to rest."
+}
+
+test "each hint's reason leads to its marks, whichever right marks come with the one that hides a step" {
+  set_time_limit(120s)
+  puzzle = fragile_puzzle()
+  var rng = random.new(0), hidden = 0
+  for _ in 0..500 {
+    var marks = right_marks(edit rng, puzzle)
+    marks.set(6, 6, :runs(:spinner))
+    while advise(puzzle, marks) is some(:step(hint)) {
+      sheet = puzzle.with_marks(marks)
+      expect hint.is_explained(puzzle.mill, sheet)
+      if hints.next(puzzle.mill, sheet) is none { hidden += 1 }
+      hint.apply(edit marks)
+    }
+  }
+
+  expect hidden >= 10
 }

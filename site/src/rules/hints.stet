@@ -26,12 +26,19 @@ pub spec fn is_forced(mill: Mill, sheet: Sheet, moves: [Move]) -> Bool {
   }
 }
 
+// The reason that's shown is one that leads to these very marks, on this sheet.
+pub fn Hint.is_explained(self, mill: Mill, sheet: Sheet) -> Bool {
+  @moves.all(move => reasons.moves(mill, sheet, @reason).has(move))
+}
+
 // Tries the reasons in the order that a person would look for them.
 pub fn next(mill: Mill, sheet: Sheet) -> Hint? {
   // A hint is never a guess: every way of finishing the sheet has the marks that it gives.
   claim if result is some(hint) {
     is_useful(mill, sheet, hint.moves) and is_forced(mill, sheet, hint.moves)
   }
+
+  claim if result is some(hint) { hint.is_explained(mill, sheet) }
 
   if first_useful(mill, sheet, plain_reasons(mill, sheet)) is some(hint) { return hint }
   if first_useful(mill, sheet, group_reasons(mill, sheet)) is some(hint) { return hint }
@@ -42,6 +49,8 @@ fn first_useful(mill: Mill, sheet: Sheet, candidates: [Reason]) -> Hint? {
   claim if result is some(hint) {
     is_useful(mill, sheet, hint.moves) and is_forced(mill, sheet, hint.moves)
   }
+
+  claim if result is some(hint) { hint.is_explained(mill, sheet) }
 
   for reason in candidates {
     moves = reasons.moves(mill, sheet, reason).filter(move => is_news(sheet, move))
