@@ -4,7 +4,7 @@ import ./hints { Hint }
 import ./mill { Worker }
 import ./progress { doubt, is_made, is_news }
 import ./puzzle { Puzzle, same_roster_is_finished }
-import ./reasons { Move }
+import ./reasons { Move, Reason }
 import ./roster
 import ./sheet { Sheet, Square }
 import ./soundness { agrees }
@@ -73,7 +73,16 @@ fn missed_step(puzzle: Puzzle, sheet: Sheet) -> Hint? {
 
   for step in puzzle.steps {
     moves = step.moves.filter(move => is_news(sheet, move))
-    if not moves.is_empty() { return Hint { reason: step.reason, moves } }
+    if moves.is_empty() { continue }
+
+    // A rest is only hidden once its square has been ruled out, so that's now the reason for it.
+    reason = if step.reason is :needs_room(worker) {
+      Reason.no_machine(worker)
+    } else {
+      step.reason
+    }
+
+    return Hint { reason, moves }
   }
 
   none

@@ -18,6 +18,8 @@ pub type Reason =
   | needs_shifts(Worker)
   // Working certain squares would leave the worker no room for the rest of their shifts.
   | needs_room(Worker)
+  // The worker isn't available for any machine in certain squares.
+  | no_machine(Worker)
 
 pub data Move { square: Square, mark: Mark }
 
@@ -32,6 +34,7 @@ pub fn moves(mill: Mill, sheet: Sheet, reason: Reason) -> List<Move> {
       handover_moves(mill, sheet, mill.remarks.get(index) else return [], shift)
     :needs_shifts(worker) => needed_shifts(mill, sheet, worker)
     :needs_room(worker) => needed_rests(mill, sheet, worker)
+    :no_machine(worker) => idle_rests(mill, sheet, worker)
   }
 }
 
@@ -101,6 +104,13 @@ pub fn needed_rests(mill: Mill, sheet: Sheet, worker: Worker) -> List<Move> {
     .filter(
       shift => not can_fit(clear_of(without(open, shift), shift, min_break), owed - 1, min_break)
     )
+    .map(shift => Move { square: Square { worker, shift }, mark: :rest })
+}
+
+pub fn idle_rests(mill: Mill, sheet: Sheet, worker: Worker) -> List<Move> {
+  if worker >= mill.cards.size { return [] }
+  shifts
+    .filter(shift => not mill.machines.any(machine => is_available(mill, sheet, worker, shift, machine)))
     .map(shift => Move { square: Square { worker, shift }, mark: :rest })
 }
 

@@ -26,6 +26,7 @@ pub proof fn every_reason_is_sound(mill: Mill, sheet: Sheet, full: Sheet, reason
     }
     :needs_shifts(worker) => needed_shifts_are_sound(mill, sheet, full, worker)
     :needs_room(worker) => needed_rests_are_sound(mill, sheet, full, worker)
+    :no_machine(worker) => idle_rests_are_sound(mill, sheet, full, worker)
   }
 }
 
@@ -178,6 +179,23 @@ proof fn needed_rests_are_sound(mill: Mill, sheet: Sheet, full: Sheet, worker: W
     }
   } by {
     the_rest_fit_without(mill, sheet, full, worker, shift)
+  }
+}
+
+proof fn idle_rests_are_sound(mill: Mill, sheet: Sheet, full: Sheet, worker: Worker) {
+  require completes(mill, sheet, full)
+  claim every move in reasons.idle_rests(mill, sheet, worker) { agrees(full, move) }
+
+  if worker >= mill.cards.size { return }
+  prove keeps_card(mill, full, mill.workers()[worker])
+  prove every shift: Shift {
+    if full.works(worker, shift) {
+      mill.machines.any(machine => is_available(mill, sheet, worker, shift, machine))
+    }
+  } by {
+    if full.at(worker, shift) is :runs(machine) {
+      availability.nobody_is_wrongly_ruled_out(mill, sheet, full, worker, shift, machine)
+    }
   }
 }
 

@@ -37,6 +37,8 @@ fn reasoning(mill: Mill, sheet: Sheet, hint: Hint) -> Text {
       "{owing(mill, sheet, worker)} Every way of fitting that in uses {places}."
     :needs_room(worker) =>
       "{owing(mill, sheet, worker)} There’s only room for that by resting on {places}."
+    :no_machine(worker) =>
+      "{person(worker)} isn’t available for any machine on {places}, and so has to rest."
   }
 }
 
