@@ -21,10 +21,9 @@ pub var puzzle = accepted(Choice.chapter(0).draft())
 // While a roster is being made, `puzzle` is still the last one, and mustn't be shown or changed.
 pub var is_loading = true
 
-// The hint that's showing. It's about the sheet as it stands, so any change puts it away.
-pub var hint: Advice? = none
-
-tested claim if @hint is not none { @hint == advise(@puzzle, @marks) }
+// Any change to the sheet puts the hint away, or the next one would show without being asked for.
+var is_hint_showing = false
+pub live hint: Advice? = if @is_hint_showing { advise(@puzzle, @marks) } else { none }
 
 var marks = Sheet {}
 var history = undo.History<Sheet>.new()
@@ -71,12 +70,12 @@ pub fn catch_up() {
 
 fn load_marks() {
   @marks = saves.marks(@chosen)
-  @hint = none
+  @is_hint_showing = false
   @history.clear()
 }
 
 fn marks_changed() {
-  @hint = none
+  @is_hint_showing = false
   saves.note_marks(@chosen, @puzzle.mill, @marks, @is_finished)
 }
 
@@ -116,7 +115,7 @@ pub fn ask_for_hint() {
   // There's no advice only once the roster is finished.
   found = advise(@puzzle, @marks) else return
   hand.look_at(found.moves()[0].square)
-  @hint = found
+  @is_hint_showing = true
   saves.note_hint(@chosen)
 }
 
@@ -125,4 +124,4 @@ pub fn follow_hint() {
   make_moves((@hint else return).moves())
 }
 
-pub fn put_hint_away() { @hint = none }
+pub fn put_hint_away() { @is_hint_showing = false }

@@ -110,7 +110,9 @@ pub fn needed_rests(mill: Mill, sheet: Sheet, worker: Worker) -> List<Move> {
 pub fn idle_rests(mill: Mill, sheet: Sheet, worker: Worker) -> List<Move> {
   if worker >= mill.cards.size { return [] }
   shifts
-    .filter(shift => not mill.machines.any(machine => is_available(mill, sheet, worker, shift, machine)))
+    .filter(
+      shift => not mill.machines.any(machine => is_available(mill, sheet, worker, shift, machine))
+    )
     .map(shift => Move { square: Square { worker, shift }, mark: :rest })
 }
 
