@@ -75,3 +75,20 @@ test "a fresh roster leads on to another of the same size" {
   expect tab.address().starts_with("/?roster=small-") and tab.address() != "/?roster=small-1"
   expect tab.count(css(".worker")) == 6 and tab.is_disabled("Start again")
 }
+
+test "today's roster has today's date" {
+  // A test's clock starts on this day.
+  tab = open_tab("/")
+  order(tab, "Today’s roster")
+  wait(1s)
+  expect tab.address() == "/?roster=2027-03-01"
+}
+
+test "the book's last roster leads on to a fresh one of the largest size" {
+  set_time_limit(120s)
+  tab = open_tab("/?roster=8")
+  while tab.count(css(".verdict")) == 0 { tab.press("h") }
+  tab.click("Next roster")
+  wait(1s)
+  expect tab.address().starts_with("/?roster=large-") and tab.count(css(".worker")) == 11
+}

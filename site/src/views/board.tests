@@ -1,5 +1,7 @@
 import test_tabs { css, open_tab }
-import ../reading { row }
+import ../puzzles/chapters { chapters }
+import ../reading { row, square }
+import ../rules/mill { Machine }
 
 with test_tabs
 
@@ -34,4 +36,36 @@ test "each end of the week has the other end shown beside it" {
   // Cleo has the loom on Sunday night, and Ada on Monday. The headings are the first row.
   expect tab.count(css("[role=row]:nth-child(4) .worker + .echo .machine")) == 1
   expect tab.count(css("[role=row]:nth-child(2) .echo:last-child .machine")) == 1
+}
+
+// `row` reads a square's label, which a sighted player never sees.
+test "squares and cards are drawn with their own machines, each of which has its own symbol" {
+  draft = chapters[7].draft()
+  tab = open_tab("/?roster=8")
+  for worker in draft.mill.workers() {
+    for shift in shifts {
+      if draft.ink.at(worker, shift) is :runs(machine) {
+        expect tab.attribute(css("#square-{worker}-{shift} > .tile"), "data-machine")
+          == machine.name
+      }
+    }
+
+    for machine in Machine.all {
+      symbol = css("[role=row]:nth-child({worker + 2}) .skills [data-machine={machine.name}]")
+      expect tab.count(symbol) == Int(draft.mill.cards[worker].skills.has(machine))
+    }
+  }
+
+  outlines = Machine.all.map(
+    machine => tab.attribute(css(".stamp [data-machine={machine.name}] path:first-of-type"), "d")
+  )
+  expect Set.of(outlines).size == 4
+}
+
+test "a card shows when its worker has no room left for their shifts" {
+  tab = open_tab("/?roster=1")
+  for shift in [6, 7] { tab.right_click(square(0, shift)) }
+  expect tab.count(css(".tally.stuck")) == 0
+  tab.right_click(square(0, 8))
+  expect tab.texts(css(".tally.stuck b")) == ["3/4"]
 }

@@ -32,3 +32,11 @@ test "a remark is ticked when the sheet bears it out, and marked when it can't" 
   tab.right_click(square(2, 6))
   expect standings(tab) == ["borne_out", "open", "contradicted", "open"]
 }
+
+test "a remark has the number by which a warning names it" {
+  tab = open_tab("/?roster=4")
+  expect tab.texts(css(".seal")) == ["1", "2", "3", "4"]
+  tab.right_click(square(2, 6))
+  expect tab.texts(css(".warning-text")).has("Cleo’s remark (3) can’t be true now.")
+  expect tab.texts(css("[data-standing=contradicted] .seal"))[0].starts_with("3")
+}
