@@ -1,7 +1,11 @@
+import random
+import ../puzzles/chapters { chapters }
 import ./mill { Card }
 import ./samples {
   ada, bram, cleo, dov, edie, finn, sheet_of, two_machine_mill, two_machine_roster,
 }
+import ./sheet { Mark }
+import ./week { shifts }
 
 test "the groups are every choice of machines, smallest first" {
   for choice in 1..16 {
@@ -47,4 +51,31 @@ test "of two groups that are short, the smaller is named, even if it comes later
   mill = Mill { machines: [:loom, :spinner, :boiler], cards: [both] }
   found = find(mill, Sheet {}, 0) else panic("there's a shortage")
   expect found.machines == [:boiler] and found.workers.is_empty()
+}
+
+// Whoever is on a machine counts as available for it, however unfit they are. A smallest group
+// has no such machine, so they shouldn't be named for it.
+test "a shortage never names someone who's untrained, tired or already on a machine" {
+  mill = chapters[7].draft().mill
+  marks = Machine.all.map(machine => Mark.runs(machine)) + [Mark.rest, :duty]
+  var rng = random.new(0), named = 0
+  for _ in 0..200 {
+    var sheet = Sheet {}
+    for _ in 0..60 {
+      sheet.set(rng.below(mill.cards.size), rng.below(shifts.size), marks[rng.below(marks.size)])
+    }
+
+    for shift in shifts {
+      found = find(mill, sheet, shift) else continue
+      for worker in found.workers {
+        card = mill.cards[worker]
+        expect found.machines.any(machine => card.skills.has(machine))
+        expect sheet.at(worker, shift) is :blank | :duty
+        expect roster.clash(sheet, worker, shift, card.min_break) is none
+        named += 1
+      }
+    }
+  }
+
+  expect named >= 50
 }
