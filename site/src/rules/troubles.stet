@@ -1,4 +1,5 @@
-// Everything on a sheet that shows it can't be finished as it stands.
+// The warnings, each of which shows that a sheet can't be finished as it stands. A sheet that has
+// none may still be a dead end.
 import ./availability { is_available }
 import ./cards { completes }
 import ./counting
