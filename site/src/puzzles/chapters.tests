@@ -3,6 +3,9 @@ import ../rules/hints
 import ../rules/puzzle { Puzzle }
 import ../rules/reasons { Reason }
 import ../rules/roster
+import ../rules/sheet { Square }
+import ../rules/troubles
+import ../rules/week { shifts }
 import ./players { right_marks }
 
 test "every chapter has exactly one solution" {
@@ -38,4 +41,24 @@ test "a chapter calls for the reasoning that its story teaches" {
   expect reasons_for("Short-Handed")
     .any(reason => reason is :group(_, machines) and machines.size == 2)
   expect reasons_for("The Wet Week").any(reason => reason is :needs_shifts(_))
+}
+
+test "the book has 37 squares where a first note's only warning is that it has no machine left" {
+  set_time_limit(120s)
+  var found = 0
+  for chapter in chapters {
+    draft = chapter.draft()
+    for worker in draft.mill.workers() {
+      for shift in shifts {
+        if draft.ink.at(worker, shift) is not :blank { continue }
+        var sheet = copy draft.ink
+        sheet.set(worker, shift, :duty)
+        if troubles.find(draft.mill, sheet) == [:no_machine(Square { worker, shift })] {
+          found += 1
+        }
+      }
+    }
+  }
+
+  expect found == 37
 }

@@ -28,7 +28,20 @@ pub spec fn is_due(mill: Mill, sheet: Sheet, trouble: Trouble) -> Bool {
         mill.cards[worker].shifts - sheet.shifts_worked(worker),
         mill.cards[worker].min_break,
       )
+    :no_machine(square) => is_stranded(mill, sheet, square.worker, square.shift)
   }
+}
+
+// There's an on-duty note here with no machine left, which is neither too close to another of the
+// worker's shifts nor one too many.
+spec fn is_stranded(mill: Mill, sheet: Sheet, worker: Worker, shift: Shift) -> Bool {
+  worker < mill.cards.size
+    and sheet.at(worker, shift) is :duty
+    and roster.is_clear(sheet, worker, shift, mill.cards[worker].min_break)
+    and sheet.shifts_worked(worker) <= mill.cards[worker].shifts
+    and every machine in mill.machines {
+      not counts_as_available(mill, sheet, worker, shift, machine)
+    }
 }
 
 // `second` is the worker's next shift after `first`, and it comes before their break is over.

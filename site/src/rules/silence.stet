@@ -1,5 +1,6 @@
 // What a player can count on when there's no warning. None of it is worded in terms of `is_due`, so
 // it would stop holding if that left a rule out.
+import ./availability { counts_as_available }
 import ./mill { Machine, Mill, Remark, Worker }
 import ./roster { bears_out, keeps_card, keeps_rules }
 import ./sheet { Sheet, Square }
@@ -48,6 +49,17 @@ pub proof fn no_group_is_short(mill: Mill, sheet: Sheet, shift: Shift, machines:
   if shortage.is_short(mill, sheet, shift, machines) {
     shortage.the_smallest_is_found(mill, sheet, shift, machines)
   }
+}
+
+// Nobody is left building on a note that could never be given a machine. So the notes that are
+// spared this warning always have another.
+pub proof fn every_note_has_a_machine(mill: Mill, sheet: Sheet, worker: Worker, shift: Shift) {
+  require troubles.find(mill, sheet).is_empty(), worker < mill.cards.size
+  require sheet.at(worker, shift) is :duty
+  claim any machine in mill.machines { counts_as_available(mill, sheet, worker, shift, machine) }
+
+  no_card_is_broken(mill, sheet, worker)
+  nothing_is_due(mill, sheet, :no_machine(Square { worker, shift }))
 }
 
 // A player who has nothing left to fill in is never left wondering what's wrong.

@@ -19,11 +19,12 @@ pub type Trouble =
   | short(Shortage)
   | contradicts(remark: Size)
   | no_room(Worker)
+  | no_machine(Square)
 
 // Whether the mark in this square is one of those at fault.
 pub fn Trouble.blames(self, sheet: Sheet, square: Square) -> Bool {
   match self {
-    :untrained(at, _) => at == square
+    :untrained(at, _) | :no_machine(at) => at == square
     :too_close(worker, first, second) =>
       square.worker == worker and (square.shift == first or square.shift == second)
     :crowded(shift, machine) => square.shift == shift and sheet.runs(square.worker, shift, machine)
@@ -45,24 +46,61 @@ pub fn find(mill: Mill, sheet: Sheet) -> List<Trouble> {
     + shortages(mill, sheet)
     + contradictions(mill, sheet)
     + lack_of_room(mill, sheet)
+    + all_stranded_notes(mill, sheet)
 }
 
 fn all_slips(mill: Mill, sheet: Sheet) -> List<Trouble> {
+  claim every trouble in result { is_due(mill, sheet, trouble) }
+
   mill.workers().flat_map(worker => slips(mill, sheet, worker))
 }
 
 fn all_crowding(mill: Mill, sheet: Sheet) -> List<Trouble> {
+  claim every trouble in result { is_due(mill, sheet, trouble) }
+
   shifts.flat_map(shift => crowding(mill, sheet, shift))
 }
 
 fn shortages(mill: Mill, sheet: Sheet) -> List<Trouble> {
+  claim every trouble in result { is_due(mill, sheet, trouble) }
+
   shifts.filter_map(shift => Trouble.short(try shortage.find(mill, sheet, shift)))
 }
 
 fn lack_of_room(mill: Mill, sheet: Sheet) -> List<Trouble> {
+  claim every trouble in result { is_due(mill, sheet, trouble) }
+
   mill.workers()
     .filter(worker => not has_room(mill, sheet, worker))
     .map(worker => Trouble.no_room(worker))
+}
+
+fn all_stranded_notes(mill: Mill, sheet: Sheet) -> List<Trouble> {
+  claim every trouble in result { is_due(mill, sheet, trouble) }
+  claim every square: Square {
+    if is_due(mill, sheet, :no_machine(square)) { result.has(:no_machine(square)) }
+  }
+
+  mill.workers().flat_map(worker => stranded_notes(mill, sheet, worker))
+}
+
+// The worker's on-duty notes that have no machine left. A note that cuts a break short or is a
+// shift too many has none either, but `slips` reports that.
+fn stranded_notes(mill: Mill, sheet: Sheet, worker: Worker) -> List<Trouble> {
+  require worker < mill.cards.size
+  claim every trouble in result { is_due(mill, sheet, trouble) }
+  claim every shift: Shift {
+    trouble = Trouble.no_machine(Square { worker, shift })
+    if is_due(mill, sheet, trouble) { result.has(trouble) }
+  }
+
+  shifts
+    .filter(shift => {
+      sheet.at(worker, shift) is :duty
+        and cards.shift_obstacle(mill, sheet, worker, shift) is none
+        and not mill.machines.any(machine => is_available(mill, sheet, worker, shift, machine))
+    })
+    .map(shift => Trouble.no_machine(Square { worker, shift }))
 }
 
 // The ways in which the worker's row goes against their card.
@@ -202,6 +240,7 @@ proof fn none_is_left_out(mill: Mill, sheet: Sheet, trouble: Trouble) {
     or shortages(mill, sheet).has(trouble)
     or contradictions(mill, sheet).has(trouble)
     or lack_of_room(mill, sheet).has(trouble)
+    or all_stranded_notes(mill, sheet).has(trouble)
 
   match trouble {
     :untrained(square, _) => {
@@ -238,6 +277,7 @@ proof fn none_is_left_out(mill: Mill, sheet: Sheet, trouble: Trouble) {
         .map(it => Trouble.no_room(it))
         .has(trouble)
     }
+    :no_machine(_) => prove all_stranded_notes(mill, sheet).has(trouble)
   }
 }
 
@@ -271,6 +311,10 @@ pub proof fn is_never_a_false_alarm(mill: Mill, sheet: Sheet, full: Sheet) {
     true_remark_could_be(mill, sheet, full, remark)
   }
 
+  prove every worker in mill.workers() { stranded_notes(mill, sheet, worker).is_empty() } by {
+    no_note_is_stranded(mill, sheet, full, worker)
+  }
+
   prove all_slips(mill, sheet).is_empty()
   prove all_crowding(mill, sheet).is_empty()
   prove shortages(mill, sheet).is_empty()
@@ -291,6 +335,22 @@ proof fn row_is_sound(mill: Mill, sheet: Sheet, full: Sheet, worker: Worker) {
     shifts_owed(mill, sheet, worker),
     mill.cards[worker].min_break,
   )
+}
+
+proof fn no_note_is_stranded(mill: Mill, sheet: Sheet, full: Sheet, worker: Worker) {
+  require completes(mill, sheet, full), worker < mill.cards.size
+  claim stranded_notes(mill, sheet, worker).is_empty()
+
+  prove keeps_card(mill, full, mill.workers()[worker])
+  prove every shift: Shift {
+    if sheet.at(worker, shift) is :duty {
+      mill.machines.any(machine => is_available(mill, sheet, worker, shift, machine))
+    }
+  } by {
+    if full.at(worker, shift) is :runs(machine) {
+      availability.nobody_is_wrongly_ruled_out(mill, sheet, full, worker, shift, machine)
+    }
+  }
 }
 
 proof fn is_not_crowded(mill: Mill, sheet: Sheet, full: Sheet, shift: Shift) {

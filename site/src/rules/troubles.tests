@@ -24,6 +24,38 @@ test "someone whose openings are too close together has no room for their shifts
   expect troubles_in([".. .. .. .. .- -- .."]) == []
 }
 
+fn stranded(worker: Worker, shift: Shift) -> Trouble { :no_machine(Square { worker, shift }) }
+
+// Ada only knows the loom, so a note of hers has no machine wherever Bram is on it.
+test "a note with no machine left is reported, unless it's too close to a shift or one too many" {
+  monday = "L. .. .. .. .. .. .."
+  expect troubles_in(["*. .. .. .. .. .. ..", monday]) == [stranded(ada, 0)]
+  expect troubles_in(["*L .. .. .. .. .. ..", monday]) == [:too_close(ada, 0, 1)]
+  expect troubles_in(["*. .. .. .. .. .. .*", monday]) == [:too_close(ada, 13, 0)]
+  expect troubles_in(["*. L. L. L. L. L. ..", monday]) == [stranded(ada, 0)]
+  expect troubles_in(["*. L. L. L. L. L. L.", monday]) == [:too_many(ada)]
+
+  // A break that's cut short elsewhere in the week is no excuse.
+  expect troubles_in(["*. .. LL .. .. .. ..", monday]) == [:too_close(ada, 4, 5), stranded(ada, 0)]
+}
+
+test "two notes that need the one free machine are each judged alone" {
+  (monday, blank) = ("*. .. .. .. .. .. ..", ".. .. .. .. .. .. ..")
+  expect troubles_in([monday, monday, blank, "S. .. .. .. .. .. .."]) == []
+}
+
+test "notes with no machine left come after every other trouble, by worker and then by shift" {
+  blank = ".. .. .. .. .. .. .."
+  expect troubles_in([
+    ".. .* .. *. .. .. ..",
+    ".. .L .. L. .. .. ..",
+    "S. .. .. .. .. .. ..",
+    "*. .. .. .. .. .. ..",
+    blank,
+    "-- -- -- -- -- -- --",
+  ]) == [:no_room(finn), stranded(ada, 3), stranded(ada, 6), stranded(dov, 0)]
+}
+
 fn contradicted(says: Saying, rows: List<Text>) -> Bool {
   mill = two_machine_mill([Remark { giver: ada, taker: bram, says }])
   find(mill, sheet_of(rows)).has(:contradicts(0))

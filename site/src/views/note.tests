@@ -89,3 +89,59 @@ test "an untrained hand is blamed on just that square" {
   expect tab.texts(css(".warning-text")).first() == "Dov isn’t trained on the loom."
   expect tab.name_of(css(".blamed button")) == "Dov, Monday day: loom"
 }
+
+test "a note with no machine left gets a warning, and is blamed on just that square" {
+  tab = open_tab("/?roster=3")
+  tab.click("On duty")
+  tab.click(square(3, 1))
+  dov = "Dov is on duty on Monday night, but isn’t available for any machine."
+  expect tab.texts(css(".warning-text")) == [dov]
+  expect tab.name_of(css(".blamed button")) == "Dov, Monday night: on duty"
+  expect tab.attribute(square(3, 1), "aria-invalid") == "true"
+  tab.click(square(1, 6))
+  expect tab.texts(css(".warning-text"))
+    == ["Bram is on duty on Thursday’s day shift, but isn’t available for any machine.", dov]
+}
+
+test "a note gets its warning when its last machine is taken, and Undo takes that away" {
+  tab = open_tab("/?roster=3")
+  tab.click("On duty")
+  tab.click(square(3, 8))
+  expect tab.count(css(".warning-text")) == 0
+  tab.click("Spinner")
+  tab.click(square(0, 8))
+  expect tab.texts(css(".warning-text"))
+    == ["Dov is on duty on Friday’s day shift, but isn’t available for any machine."]
+  tab.click("Undo")
+  expect tab.count(css(".warning-text")) == 0 and tab.count(css(".blamed")) == 0
+}
+
+test "a note that cuts a break short gets only the warning about the break" {
+  tab = open_tab("/?roster=3")
+  tab.click("On duty")
+  tab.click(square(3, 5))
+  expect tab.texts(css(".warning-text"))
+    == ["Dov needs 1 shift off between Wednesday night and Thursday’s day shift."]
+}
+
+test "a note has no machine left if a remark rules out the last one" {
+  tab = open_tab("/?roster=5")
+  tab.click("On duty")
+  tab.click(square(6, 8))
+  expect tab.texts(css(".warning-text"))
+    == ["Gwen is on duty on Friday’s day shift, but isn’t available for any machine."]
+}
+
+test "a note with no machine left is counted when it's past the third warning, and still blamed" {
+  tab = open_tab("/")
+  for shift in [6, 7, 8] {
+    for worker in 0..3 { tab.right_click(square(worker, shift)) }
+  }
+
+  // Four shifts have nobody, Ada and Bram have no room, and Bram's note is the seventh warning.
+  tab.click(square(2, 5))
+  tab.click("On duty")
+  tab.click(square(1, 5))
+  expect tab.texts(css(".more")) == ["And 4 more."]
+  expect tab.name_of(css(".blamed button")) == "Bram, Wednesday night: on duty"
+}

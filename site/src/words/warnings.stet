@@ -32,6 +32,7 @@ pub fn describe(mill: Mill, sheet: Sheet, trouble: Trouble) -> Text {
       owed = shift_count(workload.shifts_owed(mill, sheet, worker))
       "{person(worker)} still owes {owed}, and hasn’t enough room left."
     }
+    :no_machine(square) => "{person(square.worker)} is on duty on {shift_phrase(square.shift)}, but isn’t available for any machine."
   }
 }
 

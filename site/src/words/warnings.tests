@@ -20,6 +20,8 @@ test "each kind of trouble has a sentence" {
     == ["Ada’s remark (1) can’t be true now."]
   expect said(mill, ["L. .. .. .. -- -- .."])
     == ["Ada still owes 5 shifts, and hasn’t enough room left."]
+  expect said(mill, ["*. .. .. .. .. .. ..", "L. .. .. .. .. .. .."])
+    == ["Ada is on duty on Monday’s day shift, but isn’t available for any machine."]
 }
 
 test "a shortage of three machines names the two people who are left for them" {
