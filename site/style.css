@@ -28,6 +28,7 @@
 html { background: #1d2a2e url(./bricks.svg) }
 body { background: none }
 h2, h3 { font-family: var(--font-heading) }
+dialog.confirm { color: var(--ink); background: var(--paper) }
 
 .paper {
   position: relative;

@@ -1,5 +1,6 @@
 import router
 import site
+import widgets/dialog
 import widgets/toasts
 import widgets/tooltips
 import ./play/choice { Choice }
@@ -19,6 +20,9 @@ const config = site.Config { base: "./" }
 
 // Marks are saved as a whole sheet, so one that's out of date would wipe out another tab's work.
 claim before saves.note_marks(_, _, _, _) { saves.read_again called }
+
+// Undo doesn't outlast a reload, so one stray press mustn't rub out a whole roster's work.
+claim before desk.start_again() { dialog.confirm returned true }
 
 view Page() {
   live code = router.query("roster") else ""
@@ -49,6 +53,7 @@ view Page() {
     } else {
       <Desk/>
     }
+    <dialog.ConfirmDialog/>
     <toasts.ToastList/>
     <tooltips.Tooltips/>
   </div>

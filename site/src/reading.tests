@@ -1,4 +1,4 @@
-// Helpers with which page tests find squares and read the roster back.
+// Helpers with which page tests find squares, read the roster back and start it again.
 import test_tabs { BrowserTab, css }
 
 pub fn square(worker: Int, shift: Int) -> Text { css("#square-{worker}-{shift}") }
@@ -20,4 +20,12 @@ fn letter(label: Str) -> Text {
     "boiler" => "B"
     else => panic("a square is labeled {label}")
   }
+}
+
+// The question's button has the same name as the toolbar's.
+pub fn go_ahead(tab: BrowserTab) { tab.click(css("dialog button", text: "Start again")) }
+
+pub fn start_again(tab: BrowserTab) {
+  tab.click("Start again")
+  go_ahead(tab)
 }

@@ -1,6 +1,7 @@
 // The roster that's open, and the marks that the player has made on it.
 import worker
 import extra/undo
+import widgets/dialog
 import ../puzzles/generate { Draft }
 import ../rules/advice { Advice, advise }
 import ../rules/cards
@@ -92,6 +93,20 @@ fn make_moves(moves: [Move]) {
   marks_changed()
 }
 
+pub action ask_to_start_again() {
+  skip if running
+
+  is_sure = await dialog.confirm(
+    "Rub out all your marks on this roster?",
+    accept: "Start again",
+    decline: "Keep them",
+    is_destructive: true,
+  )
+
+  if is_sure { start_again() }
+}
+
+// It's public so that app.stet's claim can name it.
 pub fn start_again() {
   saves.read_again()
   @history.change(edit @marks, it => it = Sheet {})

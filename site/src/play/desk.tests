@@ -1,5 +1,5 @@
-import test_tabs { css, open_tab }
-import ../reading { row, square }
+import test_tabs { BrowserTab, css, open_tab }
+import ../reading { go_ahead, row, square }
 
 with test_tabs
 
@@ -109,4 +109,122 @@ test "saved rows past the end of the crew don't count as marks, or get in the wa
   expect tab.is_disabled("Start again")
   for _ in 0..10 { tab.press("h") }
   expect tab.count(css(".verdict")) == 1
+}
+
+fn places(tab: BrowserTab) -> List<Text> { tab.texts(css(".progress b")) }
+
+test "Start again asks first, and only rubs out the marks if the player goes ahead" {
+  tab = open_tab("/?roster=1")
+  tab.click(square(1, 4))
+  tab.click("Start again")
+  expect tab.name_of(css("dialog")) == "Rub out all your marks on this roster?"
+  expect tab.texts(css("dialog button")) == ["Keep them", "Start again"]
+  expect tab.is_focused("Keep them")
+  for key in ["h", "escape"] { tab.press(key) }
+  expect places(tab) == ["9 of 14 places filled."] and tab.count(css("dialog, .hint-text")) == 0
+  tab.reload()
+  expect places(tab) == ["9 of 14 places filled."]
+  tab.click("Start again")
+  go_ahead(tab)
+  expect places(tab) == ["8 of 14 places filled."]
+  tab.click("Undo")
+  expect places(tab) == ["9 of 14 places filled."]
+}
+
+test "keeping the marks changes nothing, whichever of the game's keys are pressed meanwhile" {
+  tab = open_tab("/?roster=1")
+  for shift in [4, 6] { tab.click(square(1, shift)) }
+  tab.click("Undo")
+  tab.click("Hint")
+  expect tab.is_enabled("Undo") and tab.is_enabled("Redo") and tab.count(css(".hint-text")) == 1
+  before = (tab.screen(), tab.stored(:local, "mill"))
+  tab.click("Start again")
+  for key in ["h", "r", "ctrl+z", "ctrl+shift+z", "delete"] {
+    tab.press(key)
+    expect tab.stored(:local, "mill") == before.1
+  }
+
+  match each("escape", "enter", "click") {
+    "click" => tab.click("Keep them")
+    key => tab.press(key)
+  }
+
+  expect (tab.screen(), tab.stored(:local, "mill")) == before
+  tab.press("ctrl+shift+z")
+  expect row(tab, 1) == "-L--LxLx.xL-L-"
+}
+
+test "the game's keys do nothing behind the question, even once the focus has left it" {
+  set_time_limit(120s)
+  tab = open_tab("/?roster=1")
+  tab.click(square(1, 4))
+
+  // A toast can still be pressed while a dialog is open, and the backdrop can always be.
+  tab.press_in(square(0, 0), "enter")
+  tab.click("Start again")
+  if each(true, false) {
+    tab.press_in("Dismiss", "ctrl+z")
+    tab.click("Dismiss")
+  } else {
+    tab.point_at(css("dialog"), 5.0, 5.0)
+    tab.pointer_down()
+    tab.point_at(css("dialog"), -100.0, -100.0)
+    tab.pointer_up()
+    for _ in 0..2 {
+      tab.pointer_down()
+      tab.pointer_up()
+    }
+  }
+
+  for key in ["ctrl+z", "h"] { tab.press(key) }
+  tab.click("Keep them")
+  expect places(tab) == ["9 of 14 places filled."]
+}
+
+test "Start again asks on a finished roster too" {
+  tab = open_tab("/?roster=1")
+  for _ in 0..10 { tab.press("h") }
+  tab.click("Start again")
+  tab.click("Keep them")
+  expect tab.count(css(".verdict")) == 1
+  tab.click("Start again")
+  go_ahead(tab)
+  expect places(tab) == ["8 of 14 places filled."]
+}
+
+test "leaving or reloading with the question open keeps the marks of both rosters" {
+  tab = open_tab("/?roster=1")
+  tab.click(square(1, 4))
+  tab.click("2. Round the Corner")
+  tab.right_click(square(1, 0))
+  tab.click("Start again")
+  tab.back()
+  expect tab.count(css("dialog")) == 0 and places(tab) == ["9 of 14 places filled."]
+  tab.forward()
+  tab.click("Start again")
+  tab.reload()
+  expect row(tab, 1) == "-..x--L---...."
+}
+
+test "marks that another tab makes while the question is open go too, and Undo brings them back" {
+  (one, other) = (open_tab("/?roster=1"), open_tab("/?roster=1"))
+  one.click(square(1, 4))
+  one.click("Start again")
+  other.click(square(1, 6))
+  go_ahead(one)
+  expect places(other) == ["8 of 14 places filled."]
+  one.click("Undo")
+  expect row(other, 1) == "-L--LxLx.xL-L-"
+}
+
+test "a double press on Start again isn't a yes, even where the answer opens under the finger" {
+  set_time_limit(120s)
+  tab = open_tab("/?roster=3")
+  tab.right_click(square(3, 0))
+  tab.resize(390, 560)
+  pressed = tab.bounding_box("Start again")
+  tab.double_click("Start again")
+  expect tab.bounding_box(css("dialog button", text: "Start again")).overlaps(pressed)
+  tab.click("Keep them")
+  expect row(tab, 3).starts_with("-")
 }

@@ -1,5 +1,5 @@
 import test_tabs { css, open_tab }
-import ../reading { row, square }
+import ../reading { row, square, start_again }
 
 with test_tabs
 
@@ -67,7 +67,7 @@ test "undo and redo step through the marks, and starting again can be undone too
   expect row(tab, 1) == "-L--Lx...xL-L-"
   tab.press("ctrl+shift+z")
   expect row(tab, 1) == "-L--LxLx.xL-L-" and tab.is_disabled("Redo")
-  tab.click("Start again")
+  start_again(tab)
   expect row(tab, 1) == "-L--.....xL-L-"
   tab.press("ctrl+z")
   expect row(tab, 1) == "-L--LxLx.xL-L-"

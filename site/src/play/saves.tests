@@ -1,6 +1,6 @@
 import random
 import test_tabs { BrowserTab, css, open_tab }
-import ../reading { row, square }
+import ../reading { row, square, start_again }
 import ../rules/mill { Worker }
 import ../rules/week { Shift }
 
@@ -110,7 +110,7 @@ fn press(tab: BrowserTab, what: Press) {
     :undo => tab.press("ctrl+z")
     :redo_and_undo => for key in ["ctrl+shift+z", "ctrl+z"] { tab.press(key) }
     :start_again_and_undo => if tab.is_enabled("Start again") {
-      tab.click("Start again")
+      start_again(tab)
       tab.press("ctrl+z")
     }
   }

@@ -1,5 +1,5 @@
 import test_tabs { BrowserTab, css, open_blank_tab, open_tab, wait }
-import ../reading { row, square }
+import ../reading { row, square, start_again }
 
 with test_tabs
 
@@ -14,7 +14,7 @@ test "a mended roster shines on the wall, even if it's started again, and leads 
   tab.click("Next roster")
   expect tab.texts(css("nav [aria-current]")) == ["2"] and tab.texts(css("nav .mended")) == ["1"]
   tab.click("1. A Ring of Tea, mended")
-  tab.click("Start again")
+  start_again(tab)
   expect tab.count(css(".verdict")) == 0 and tab.texts(css("nav .mended")) == ["1"]
 }
 

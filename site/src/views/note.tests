@@ -1,5 +1,5 @@
 import test_tabs { css, open_tab }
-import ../reading { square }
+import ../reading { square, start_again }
 
 with test_tabs
 
@@ -18,7 +18,7 @@ test "too short a break across the end of the week is reported, on both squares"
     == "Ada needs 2 shifts off between Sunday night and Monday night."
   expect tab.count(css(".blamed")) == 2 and tab.attribute(square(0, 13), "aria-invalid") == "true"
   expect tab.texts(css(".tally.stuck b")).first() == "4/2"
-  tab.click("Start again")
+  start_again(tab)
   expect tab.count(css(".warning-text")) == 0 and tab.count(css(".blamed")) == 0
 }
 

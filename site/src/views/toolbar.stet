@@ -42,7 +42,7 @@ pub view Toolbar() {
         label="Start again"
         icon={icons.rotate_ccw}
         disabled={desk.is_untouched}
-        on.click={desk.start_again()}
+        on.click={desk.ask_to_start_again()}
       />
       <button id="hint" class="primary" disabled={desk.is_finished} on.click={desk.ask_for_hint()}>
         <Icon name={icons.lightbulb}/>"Hint"
