@@ -2,6 +2,7 @@
 import worker
 import extra/undo
 import widgets/dialog
+import widgets/toasts
 import ../puzzles/generate { Draft }
 import ../rules/advice { Advice, advise }
 import ../rules/cards
@@ -52,12 +53,14 @@ pub action open(choice: Choice) {
   restart if running
 
   @is_loading = true
+  tell_of_lost_marks.stop()
   draft = if choice is :chapter(_) {
     choice.draft()
   } else {
     await worker.run(() => choice.draft()) else choice.draft()
   }
 
+  saves.read_again()
   (@chosen, @puzzle, @is_loading) = (choice, accepted(draft), false)
   load_marks()
   hand.reset()
@@ -66,13 +69,29 @@ pub action open(choice: Choice) {
 
 // Another tab has saved something. If it was this roster, Undo mustn't wipe out that tab's work.
 pub fn catch_up() {
-  if saves.marks(@chosen) != @marks { load_marks() }
+  // While a roster is being opened, `chosen` is still the last one, whose notice mustn't show.
+  if @is_loading { return }
+  if (saves.marks(@chosen) else Sheet {}) != @marks { load_marks() }
 }
 
 fn load_marks() {
-  @marks = saves.marks(@chosen)
+  saved = saves.marks(@chosen)
+  if saved is none { tell_of_lost_marks() }
+  @marks = saved else Sheet {}
   @is_hint_showing = false
   @history.clear()
+}
+
+// It's about this roster, so it has to go when another is opened, which a plain toast can't.
+action tell_of_lost_marks() {
+  skip if running
+
+  _ = await toasts.show_with_button(
+    "Your saved marks couldn’t be read, so this roster starts blank.",
+    "OK",
+    kind: :warning,
+    duration: 0s,
+  )
 }
 
 fn marks_changed() {

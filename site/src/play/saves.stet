@@ -24,7 +24,12 @@ pub fn progress(choice: Choice) -> Progress {
   @store.value.rosters.get(choice.code()) else Progress {}
 }
 
-pub fn marks(choice: Choice) -> Sheet { Sheet.parse(progress(choice).rows) else Sheet {} }
+// There are none if this roster's marks can't be read, or the whole save can't be. A page that was
+// open before the save went bad still has what it found there, and has lost nothing.
+pub fn marks(choice: Choice) -> Sheet? {
+  if @store.is_unreadable and @store.found is none { return none }
+  Sheet.parse(progress(choice).rows)
+}
 
 pub fn note_opened(choice: Choice) { @store.change(saved => saved.last_opened = choice.code()) }
 

@@ -1,5 +1,5 @@
 import random
-import test_tabs { BrowserTab, css, open_tab }
+import test_tabs { BrowserTab, css, open_blank_tab, open_tab, wait }
 import ../reading { row, square, start_again }
 import ../rules/mill { Worker }
 import ../rules/week { Shift }
@@ -155,4 +155,124 @@ test "no press loses another tab's marks, and what shows is what's saved" {
   shown = [0, 1, 2].map(worker => row(tab, worker))
   tab.reload()
   expect shown == [0, 1, 2].map(worker => row(tab, worker))
+}
+
+const lost = "Your saved marks couldn’t be read, so this roster starts blank."
+
+fn notices(tab: BrowserTab) -> Int { tab.count(css(".toast"), showing: lost) }
+
+fn save_text(tab: BrowserTab) -> Text { tab.stored(:local, "mill") else panic("nothing is saved") }
+
+fn cut_save_short(tab: BrowserTab, is_heard: Bool = false) {
+  text = save_text(tab)
+  tab.store(:local, "mill", text[..text.size - 20], is_heard: is_heard)
+}
+
+// Leaves the tab on roster 2, with a rest there and the loom on roster 1 turned into a `?`.
+fn tab_with_first_roster_damaged() -> BrowserTab {
+  tab = open_tab("/?roster=1")
+  tab.click(square(1, 4))
+  tab.visit("/?roster=2")
+  tab.right_click(square(1, 0))
+  tab.store(:local, "mill", save_text(tab).replace("....L", "....?"))
+  tab
+}
+
+test "a save that can't be read gets a notice, and play and saving go on" {
+  tab = open_tab("/?roster=1")
+  expect notices(tab) == 0
+  tab.click(square(1, 4))
+  cut_save_short(tab, is_heard: each(false, true))
+  tab.reload()
+  expect notices(tab) == 1 and tab.texts(css(".progress b")) == ["8 of 14 places filled."]
+  tab.click(square(1, 4))
+  tab.reload()
+  expect notices(tab) == 0 and tab.texts(css(".progress b")) == ["9 of 14 places filled."]
+}
+
+test "a save that can't be read gets its notice at any address" {
+  tab = open_blank_tab()
+  tab.store(:local, "mill", each("", `{"rosters":{"1":{"rows":7}}}`))
+  tab.visit(each("/", "/?roster=99", "/?roster=small-1"))
+  wait(1s)
+  expect notices(tab) == 1
+}
+
+test "marks that can't be read get a notice on their own roster, until there's a new one" {
+  tab = tab_with_first_roster_damaged()
+  tab.reload()
+  expect notices(tab) == 0 and row(tab, 1) == "-..x--L---...."
+  tab.visit("/?roster=1")
+  expect notices(tab) == 1 and row(tab, 1) == "-L--.....xL-L-" and tab.is_disabled("Start again")
+  tab.click(square(1, 6))
+  tab.reload()
+  expect notices(tab) == 0 and row(tab, 1) == "-L--.xLx.xL-L-"
+}
+
+test "the notice stays until it's dismissed, or another roster is opened" {
+  tab = tab_with_first_roster_damaged()
+  tab.click("1. A Ring of Tea")
+  wait(1m)
+  expect notices(tab) == 1
+  tab.back()
+  expect notices(tab) == 0
+  tab.forward()
+  tab.click("OK")
+  expect notices(tab) == 0
+}
+
+test "each roster whose marks can't be read gets its own notice" {
+  tab = open_blank_tab()
+  tab.store(:local, "mill", `{"rosters":{"1":{"rows":["?"]},"2":{"rows":["?"]}}}`)
+  tab.visit("/?roster=1")
+  tab.click("2. Round the Corner")
+  expect notices(tab) == 1
+}
+
+test "another tab's saves don't bring the notice back, or put away a hint on the blank roster" {
+  other = tab_with_first_roster_damaged()
+  tab = open_tab("/?roster=1")
+  tab.click("OK")
+  tab.click("Hint")
+  other.right_click(square(1, 1))
+  expect notices(tab) == 0 and tab.count(css(".hint-text")) == 1
+}
+
+test "an open page mends a save that goes bad, and gives no notice since nothing starts blank" {
+  tab = open_tab("/?roster=1")
+  tab.click(square(1, 4))
+  cut_save_short(tab, is_heard: each(false, true))
+  tab.click(each(square(2, 9), "Hint", "2. Round the Corner"))
+  expect notices(tab) == 0
+  tab.visit("/?roster=1")
+  expect notices(tab) == 0 and row(tab, 1) == "-L--Lx...xL-L-"
+}
+
+test "damage that a tab slept through gets a notice only on the roster that's damaged" {
+  tab = open_tab("/?roster=1")
+  tab.click(square(1, 4))
+  damaged = each(1, 2)
+  tab.store(:local, "mill", `{"rosters":{"` + "{damaged}" + `":{"rows":["?"]}}}`, is_heard: false)
+  tab.click("2. Round the Corner")
+  expect notices(tab) == Int(damaged == 2)
+}
+
+test "marks that go bad on the open roster don't vanish without a word" {
+  tab = open_tab("/?roster=1")
+  tab.click(square(1, 4))
+  tab.store(:local, "mill", save_text(tab).replace("....L", "....?"), is_heard: each(false, true))
+  tab.click(square(1, 6))
+  expect notices(tab) == 1 and row(tab, 1) == "-L--.xLx.xL-L-"
+}
+
+test "if a save can be neither read nor replaced, marks still last until the page is closed" {
+  tab = open_tab("/?roster=1")
+  cut_save_short(tab)
+  tab.set_storage_full(true)
+  tab.reload()
+  expect notices(tab) == 1
+  tab.click(square(1, 4))
+  tab.click("2. Round the Corner")
+  tab.back()
+  expect notices(tab) == 0 and row(tab, 1) == "-L--Lx...xL-L-"
 }
