@@ -27,6 +27,9 @@ pub var is_loading = true
 var is_hint_showing = false
 pub live hint: Advice? = if @is_hint_showing { advise(@puzzle, @marks) } else { none }
 
+// The sheet whose hint has been counted, until it changes. A press may leave the sheet as it was.
+var counted_sheet: Sheet? = none
+
 var marks = Sheet {}
 var history = undo.History<Sheet>.new()
 
@@ -79,6 +82,7 @@ fn load_marks() {
   if saved is none { tell_of_lost_marks() }
   @marks = saved else Sheet {}
   @is_hint_showing = false
+  @counted_sheet = none
   @history.clear()
 }
 
@@ -96,6 +100,7 @@ action tell_of_lost_marks() {
 
 fn marks_changed() {
   @is_hint_showing = false
+  if @counted_sheet != @sheet { @counted_sheet = none }
   saves.note_marks(@chosen, @puzzle.mill, @marks, @is_finished)
 }
 
@@ -150,7 +155,10 @@ pub fn ask_for_hint() {
   found = advise(@puzzle, @marks) else return
   hand.look_at(found.moves()[0].square)
   @is_hint_showing = true
-  saves.note_hint(@chosen)
+  if @counted_sheet is none {
+    @counted_sheet = @sheet
+    saves.note_hint(@chosen)
+  }
 }
 
 pub fn follow_hint() {

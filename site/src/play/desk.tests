@@ -75,6 +75,78 @@ test "hints are counted once each, however often the button is pressed" {
     == ["The roster is back on the wall. You mended it with 5 hints."]
 }
 
+fn glance_at_hint(tab: BrowserTab) {
+  tab.click("Hint")
+  tab.click("Put the hint away")
+}
+
+// Stamps whatever roster 1 still lacks, and gives the end of the verdict.
+fn finish_by_hand(tab: BrowserTab) -> Text {
+  for (worker, shift) in [(1, 4), (2, 5), (1, 6), (0, 7), (1, 8), (2, 9)] {
+    if row(tab, worker)[shift] != 'L' { tab.click(square(worker, shift)) }
+  }
+
+  tab.texts(css(".verdict"))[0].replace("The roster is back on the wall. ", "")
+}
+
+type Meanwhile =
+  | nothing
+  | erasing_a_blank
+  | pressing_ink
+  | other_tab_elsewhere
+  | marking
+  | marking_and_undoing
+  | reloading
+  | visiting_another
+  | other_tab_here
+
+test "a hint that's put away counts again only after a change, a reload or another roster" {
+  (meanwhile, count) = each(
+    (Meanwhile.nothing, "1 hint"),
+    (Meanwhile.erasing_a_blank, "1 hint"),
+    (Meanwhile.pressing_ink, "1 hint"),
+    (Meanwhile.other_tab_elsewhere, "1 hint"),
+    (Meanwhile.marking, "2 hints"),
+    (Meanwhile.marking_and_undoing, "2 hints"),
+    (Meanwhile.reloading, "2 hints"),
+    (Meanwhile.visiting_another, "2 hints"),
+    (Meanwhile.other_tab_here, "2 hints"),
+  )
+  tab = open_tab("/?roster=1")
+  for _ in 0..2 { glance_at_hint(tab) }
+  match meanwhile {
+    :nothing => {}
+    :erasing_a_blank => tab.press_in(square(1, 6), "delete")
+    :pressing_ink => tab.click(square(0, 0))
+    :other_tab_elsewhere => open_tab("/?roster=2").right_click(square(1, 0))
+    :marking => tab.click(square(1, 6))
+    :marking_and_undoing => {
+      tab.click(square(1, 6))
+      tab.click("Undo")
+    }
+    :reloading => tab.reload()
+    :visiting_another => {
+      tab.click("2. Round the Corner")
+      tab.back()
+    }
+    :other_tab_here => open_tab("/?roster=1").click(square(1, 6))
+  }
+
+  glance_at_hint(tab)
+  expect finish_by_hand(tab) == "You mended it with {count}."
+}
+
+test "Start again keeps the count of hints, and only going ahead makes the next one count" {
+  (answer, count) = each(("Keep them", "1 hint"), ("Start again", "2 hints"))
+  tab = open_tab("/?roster=1")
+  tab.click(square(1, 6))
+  glance_at_hint(tab)
+  tab.click("Start again")
+  tab.click(css("dialog button", text: answer))
+  glance_at_hint(tab)
+  expect finish_by_hand(tab) == "You mended it with {count}."
+}
+
 test "hints lead through a large roster, by way of a group of two machines" {
   set_time_limit(120s)
   tab = open_tab("/?roster=5")
