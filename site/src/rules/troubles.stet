@@ -341,7 +341,6 @@ proof fn no_note_is_stranded(mill: Mill, sheet: Sheet, full: Sheet, worker: Work
   require completes(mill, sheet, full), worker < mill.cards.size
   claim stranded_notes(mill, sheet, worker).is_empty()
 
-  prove keeps_card(mill, full, mill.workers()[worker])
   prove every shift: Shift {
     if sheet.at(worker, shift) is :duty {
       mill.machines.any(machine => is_available(mill, sheet, worker, shift, machine))
