@@ -2,7 +2,7 @@
 import ./cards { completes }
 import ./mill { Machine, Mill }
 import ./progress { doubt, is_made, is_news }
-import ./reasons { Move, Reason }
+import ./reasons { Kind, Move, Reason }
 import ./sheet { Mark, Sheet, Square }
 import ./shortage
 import ./soundness { agrees }
@@ -31,8 +31,11 @@ pub fn Hint.is_explained(self, mill: Mill, sheet: Sheet) -> Bool {
   @moves.all(move => reasons.moves(mill, sheet, @reason).has(move))
 }
 
-// Tries the reasons in the order that a person would look for them.
-pub fn next(mill: Mill, sheet: Sheet) -> Hint? {
+// The order in which a person would look for them.
+pub const usual_order: List<Kind> = [:plain, :group, :workload]
+
+// Tries just these kinds of step, in this order.
+pub fn next(mill: Mill, sheet: Sheet, kinds: [Kind] = usual_order) -> Hint? {
   // A hint is never a guess: every way of finishing the sheet has the marks that it gives.
   claim if result is some(hint) {
     is_useful(mill, sheet, hint.moves) and is_forced(mill, sheet, hint.moves)
@@ -40,9 +43,29 @@ pub fn next(mill: Mill, sheet: Sheet) -> Hint? {
 
   claim if result is some(hint) { hint.is_explained(mill, sheet) }
 
-  if first_useful(mill, sheet, plain_reasons(mill, sheet)) is some(hint) { return hint }
-  if first_useful(mill, sheet, group_reasons(mill, sheet)) is some(hint) { return hint }
-  first_useful(mill, sheet, workload_reasons(mill))
+  // It's of the first of these kinds that offers a step.
+  spec first = kinds.first_where(kind => offers_step(mill, sheet, kind))
+  claim if result is some(hint) { first == hint.reason.kind() } else { first is none }
+
+  for kind in kinds {
+    if first_useful(mill, sheet, reasons_of(mill, sheet, kind)) is some(hint) { return hint }
+  }
+
+  none
+}
+
+spec fn offers_step(mill: Mill, sheet: Sheet, kind: Kind) -> Bool {
+  first_useful(mill, sheet, reasons_of(mill, sheet, kind)) is not none
+}
+
+fn reasons_of(mill: Mill, sheet: Sheet, kind: Kind) -> List<Reason> {
+  claim every reason in result { reason.kind() == kind }
+
+  match kind {
+    :plain => plain_reasons(mill, sheet)
+    :workload => workload_reasons(mill)
+    :group => group_reasons(mill, sheet)
+  }
 }
 
 fn first_useful(mill: Mill, sheet: Sheet, candidates: [Reason]) -> Hint? {
@@ -50,7 +73,9 @@ fn first_useful(mill: Mill, sheet: Sheet, candidates: [Reason]) -> Hint? {
     is_useful(mill, sheet, hint.moves) and is_forced(mill, sheet, hint.moves)
   }
 
-  claim if result is some(hint) { hint.is_explained(mill, sheet) }
+  claim if result is some(hint) {
+    hint.is_explained(mill, sheet) and candidates.has(hint.reason)
+  }
 
   for reason in candidates {
     moves = reasons.moves(mill, sheet, reason).filter(move => is_news(sheet, move))
@@ -155,21 +180,22 @@ pub spec fn gives(steps: [Hint], square: Square, mark: Mark) -> Bool {
 }
 
 // Follows hints until there are no more.
-pub fn follow(mill: Mill, start: Sheet) -> Trail {
+pub fn follow(mill: Mill, start: Sheet, kinds: [Kind] = usual_order) -> Trail {
   // No way of finishing the sheet is lost on the way.
   claim every full: Sheet {
     if completes(mill, start, full) { completes(mill, result.end, full) }
   }
 
   claim leads(mill, start, result.steps, result.end)
-  claim next(mill, result.end) is none
+  claim every hint in result.steps { kinds.has(hint.reason.kind()) }
+  claim next(mill, result.end, kinds) is none
   claim terminates
 
   var sheet = start, steps = List<Hint>()
   loop {
     decreases doubt(sheet)
 
-    hint = next(mill, sheet) else break
+    hint = next(mill, sheet, kinds) else break
     spec before = sheet
     hint.apply(edit sheet)
     proof progress.news_lessens_doubt(before, hint.moves, sheet)

@@ -73,3 +73,12 @@ test "hints never go against a roster that fits the sheet" (kept: List<Square>) 
     }
   }
 }
+
+test "only the kinds that are asked for are tried, in that order" {
+  mill = mill_of([[:loom, :spinner], [:loom, :spinner]], [:loom, :spinner])
+  sheet = sheet_of(["-- -- -- .. .. .. .-", "-- -- -- -- -- -- --"])
+  expect next(mill, sheet, [:workload, :plain])?.reason == :needs_shifts(ada)
+  expect next(mill, sheet, [:plain, :workload])?.reason == :group(6, [:loom])
+  expect next(mill, Sheet {}, [:plain, :workload]) is none
+  expect next(mill, Sheet {}, [:plain, :workload, :group])?.reason == :group(0, [:loom, :spinner])
+}

@@ -21,6 +21,17 @@ pub type Reason =
   // The worker isn't available for any machine in certain squares.
   | no_machine(Worker)
 
+pub type Kind = plain | workload | group
+
+pub fn Reason.kind(self) -> Kind {
+  match self {
+    :group(_, machines) => if machines.size > 1 { :group } else { :plain }
+    :on_duty(_) | :handover(_, _) => :plain
+    // `no_machine` only ever stands in for `needs_room`.
+    :needs_shifts(_) | :needs_room(_) | :no_machine(_) => :workload
+  }
+}
+
 pub data Move { square: Square, mark: Mark }
 
 // The marks that follow from a reason. There are none if it doesn't apply to this sheet.
