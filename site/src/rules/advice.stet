@@ -1,5 +1,6 @@
 // What to tell a player who asks for help.
 import ./cards { completes }
+import ./grades
 import ./hints { Hint }
 import ./mill { Worker }
 import ./progress { doubt, is_made, is_news }
@@ -21,6 +22,7 @@ spec fn is_wrong(puzzle: Puzzle, sheet: Sheet, square: Square) -> Bool {
 // first.
 pub fn advise(puzzle: Puzzle, marks: Sheet) -> Advice? {
   spec seen = puzzle.with_marks(marks)
+  spec usual = hints.next(puzzle.mill, seen, grades.hint_order(puzzle.grade))
 
   // There's advice for every sheet that isn't finished.
   claim (result is none) == roster.keeps_rules(puzzle.mill, seen)
@@ -41,8 +43,13 @@ pub fn advise(puzzle: Puzzle, marks: Sheet) -> Advice? {
 
   // Its reason leads to its marks. For a step that's taken from the puzzle's own, that's only
   // tested.
-  claim if result is some(:step(hint)) and hints.next(puzzle.mill, seen) is not none {
-    hint.is_explained(puzzle.mill, seen)
+  claim if result is some(:step(hint)) and usual is not none {
+    usual == hint and hint.is_explained(puzzle.mill, seen)
+  }
+
+  // Whatever the player has marked, no step is above the roster's grade.
+  claim if result is some(:step(hint)) and puzzle.grade is some(grade) {
+    not grades.is_above(hint.reason.kind(), grade)
   }
 
   sheet = puzzle.with_marks(marks)
@@ -51,7 +58,10 @@ pub fn advise(puzzle: Puzzle, marks: Sheet) -> Advice? {
 
   proof nothing_is_wrong(puzzle, sheet)
   if not wrong.is_empty() { return :rub_out(wrong) }
-  if hints.next(puzzle.mill, sheet) is some(hint) { return :step(hint) }
+  if hints.next(puzzle.mill, sheet, grades.hint_order(puzzle.grade)) is some(hint) {
+    return :step(hint)
+  }
+
   missed = missed_step(puzzle, sheet)
   if missed is none {
     proof nothing_missed_is_finished(puzzle, sheet)
@@ -67,6 +77,7 @@ fn missed_step(puzzle: Puzzle, sheet: Sheet) -> Hint? {
   claim if result is some(hint) {
     hints.is_useful(puzzle.mill, sheet, hint.moves)
       and hints.is_forced(puzzle.mill, puzzle.ink, hint.moves)
+      and any step in puzzle.steps { step.reason.kind() == hint.reason.kind() }
   } else {
     has_every_step(puzzle, sheet)
   }

@@ -1,13 +1,16 @@
 import random
+import ../puzzles/chapters { chapters }
 import ../puzzles/players { right_marks }
 import ../words/explanations { explain }
+import ./grades { Grade }
 import ./mill { Card, Mill, Remark }
+import ./reasons { Kind }
 import ./samples { sheet_of }
 import ./sheet { Mark }
 
 // From the ink, the first hint is that Bram rests on Thursday's day shift. So Dov can't take the
 // dye vat from him that night, which leaves just one place for Dov to hand it to Hal.
-fn fragile_puzzle() -> Puzzle {
+fn fragile_puzzle(grade: Grade? = none) -> Puzzle {
   mill = Mill {
     machines: [:loom, :spinner, :vat],
     cards: [
@@ -38,7 +41,7 @@ fn fragile_puzzle() -> Puzzle {
     "V. V. V. .. .. V. L.",
   ])
 
-  Puzzle.of(mill, ink) else panic("it has one solution")
+  Puzzle.of(mill, ink, grade) else panic("it has one solution")
 }
 
 // With Gwen on the spinner, a remark keeps Bram off the only machine that's left on that shift. No
@@ -71,4 +74,33 @@ test "each hint's reason leads to its marks, whichever right marks come with the
   }
 
   expect hidden >= 10
+}
+
+// The kinds of step with which hints finish the puzzle from these marks.
+fn kinds_advised(puzzle: Puzzle, take marks: Sheet) -> List<Kind> {
+  var kinds = List<Kind>()
+  while advise(puzzle, marks) is some(:step(hint)) {
+    expect hint.is_explained(puzzle.mill, puzzle.with_marks(marks))
+    kinds.push(hint.reason.kind())
+    hint.apply(edit marks)
+  }
+
+  expect roster.is_finished(puzzle.mill, puzzle.with_marks(marks))
+  Kind.all.filter(kind => kinds.has(kind))
+}
+
+test "a roster's hints only skip its groups once it has a grade that's below them" {
+  draft = chapters[7].draft()
+  plain = Puzzle.of(draft.mill, draft.ink) else panic("it has one solution")
+  graded = Puzzle.of(draft.mill, draft.ink, :journeyman) else panic("that's its grade")
+  expect kinds_advised(plain, Sheet {}) == [:plain, :workload, :group]
+  expect kinds_advised(graded, Sheet {}) == [:plain, :workload]
+}
+
+test "a hint that falls back on the steps from the ink stays within the grade" {
+  puzzle = fragile_puzzle(:journeyman)
+  var marks = Sheet {}
+  marks.set(6, 6, :runs(:spinner))
+  expect advise(puzzle, marks) is some(:step(hint)) and hint.reason is :no_machine(1)
+  expect kinds_advised(puzzle, marks) == [:plain, :workload]
 }

@@ -5,10 +5,22 @@ import ./reasons { Kind }
 import ./roster
 import ./sheet { Sheet }
 
-pub table Grade | label: Str   | hardest: Kind {
-  apprentice    | "Apprentice" | :plain
-  journeyman    | "Journeyman" | :workload
-  foreman       | "Foreman"    | :group
+pub type Grade = apprentice | journeyman | foreman
+
+pub spec fn is_above(kind: Kind, grade: Grade) -> Bool {
+  (kind == :group and grade != :foreman) or (kind == :workload and grade == :apprentice)
+}
+
+// The kinds of step that a roster's hints try, in order.
+pub fn hint_order(grade: Grade?) -> List<Kind> {
+  claim result
+    == hints.usual_order.filter(kind => not (grade is some(limit) and is_above(kind, limit)))
+
+  match grade {
+    some(:apprentice) => [:plain]
+    some(:journeyman) => [:plain, :workload]
+    some(:foreman) | none => hints.usual_order
+  }
 }
 
 // Hints offer a group before a workload, but a grade only counts a group that can't be done

@@ -1,5 +1,6 @@
 // A puzzle is a mill, and what can still be read of its roster.
 import ./cards { completes }
+import ./grades { Grade }
 import ./hints { Hint }
 import ./mill { Machine, Mill, Worker, max_workers }
 import ./roster
@@ -11,6 +12,7 @@ pub type Puzzle {
   pub readonly ink: Sheet,
   pub readonly solution: Sheet,
   pub readonly steps: List<Hint>,
+  pub readonly grade: Grade?,
 }
   // There's a roster that keeps all of the ink, and any other has everyone on the same machines.
   claim completes(@mill, @ink, @solution)
@@ -19,6 +21,12 @@ pub type Puzzle {
   }
   // These hints lead from the ink to that roster.
   claim hints.leads(@mill, @ink, @steps, @solution)
+  // If it has a grade, that's just the one that the rule gives, and none of those hints is above
+  // it.
+  claim if @grade is some(grade) {
+    grades.of(@mill, @ink) == grade
+      and every step in @steps { not grades.is_above(step.reason.kind(), grade) }
+  }
   // Ink can't be stamped over, so an on-duty note in it could never be given its machine.
   claim every square: Square { @ink.holds(square) is not :duty }
 
@@ -32,12 +40,16 @@ pub spec fn is_same_roster(mill: Mill, one: Sheet, other: Sheet) -> Bool {
   }
 }
 
-// Returns none unless hints alone lead from the ink to a finished roster that a player could stamp.
-pub fn Puzzle.of(mill: Mill, ink: Sheet) -> Puzzle? {
-  claim if result is some(puzzle) { puzzle.mill == mill and puzzle.ink == ink }
+// Returns none unless hints alone lead from the ink to a finished roster that a player could stamp,
+// and any grade that it's given is the true one.
+pub fn Puzzle.of(mill: Mill, ink: Sheet, grade: Grade? = none) -> Puzzle? {
+  claim if result is some(puzzle) {
+    puzzle.mill == mill and puzzle.ink == ink and puzzle.grade == grade
+  }
 
   if ink.rows.any(row => row.has(:duty)) { return none }
-  trail = hints.follow(mill, ink)
+  if grade is not none and grades.of(mill, ink) != grade { return none }
+  trail = hints.follow(mill, ink, grades.hint_order(grade))
   solution = trail.end
   if not roster.is_finished(mill, solution) or not ink.is_kept_by(solution) { return none }
 
@@ -48,7 +60,7 @@ pub fn Puzzle.of(mill: Mill, ink: Sheet) -> Puzzle? {
     nothing_can_be_added(mill, solution, full)
   }
 
-  Puzzle { mill, ink, solution, steps: trail.steps }
+  Puzzle { mill, ink, solution, steps: trail.steps, grade }
 }
 
 // The sheet that the player sees, which is the ink with their own marks in its blanks. Saved data

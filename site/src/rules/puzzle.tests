@@ -1,3 +1,4 @@
+import ../puzzles/chapters { chapters }
 import ./samples { ada, bram, sheet_of, two_machine_mill, two_machine_roster }
 
 test "a roster with a day missing is a puzzle, and its solution is the roster" {
@@ -29,4 +30,10 @@ test "marks in rows past the end of the crew aren't part of the sheet" {
   var marks = Sheet {}
   marks.set(6, 0, :runs(:loom))
   expect puzzle.with_marks(marks) == puzzle.ink
+}
+
+test "a puzzle can be given its own grade, but not a lower or a higher one" {
+  (index, own) = each((3, Grade.apprentice), (7, Grade.journeyman), (6, Grade.foreman))
+  draft = chapters[index].draft()
+  expect Grade.all.filter(grade => Puzzle.of(draft.mill, draft.ink, grade) is not none) == [own]
 }
