@@ -1,5 +1,6 @@
 // Makes a puzzle from a seed. The same seed always gives the same puzzle, so it can be shared.
 import random { Rng }
+import ../rules/grades { Grade }
 import ../rules/hints
 import ../rules/mill { Break, Machine, Mill }
 import ../rules/roster
@@ -20,7 +21,7 @@ pub data Recipe {
 }
 
 // A proposal, which becomes a puzzle once `Puzzle.of` has accepted it.
-pub data Draft { mill: Mill, ink: Sheet }
+pub data Draft { mill: Mill, ink: Sheet, grade: Grade? = none }
 
 pub fn generate(recipe: Recipe, seed: Int) -> Draft {
   var rng = random.new(seed)
@@ -29,12 +30,17 @@ pub fn generate(recipe: Recipe, seed: Int) -> Draft {
   }
 }
 
-fn attempt(edit rng: Rng, recipe: Recipe) -> Draft? {
+// Returns a mill, a finished roster for it, and that roster's worked squares in a random order.
+pub fn draw_roster(edit rng: Rng, recipe: Recipe) -> (Mill, Sheet, List<Square>) {
   var (mill, full) = crew.hire(edit rng, recipe.machines, recipe.breaks)
   mill.remarks = gossip.overhear(edit rng, mill, full, recipe.remarks)
   var worked = worked_squares(mill, full)
   rng.shuffle(edit worked)
+  (mill, full, worked)
+}
 
+fn attempt(edit rng: Rng, recipe: Recipe) -> Draft? {
+  (mill, full, worked) = draw_roster(edit rng, recipe)
   var ink = enough_ink(mill, full, worked)
   if not suits(recipe, mill, ink) { return none }
   for square in worked {
