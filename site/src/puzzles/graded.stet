@@ -7,9 +7,12 @@ import ../rules/progress
 import ../rules/puzzle { Puzzle }
 import ../rules/reasons { Kind, Move }
 import ../rules/roster
-import ../rules/sheet { Sheet }
+import ../rules/sheet { Sheet, Square }
 import ../rules/week { shift_count }
 import ./generate { Draft, Recipe }
+
+// Drawing a roster takes about a hundredth of the time that finding its ink does.
+const draws_for_groups = 20
 
 // Only the recipe's machines, breaks and number of remarks are used.
 pub fn make(recipe: Recipe, grade: Grade, seed: u32) -> Draft {
@@ -30,16 +33,43 @@ pub fn make(recipe: Recipe, grade: Grade, seed: u32) -> Draft {
 
 // The puzzle may well turn out easier than the grade.
 fn attempt(edit rng: Rng, recipe: Recipe, grade: Grade) -> (Mill, Sheet) {
-  var (mill, full, worked) = generate.draw_roster(edit rng, recipe)
-
-  // Groups are made of people who know several machines. With their squares the last to be given
-  // away, about a third more attempts need a group, though that's still only one in twenty-five.
-  if grade is :foreman {
-    worked.sort_by(square => mill.cards[square.worker].skills.size)
+  (mill, full, worked) = if grade is :foreman {
+    draw_for_groups(edit rng, recipe)
+  } else {
+    generate.draw_roster(edit rng, recipe)
   }
 
   answers = worked.map(square => Move { square, mark: full.holds(square) })
   (mill, with_moves(Sheet {}, least_ink(mill, Sheet {}, answers, grades.hint_order(grade))))
+}
+
+// A group leaves open who takes which machine, so it's most use where a remark settles that. This
+// picks a roster with many such squares and puts them last, so that they're seldom given away. One
+// attempt in ten then needs a group, where by chance it's one in thirty.
+fn draw_for_groups(edit rng: Rng, recipe: Recipe) -> (Mill, Sheet, List<Square>) {
+  draws = List.filled_by(draws_for_groups, _ => generate.draw_roster(edit rng, recipe))
+  (mill, full, worked) = draws.max_by(
+    ((crew, sheet, squares)) => squares.count(square => is_settled_by_remark(crew, sheet, square))
+  ) else panic("there are some draws")
+
+  (mill, full, worked.sorted_by(square => is_settled_by_remark(mill, full, square)))
+}
+
+// Whether the worker could trade machines with someone on this shift, but for a remark.
+fn is_settled_by_remark(mill: Mill, full: Sheet, square: Square) -> Bool {
+  :runs(mine) = full.holds(square) else return false
+  mill.workers().any(other => {
+    :runs(theirs) = full.at(other, square.shift) else return false
+    can_trade = mine != theirs
+      and mill.cards[square.worker].skills.has(theirs)
+      and mill.cards[other].skills.has(mine)
+    if not can_trade { return false }
+
+    var traded = copy full
+    traded.put(square, :runs(theirs))
+    traded.set(other, square.shift, :runs(mine))
+    not mill.remarks.all(remark => roster.is_true(traded, remark))
+  })
 }
 
 // Which of the answers to give away, so that these kinds of step finish the sheet. The first that
