@@ -18,6 +18,26 @@ test "an address that names no roster says so, and opens the last one" {
   expect tab.has_text(css(".toasts"), "There’s no roster at that address.")
 }
 
+test "an address with a grade needs a size, a real grade and a seed that fits" {
+  code = each("medium-master-1", "foreman-1", "medium-foreman-", "medium-foreman-4294967296")
+  tab = open_tab("/?roster={code}")
+  expect tab.has_text(css(".toasts"), "There’s no roster at that address.")
+  expect tab.address() == "/?roster=1"
+}
+
+test "a roster is headed by its grade, if it has one" {
+  set_time_limit(120s)
+  (code, kicker) = each(
+    ("medium-apprentice-20", "Apprentice’s roster no. 20"),
+    ("medium-journeyman-20", "Journeyman’s roster no. 20"),
+    ("medium-foreman-20", "Foreman’s roster no. 20"),
+    ("medium-20", "Fresh roster no. 20"),
+  )
+  tab = open_tab("/?roster={code}")
+  wait(1s)
+  expect tab.texts(css("hgroup .kicker, hgroup h2")) == [kicker, "The Mill Floor"]
+}
+
 test "the largest roster fits each width of screen, with squares big enough to press" {
   set_time_limit(120s)
   tab = open_tab("/?roster=8")

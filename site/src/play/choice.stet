@@ -2,9 +2,16 @@
 import time { Date }
 import ../puzzles/chapters { chapters }
 import ../puzzles/generate { Draft }
+import ../puzzles/graded
 import ../puzzles/sizes { MillSize }
+import ../rules/grades { Grade }
+import ../words/names
 
-pub type Choice = chapter(index: Size) | daily(Date) | fresh(MillSize, seed: u32)
+pub type Choice =
+  | chapter(index: Size)
+  | daily(Date)
+  | fresh(MillSize, seed: u32)
+  | graded(MillSize, Grade, seed: u32)
 
 // The name that the roster has in an address and in saved progress.
 pub fn Choice.code(self) -> Text {
@@ -12,25 +19,33 @@ pub fn Choice.code(self) -> Text {
     :chapter(index) => "{index + 1}"
     :daily(date) => "{date}"
     :fresh(size, seed) => "{size.name}-{seed}"
+    :graded(size, grade, seed) => "{size.name}-{grade.name}-{seed}"
   }
 }
 
 pub fn Choice.parse(code: Str) -> Choice? {
   if Date.parse(code) is some(date) { return :daily(date) }
-  if code.cut('-') is (size, some(seed)) {
-    return :fresh(try MillSize.from_name(size), try u32.of(try seed.parse_digits(10)))
+  if code.cut('-') is (name, some(rest)) {
+    size = try MillSize.from_name(name)
+    (grade, some(seed)) = rest.cut('-') else return :fresh(size, try parse_seed(rest))
+    return :graded(size, try Grade.from_name(grade), try parse_seed(seed))
   }
 
   number = try code.parse_digits(10)
   if 1 <= number <= chapters.size { :chapter(number - 1) } else { none }
 }
 
+fn parse_seed(text: Str) -> u32? { u32.of(try text.parse_digits(10)) }
+
 // For anything but a chapter, this can take a second or so.
 pub fn Choice.draft(self) -> Draft {
+  claim if self is :graded(_, grade, _) { result.grade == grade } else { result.grade is none }
+
   match self {
     :chapter(index) => chapters[index].draft()
     :daily(date) => generate.generate(MillSize.medium.recipe(), date.day_number())
     :fresh(size, seed) => generate.generate(size.recipe(), seed)
+    :graded(size, grade, seed) => graded.make(size.recipe(), grade, seed)
   }
 }
 
@@ -48,16 +63,31 @@ pub fn Choice.heading(self) -> Heading {
       title: "Down Again",
       story: "It falls off the wall every morning, and nobody will find a better pin. Everyone gets the same roster for this date.",
     }
-    :fresh(size, seed) => Heading {
-      kicker: "Fresh roster no. {seed}",
-      title: "The {size.label}",
-      story: "Another week, and another mishap. Send this page’s address to a friend, and they’ll get the same roster.",
-    }
+    :fresh(size, seed) => fresh_heading("Fresh", size, seed)
+    :graded(size, grade, seed) => fresh_heading("{names.grade(grade)}’s", size, seed)
   }
 }
 
-test "a code reads back as the roster that it names" (size: MillSize, seed: u32, date: Date) {
-  for choice in [Choice.chapter(seed % chapters.size), :daily(date), :fresh(size, seed)] {
+fn fresh_heading(kind: Str, size: MillSize, seed: u32) -> Heading {
+  Heading {
+    kicker: "{kind} roster no. {seed}",
+    title: "The {size.label}",
+    story: "Another week, and another mishap. Send this page’s address to a friend, and they’ll get the same roster.",
+  }
+}
+
+test "a code reads back as the roster that it names" (
+  size: MillSize,
+  grade: Grade,
+  seed: u32,
+  date: Date,
+) {
+  for choice in [
+    Choice.chapter(seed % chapters.size),
+    :daily(date),
+    :fresh(size, seed),
+    :graded(size, grade, seed),
+  ] {
     expect Choice.parse(choice.code()) == choice
   }
 }
@@ -66,4 +96,5 @@ expect Choice.parse("8") == :chapter(7)
 
 expect [
   "", "0", "9", "-1", "one", "huge-1", "small-", "small--1", "small-99999999999", "2027-02-30",
+  "small--foreman-1", "small-foreman", "small-foreman--1", "small-foreman-1-1", "small-Foreman-1",
 ].all(code => Choice.parse(code) is none)

@@ -15,7 +15,7 @@ fn draft_for(code: Str) -> Draft {
 // For each worker, their ink, their solved row and their card. Then the remarks, in order.
 fn printed(code: Str) -> List<Text> {
   draft = draft_for(code)
-  puzzle = Puzzle.of(draft.mill, draft.ink) else panic("{code} has no single solution")
+  puzzle = Puzzle.of(draft.mill, draft.ink, draft.grade) else panic("{code} has no single solution")
   puzzle.mill.workers().map(worker => {
     solved = puzzle.solution.row_text(worker).replace("-", ".")
     "{puzzle.ink.row_text(worker)} {solved} {card_text(puzzle.mill.cards[worker])}"
@@ -115,6 +115,41 @@ test "a date always gives the same ink, solution, cards and remarks" {
   ]
 }
 
+test "a graded roster's link always gives the same ink, solution, cards and remarks" {
+  set_time_limit(120s)
+  expect printed("medium-foreman-20") == [
+    "......L....... V.L.V.L..L..V. LV, 6 shifts, break 1",
+    "..........V... S.V.S.V.V.V.L. LSV, 7 shifts, break 1",
+    ".V............ .V...L...V.... LV, 3 shifts, break 2",
+    ".....S.....L.. .L.S.S.S...L.S LS, 6 shifts, break 1",
+    ".............. L..L...L..S.S. LS, 5 shifts, break 1",
+    "....L......... ..S.L.S.L.L..L LS, 6 shifts, break 1",
+    ".............. ...V...V.S.V.V SV, 5 shifts, break 1",
+    ".S............ .S...V..S..S.. SV, 4 shifts, break 2",
+    "1 to 5: sometime L",
+    "5 to 4: ending 13",
+    "7 to 2: not once",
+    "5 to 3: always to S",
+    "6 to 0: always from V",
+  ]
+}
+
+test "the first seeds of each size and grade, and the farthest, give what they always have" {
+  set_time_limit(120s)
+  (start, print) = each(
+    ("small-apprentice", "d5b5e25448170da1"),
+    ("small-journeyman", "06adcb33ca964190"),
+    ("small-foreman", "91c6799f14d4fb44"),
+    ("medium-apprentice", "c818a34606cff6df"),
+    ("medium-journeyman", "efdb3098c6348047"),
+    ("medium-foreman", "f851fe79e2c10db5"),
+    ("large-apprentice", "def63e9e8a4cf604"),
+    ("large-journeyman", "e72148a2dbc64c3a"),
+    ("large-foreman", "6f4b5f6f40eaf949"),
+  )
+  expect fingerprint([0, 1, 2, 3, 4, 4294967295].map(seed => "{start}-{seed}")) == print
+}
+
 // A change to the hints may alter only one roster in many.
 test "the first seeds of each size, and the farthest, give what they always have" {
   set_time_limit(120s)
@@ -133,7 +168,15 @@ test "the book's rosters keep their numbers" {
 // The tests above run as native code, but a player's roster is made by JavaScript, in a worker.
 test "the page makes the same rosters" with test_tabs {
   set_time_limit(120s)
-  code = each("small-1", "medium-4294967295", "large-300", "2027-01-08")
+  code = each(
+    "small-1",
+    "medium-4294967295",
+    "large-300",
+    "2027-01-08",
+    "small-apprentice-0",
+    "medium-journeyman-1",
+    "large-foreman-4294967295",
+  )
   draft = draft_for(code)
   tab = open_tab("/?roster={code}")
   wait(1s)

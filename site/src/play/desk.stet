@@ -49,7 +49,8 @@ pub live can_undo = @history.can_undo()
 pub live can_redo = @history.can_redo()
 
 fn accepted(draft: Draft) -> Puzzle {
-  Puzzle.of(draft.mill, draft.ink) else panic("this roster has no single solution")
+  Puzzle.of(draft.mill, draft.ink, draft.grade)
+    else panic("this roster has no single solution, or another grade")
 }
 
 pub action open(choice: Choice) {

@@ -1,4 +1,4 @@
-import test_tabs { BrowserTab, css, open_tab }
+import test_tabs { BrowserTab, css, open_tab, wait }
 import ../reading { go_ahead, row, square }
 
 with test_tabs
@@ -160,6 +160,26 @@ test "hints lead through a large roster, by way of a group of two machines" {
 
   expect groups.size == 2 and groups.all(text => text.contains("so both are needed"))
   expect row(tab, 7) == "----S---L-L-L-"
+}
+
+test "the hints that finish a graded roster reach its grade, and go no higher" {
+  set_time_limit(120s)
+  code = each("large-apprentice-1", "small-journeyman-1", "small-foreman-1")
+  tab = open_tab("/?roster={code}")
+  wait(1s)
+  var workloads = 0, groups = 0
+  while tab.count(css(".verdict")) == 0 {
+    tab.press("h")
+    if tab.has_text(css(".hint-text"), "still owes") { workloads += 1 }
+    if tab.count(css(".cover .plate")) > 1 { groups += 1 }
+    tab.press("h")
+  }
+
+  match code {
+    "large-apprentice-1" => expect workloads == 0 and groups == 0
+    "small-journeyman-1" => expect workloads > 0 and groups == 0
+    else => expect groups > 0
+  }
 }
 
 test "holding the hint key down shows one hint, and stamps nothing" {

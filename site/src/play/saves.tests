@@ -276,3 +276,23 @@ test "if a save can be neither read nor replaced, marks still last until the pag
   tab.back()
   expect notices(tab) == 0 and row(tab, 1) == "-L--Lx...xL-L-"
 }
+
+test "rosters that differ only in their grade keep their own marks" {
+  set_time_limit(120s)
+  tab = open_tab("/?roster=small-foreman-1")
+  wait(1s)
+  for _ in 0..2 { tab.press("h") }
+  marked = List.filled_by(6, worker => row(tab, worker))
+  for other in ["small-1", "small-journeyman-1"] {
+    tab.visit("/?roster={other}")
+    wait(1s)
+    expect tab.is_disabled("Start again")
+  }
+
+  tab.visit("/?roster=small-foreman-1")
+  wait(1s)
+  tab.visit("/")
+  wait(1s)
+  expect tab.address() == "/?roster=small-foreman-1" and tab.is_enabled("Start again")
+  expect List.filled_by(6, worker => row(tab, worker)) == marked
+}

@@ -3,6 +3,7 @@ import router
 import time
 import ../puzzles/chapters { chapters }
 import ../puzzles/sizes { MillSize }
+import ../rules/grades { Grade }
 import ./choice { Choice }
 
 // Seeds are kept short enough to read out.
@@ -20,11 +21,16 @@ pub fn go_to_fresh(size: MillSize) {
   router.push(address(:fresh(size, u32(Random.below(seed_count)))))
 }
 
+fn go_to_graded(size: MillSize, grade: Grade) {
+  router.push(address(:graded(size, grade, u32(Random.below(seed_count)))))
+}
+
 pub fn go_on_from(choice: Choice) {
   match choice {
     :chapter(index) if index + 1 < chapters.size => router.push(address(:chapter(index + 1)))
     :chapter(_) => go_to_fresh(:large)
     :daily(_) => go_to_fresh(:medium)
     :fresh(size, _) => go_to_fresh(size)
+    :graded(size, grade, _) => go_to_graded(size, grade)
   }
 }

@@ -1,4 +1,5 @@
-// What the page calls people, shifts and machines.
+// What the page calls people, shifts, machines and grades.
+import ../rules/grades { Grade }
 import ../rules/mill { Machine, Worker }
 import ../rules/week { Shift }
 
@@ -34,6 +35,8 @@ pub fn crew(workers: [Worker]) -> Text { listed(workers.map(person)) }
 pub fn machinery(machines: [Machine]) -> Text {
   listed(machines.map(machine => "the {machine.label}"))
 }
+
+pub fn grade(grade: Grade) -> Text { capitalized(grade.name) }
 
 pub fn capitalized(text: Str) -> Text {
   first = text.first_bytes(1)
