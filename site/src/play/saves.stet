@@ -1,6 +1,7 @@
 // What the browser keeps between visits.
 import json { Json }
 import storage
+import ../rules/grades { Grade }
 import ../rules/mill { Mill }
 import ../rules/sheet { Sheet }
 import ./choice { Choice }
@@ -16,9 +17,20 @@ live store = storage.slot("mill", Saved {}, on.outside_change: desk.catch_up())
 
 pub live last_opened: Choice = Choice.parse(@store.value.last_opened) else :chapter(0)
 
+// The grade that fresh rosters are to have. It's kept apart, so that no trouble with it can cost
+// anyone their marks.
+live grade_store = storage.slot("mill-grade", "")
+
+pub live grade: Grade = Grade.from_name(@grade_store.value) else :journeyman
+
+pub fn choose_grade(chosen: Grade) { @grade_store.set(chosen.name) }
+
 // A tab that's frozen, or kept for the Back button, doesn't hear what other tabs save. If it has
 // missed anything, this has the desk catch up.
-pub fn read_again() { @store.read_again() }
+pub fn read_again() {
+  @store.read_again()
+  @grade_store.read_again()
+}
 
 pub fn progress(choice: Choice) -> Progress {
   @store.value.rosters.get(choice.code()) else Progress {}

@@ -5,6 +5,7 @@ import ../puzzles/chapters { chapters }
 import ../puzzles/sizes { MillSize }
 import ../rules/grades { Grade }
 import ./choice { Choice }
+import ./saves
 
 // Seeds are kept short enough to read out.
 const seed_count = 1_000_000
@@ -17,9 +18,7 @@ pub fn go_to_daily() {
   router.push(address(:daily(today)))
 }
 
-pub fn go_to_fresh(size: MillSize) {
-  router.push(address(:fresh(size, u32(Random.below(seed_count)))))
-}
+pub fn go_to_fresh(size: MillSize) { go_to_graded(size, saves.grade) }
 
 fn go_to_graded(size: MillSize, grade: Grade) {
   router.push(address(:graded(size, grade, u32(Random.below(seed_count)))))

@@ -22,7 +22,7 @@ test "a fresh roster has an address that gives a friend the same one" {
   tab = open_tab("/")
   order(tab, "Workshop")
   wait(1s)
-  expect tab.address().starts_with("/?roster=small-") and tab.count(css(".worker")) == 6
+  expect tab.address().starts_with("/?roster=small-journeyman-") and tab.count(css(".worker")) == 6
   friend = open_tab(tab.address(), browser: "friend")
   wait(1s)
   for worker in 0..6 { expect row(friend, worker) == row(tab, worker) }
@@ -90,5 +90,95 @@ test "the book's last roster leads on to a fresh one of the largest size" {
   while tab.count(css(".verdict")) == 0 { tab.press("h") }
   tab.click("Next roster")
   wait(1s)
-  expect tab.address().starts_with("/?roster=large-") and tab.count(css(".worker")) == 11
+  expect tab.address().starts_with("/?roster=large-journeyman-") and tab.count(css(".worker")) == 11
+}
+
+fn choose_grade(tab: BrowserTab, grade: Str) {
+  tab.click("More rosters")
+  tab.click(css("[role=menuitemradio]", showing: grade))
+  tab.press("escape")
+}
+
+fn chosen_grade(tab: BrowserTab) -> Text {
+  tab.click("More rosters")
+  [item] = tab.texts(css("[role=menuitemradio][aria-checked=true]")) else panic("one is chosen")
+  tab.press("escape")
+  item.cut(' ').0
+}
+
+fn finish_and_go_on(tab: BrowserTab) {
+  wait(1s)
+  while tab.count(css(".verdict")) == 0 { tab.press("h") }
+  tab.click("Next roster")
+  wait(1s)
+}
+
+test "the menu says what each grade asks, and stays open for a size once one is chosen" {
+  set_time_limit(120s)
+  tab = open_tab("/")
+  tab.click("More rosters")
+  expect tab.texts(css("[role=menuitemradio]")) == [
+    "Apprentice One machine, note or remark at a time",
+    "Journeyman Also fit a worker’s shifts into the week",
+    "Foreman Also find groups of machines with few hands",
+  ]
+  tab.click(css("[role=menuitemradio]", showing: "Apprentice"))
+  expect tab.address() == "/?roster=1" and tab.is_focused(css("[aria-checked=true]"))
+  tab.click(css("[role=menuitem]", showing: "Whole Mill"))
+  expect tab.address().starts_with("/?roster=large-apprentice-")
+}
+
+test "the chosen grade outlasts a reload, and is where an ungraded roster leads" {
+  set_time_limit(240s)
+  tab = open_tab("/")
+  choose_grade(tab, "Foreman")
+  tab.reload()
+  order(tab, "Mill Floor")
+  wait(1s)
+  expect tab.address().starts_with("/?roster=medium-foreman-")
+  expect tab.count(css(".stamp .machine")) == 3 and tab.count(css(".worker")) == 8
+  expect tab.texts(css(".progress b")) == ["{tab.count(css(".inked"))} of 42 places filled."]
+  expect tab.count(css(".inked")) <= 21
+
+  tab.visit("/?roster=medium-20")
+  wait(1s)
+  expect tab.texts(css("hgroup .kicker")) == ["Fresh roster no. 20"]
+  expect tab.texts(css(".progress b")) == ["11 of 42 places filled."]
+  finish_and_go_on(tab)
+  expect tab.address().starts_with("/?roster=medium-foreman-")
+}
+
+test "the book's last roster and the daily one lead on to the chosen grade" {
+  set_time_limit(120s)
+  (code, size) = each(("8", "large"), ("2027-01-08", "medium"))
+  tab = open_tab("/")
+  choose_grade(tab, "Apprentice")
+  tab.visit("/?roster={code}")
+  finish_and_go_on(tab)
+  expect tab.address().starts_with("/?roster={size}-apprentice-")
+}
+
+test "a graded roster leads on to its own size and grade, and leaves the choice alone" {
+  set_time_limit(120s)
+  tab = open_tab("/?roster=small-foreman-1")
+  finish_and_go_on(tab)
+  expect tab.address().starts_with("/?roster=small-foreman-")
+  expect tab.address() != "/?roster=small-foreman-1" and chosen_grade(tab) == "Journeyman"
+}
+
+test "tabs share the choice of grade, and it leaves their marks and Undo alone" {
+  (one, other) = (open_tab("/?roster=1"), open_tab("/?roster=1"))
+  one.click(square(1, 4))
+  choose_grade(other, "Foreman")
+  expect chosen_grade(one) == "Foreman" and one.is_enabled("Undo")
+  expect row(other, 1) == "-L--Lx...xL-L-"
+}
+
+test "a choice of grade that can't be read is Journeyman, and costs no marks" {
+  tab = open_tab("/?roster=1")
+  tab.click(square(1, 4))
+  tab.store(:local, "mill-grade", each(`"master"`, `"forem`))
+  tab.reload()
+  expect chosen_grade(tab) == "Journeyman" and row(tab, 1) == "-L--Lx...xL-L-"
+  expect tab.count(css(".toast")) == 0
 }

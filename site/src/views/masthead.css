@@ -24,6 +24,9 @@ a:focus-visible, .on-wall:focus-visible { outline: 3px solid var(--brass); outli
 .on-wall { border-color: #f3e8cf55; color: var(--chalk); background: #ffffff0d }
 .on-wall:hover { background: #ffffff22 }
 small { margin-left: auto; padding-left: 1rem; color: var(--faded-ink) }
+.kicker { margin: .4rem .5rem .1rem }
+.grade { display: grid; padding-block: .2rem; line-height: 1.25 }
+.grade small { margin: 0; padding: 0 }
 
 @media (max-width: 52rem) {
   header { gap: .55rem .35rem; padding: .6rem .3rem .9rem }

@@ -7,6 +7,8 @@ import ../play/saves
 import ../play/shelf
 import ../puzzles/chapters { chapters }
 import ../puzzles/sizes { MillSize }
+import ../rules/grades { Grade }
+import ../words/names
 import ./help { HelpButton }
 
 pub view Masthead() {
@@ -18,6 +20,12 @@ pub view Masthead() {
     <menus.Menu class="on-wall">
       view label() { "More rosters" <Icon name={icons.chevron_down}/> }
       <menus.MenuItem on.click={shelf.go_to_daily()}>"Today’s roster"</menus.MenuItem>
+      <hr/>
+      <div role="group" aria-labelledby="grades">
+        <p id="grades" class="kicker">"Grade of fresh rosters"</p>
+        for grade in Grade.all { <GradeItem grade={grade}/> }
+      </div>
+      <hr/>
       for size in MillSize.all {
         recipe = size.recipe()
         <menus.MenuItem on.click={shelf.go_to_fresh(size)}>
@@ -28,6 +36,13 @@ pub view Masthead() {
     </menus.Menu>
     <HelpButton class="on-wall icon"/>
   </header>
+}
+
+// A RadioItem would close the menu, when there's still a size to pick.
+view GradeItem(grade: Grade) {
+  <menus.CheckboxItem role="menuitemradio" checked={saves.grade == grade} on.click={saves.choose_grade(grade)}>
+    <span class="grade">{names.grade(grade)} <small>" {names.demand(grade)}"</small></span>
+  </menus.CheckboxItem>
 }
 
 view ChapterLink(index: Size) {

@@ -38,6 +38,13 @@ pub fn machinery(machines: [Machine]) -> Text {
 
 pub fn grade(grade: Grade) -> Text { capitalized(grade.name) }
 
+// What a grade asks of the player.
+pub table demand(grade: Grade) -> Str {
+  :apprentice => "One machine, note or remark at a time"
+  :journeyman => "Also fit a worker’s shifts into the week"
+  :foreman    => "Also find groups of machines with few hands"
+}
+
 pub fn capitalized(text: Str) -> Text {
   first = text.first_bytes(1)
   first.upper_ascii() + text[first.size..]
