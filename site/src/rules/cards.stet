@@ -103,6 +103,10 @@ pub fn is_taken(mill: Mill, sheet: Sheet, shift: Shift, machine: Machine) -> Boo
   false
 }
 
+pub fn idle_machines(mill: Mill, sheet: Sheet, shift: Shift) -> List<Machine> {
+  mill.machines.filter(machine => not is_taken(mill, sheet, shift, machine))
+}
+
 pub fn allow(mill: Mill, sheet: Sheet, worker: Worker, shift: Shift, machine: Machine) -> Bool {
   claim result == could_take(mill, sheet, worker, shift, machine)
 

@@ -115,7 +115,7 @@ fn plain_reasons(mill: Mill, sheet: Sheet) -> List<Reason> {
   }
 
   for shift in shifts {
-    for machine in idle_machines(mill, sheet, shift) { found.push(:group(shift, [machine])) }
+    for machine in cards.idle_machines(mill, sheet, shift) { found.push(:group(shift, [machine])) }
   }
 
   found
@@ -126,7 +126,7 @@ fn group_reasons(mill: Mill, sheet: Sheet) -> List<Reason> {
   var found = List<Reason>()
   for size in 2..=mill.machines.size {
     for shift in shifts {
-      idle = idle_machines(mill, sheet, shift)
+      idle = cards.idle_machines(mill, sheet, shift)
       if idle.size < size { continue }
       scarce =
         idle.filter(machine => shortage.workers_for(mill, sheet, shift, [machine]).size <= size)
@@ -144,10 +144,6 @@ fn group_reasons(mill: Mill, sheet: Sheet) -> List<Reason> {
 fn workload_reasons(mill: Mill) -> List<Reason> {
   mill.workers().map(worker => Reason.needs_shifts(worker))
     + mill.workers().map(worker => Reason.needs_room(worker))
-}
-
-fn idle_machines(mill: Mill, sheet: Sheet, shift: Shift) -> List<Machine> {
-  mill.machines.filter(machine => not cards.is_taken(mill, sheet, shift, machine))
 }
 
 pub fn Hint.apply(self, edit sheet: Sheet) {

@@ -1,8 +1,9 @@
-// Puts a hint's reasoning into words.
+// Puts a hint's reasoning, or a roll call, into words.
 import ../rules/advice { Advice }
 import ../rules/hints { Hint }
 import ../rules/mill { Machine, Mill, Worker }
 import ../rules/reasons { Move }
+import ../rules/roll_call { RollCall }
 import ../rules/sheet { Sheet, Square }
 import ../rules/shortage
 import ../rules/week { Shift }
@@ -83,4 +84,11 @@ fn only_choices(moves: [Move]) -> Text {
   }
 
   text
+}
+
+pub fn roll_call(mill: Mill, sheet: Sheet, call: RollCall) -> Text {
+  if call.machines.is_empty() { return "Choose some machines." }
+  workers = call.workers(mill, sheet)
+  who = if workers.is_empty() { "nobody" } else { crew(workers) }
+  "Available on {shift_phrase(call.shift)} for {machinery(call.machines)}: {who}."
 }
