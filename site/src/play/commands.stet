@@ -36,6 +36,7 @@ fn machine_stamps() -> List<Command<Mark>> {
 
 pub fn press(event: KeyEvent) {
   if desk.is_loading { return }
+  if event.key == "Escape" and desk.called is not none { return desk.put_away() }
   match @listener.press(event, @all) else return {
     :pick_up(mark) => hand.pick_up(mark)
     :hint => next_hint_step(event)

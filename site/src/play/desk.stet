@@ -6,13 +6,15 @@ import widgets/toasts
 import ../puzzles/generate { Draft }
 import ../rules/advice { Advice, advise }
 import ../rules/cards
+import ../rules/mill { Machine }
 import ../rules/progress
 import ../rules/puzzle { Puzzle }
 import ../rules/reasons { Move }
+import ../rules/roll_call { RollCall }
 import ../rules/roster
 import ../rules/sheet { Mark, Sheet, Square }
 import ../rules/troubles
-import ../rules/week { shifts }
+import ../rules/week { Shift, shifts }
 import ./choice { Choice }
 import ./hand
 import ./saves
@@ -23,9 +25,12 @@ pub var puzzle = accepted(Choice.chapter(0).draft())
 // While a roster is being made, `puzzle` is still the last one, and mustn't be shown or changed.
 pub var is_loading = true
 
-// Any change to the sheet puts the hint away, or the next one would show without being asked for.
-var is_hint_showing = false
-pub live hint: Advice? = if @is_hint_showing { advise(@puzzle, @marks) } else { none }
+// What the player has asked to see on the slip.
+type Request = nothing | hint | roll_call(RollCall)
+
+var request = Request.nothing
+pub live hint: Advice? = if @request is :hint { advise(@puzzle, @marks) } else { none }
+pub live called: RollCall? = if @request is :roll_call(call) { call } else { none }
 
 // The sheet whose hint has been counted, until it changes. A press may leave the sheet as it was.
 var counted_sheet: Sheet? = none
@@ -57,6 +62,7 @@ pub action open(choice: Choice) {
   restart if running
 
   @is_loading = true
+  put_away()
   tell_of_lost_marks.stop()
   draft = if choice is :chapter(_) {
     choice.draft()
@@ -82,7 +88,7 @@ fn load_marks() {
   saved = saves.marks(@chosen)
   if saved is none { tell_of_lost_marks() }
   @marks = saved else Sheet {}
-  @is_hint_showing = false
+  put_away_if_outdated()
   @counted_sheet = none
   @history.clear()
 }
@@ -99,8 +105,14 @@ action tell_of_lost_marks() {
   )
 }
 
+// Any change to the sheet puts the hint away, or the next one would show without being asked for.
+// A roll call follows the marks until they finish the roster.
+fn put_away_if_outdated() {
+  if @request is :hint or @is_finished { put_away() }
+}
+
 fn marks_changed() {
-  @is_hint_showing = false
+  put_away_if_outdated()
   if @counted_sheet != @sheet { @counted_sheet = none }
   saves.note_marks(@chosen, @puzzle.mill, @marks, @is_finished)
 }
@@ -155,7 +167,7 @@ pub fn ask_for_hint() {
   // There's no advice only once the roster is finished.
   found = advise(@puzzle, @marks) else return
   hand.look_at(found.moves()[0].square)
-  @is_hint_showing = true
+  @request = :hint
   if @counted_sheet is none {
     @counted_sheet = @sheet
     saves.note_hint(@chosen)
@@ -167,4 +179,14 @@ pub fn follow_hint() {
   make_moves((@hint else return).moves())
 }
 
-pub fn put_hint_away() { @is_hint_showing = false }
+pub fn put_away() { @request = :nothing }
+
+// Calling a shift a second time closes its roll call.
+pub fn call_roll(shift: Shift) {
+  if @is_finished or @called?.shift == shift { return put_away() }
+  @request = :roll_call(RollCall(@puzzle.mill, @sheet, shift))
+}
+
+pub fn switch_machine(machine: Machine, is_on: Bool) {
+  if edit @request is :roll_call(call) { call.switch(@puzzle.mill, machine, is_on) }
+}

@@ -1,5 +1,6 @@
 // The stamp that the player is holding, and the square that they're at.
 import widgets/list_keys { Axis }
+import widgets/shortcuts
 import widgets/toasts
 import ../rules/mill { Worker }
 import ../rules/sheet { Mark, Square }
@@ -66,6 +67,9 @@ pub fn steer(from: Square, event: KeyEvent) {
     @cursor = Square { ..from, worker: Worker(worker) }
   } else if event.key is "Backspace" | "Delete" {
     toggle(from, :blank)
+  } else if shortcuts.keys_of(event) == "c" and not event.repeat {
+    @cursor = from
+    desk.call_roll(from.shift)
   } else {
     return
   }

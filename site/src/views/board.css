@@ -29,7 +29,15 @@
   color: var(--faded-ink);
 }
 
-.heading :global(svg) { width: .95rem; height: .95rem }
+.heading :global(svg) { position: relative; width: .95rem; height: .95rem; pointer-events: none }
+
+/* All of a heading can be pressed, and a tab round its sun or moon shows that it can. */
+.heading button { position: absolute; inset: 0; width: 100%; min-height: 0; padding: 0; background: none; touch-action: manipulation }
+.heading button:enabled { cursor: pointer }
+.heading button:enabled::before { content: ""; position: absolute; inset: 1.25rem 2px 0; border-radius: 6px 6px 0 0; background: #e6d9b9 }
+.heading button:enabled:hover::before { background: var(--rule) }
+.heading.called button:enabled::before { background: var(--pencil) }
+.heading.called { color: #fffaf0 }
 
 .day {
   position: absolute;
@@ -37,6 +45,7 @@
   color: var(--ink);
   font: 700 .95rem/1.4 var(--font-heading);
   text-align: center;
+  pointer-events: none;
 }
 
 .heading.night .day { display: none }
@@ -78,6 +87,8 @@
 .cell.night { background-color: #eee9e0; border-right-color: var(--strong-rule) }
 .cell.inked { background-color: #ebdfc3 }
 .cell.now { background-color: #f9dc8c }
+.cell.called { background-color: #d5e4f5 }
+.cell.called.inked { background-color: #bccfe6 }
 .cell.off { background-image: var(--hatching) }
 
 .cell.blamed button { background: #e5483b40; box-shadow: inset 0 0 0 2.5px var(--alarm) }
@@ -152,6 +163,7 @@
 
   .heading { display: flex; align-items: center; justify-content: end; padding: 0 .2rem 0 0; border-bottom: 0; border-right: 2px solid var(--ink) }
   .heading :global(svg) { width: .75rem; height: .75rem }
+  .heading button:enabled::before { inset: 2px 0 2px auto; width: 1.1rem; border-radius: 6px 0 0 6px }
   .day { inset: 0 auto -100% 0; align-content: center; font-size: .78rem }
   .heading.echo .day { inset: 0 auto 0 0 }
 

@@ -53,6 +53,8 @@ pub view Board() {
 }
 
 view ShiftHeading(shift: Shift) {
+  is_called = desk.called?.shift == shift
+
   <div
     role="columnheader"
     class="heading"
@@ -60,8 +62,18 @@ view ShiftHeading(shift: Shift) {
     class.short={desk.warnings.any(
       trouble => trouble is :short(shortage) and shortage.shift == shift
     )}
+    class.called={is_called}
     aria-label={names.shift_label(shift)}
   >
+    // Tab passes it by, since the board is a single stop and C does the same from any square.
+    <button
+      class="plain"
+      tabindex="-1"
+      aria-label="Roll call for {names.shift_label(shift)}"
+      aria-expanded={is_called}
+      disabled={desk.is_finished}
+      on.click={desk.call_roll(shift)}
+    ></button>
     <ShiftName shift={shift}/>
   </div>
 }
@@ -137,6 +149,7 @@ view Cell(square: Square) {
     class.dotted={@dotted_squares.has(square)}
     class.now={running.shifts_begun > 0 and running.now == square.shift}
     class.blamed={@is_blamed}
+    class.called={desk.called?.shift == square.shift}
   >
     <button
       id={hand.id_of(square)}

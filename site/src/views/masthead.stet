@@ -40,7 +40,11 @@ pub view Masthead() {
 
 // A RadioItem would close the menu, when there's still a size to pick.
 view GradeItem(grade: Grade) {
-  <menus.CheckboxItem role="menuitemradio" checked={saves.grade == grade} on.click={saves.choose_grade(grade)}>
+  <menus.CheckboxItem
+    role="menuitemradio"
+    checked={saves.grade == grade}
+    on.click={saves.choose_grade(grade)}
+  >
     <span class="grade">{names.grade(grade)} <small>" {names.demand(grade)}"</small></span>
   </menus.CheckboxItem>
 }

@@ -17,6 +17,7 @@
   font: 1.02rem/1.3 var(--font-heading);
 }
 
+.note:has(:global(.roll-call)) { --tone: var(--pencil); flex-wrap: wrap; row-gap: .3rem }
 .note:has(.warning-text) { --tone: var(--alarm); background: #fff3ee }
 .note:has(.hint-text) { --tone: #b07d08; background: #fff7d9 }
 .note:has(.verdict) { --tone: var(--good); background: #f0f7e6 }
@@ -27,13 +28,13 @@
 .sign { flex: none; width: 1.5rem; height: 1.5rem; color: var(--tone, var(--faded-ink)) }
 
 p, ul, li { margin: 0; padding: 0; list-style: none }
-ul { display: grid; gap: .2rem }
+ul { flex: 1 1 9rem; display: grid; gap: .2rem }
 .warning-text { color: #8f1a14; font-weight: 700 }
 .more { color: var(--faded-ink) }
 
 @media (max-width: 46rem) {
   .note { flex-wrap: wrap; gap: .3rem .6rem; padding: .5rem .6rem; font-size: .92rem }
   .note:has(.progress) { position: static }
-  .words, .progress, ul { flex: 1 1 9rem }
+  .words, .progress { flex: 1 1 9rem }
   .buttons { flex: 0 0 100%; justify-content: end }
 }

@@ -8,6 +8,7 @@ import ../rules/week { shift_count }
 import ../words/explanations
 import ../words/warnings
 import ./cover { Absences, Cover }
+import ./roll_call { Roll }
 
 // One slip can set off a long chain of warnings, and the first few are the useful ones.
 const most_warnings = 3
@@ -19,11 +20,12 @@ pub view Note() {
       <Finished/>
     } else if desk.hint is some(advice) {
       <Hint advice={advice}/>
-    } else if desk.warnings.is_empty() {
-      <Progress/>
-    } else {
+    } else if not desk.warnings.is_empty() {
       <Warnings/>
+    } else if desk.called is none {
+      <Progress/>
     }
+    if desk.called is some(call) { <Roll call={call}/> }
   </div>
 }
 
@@ -60,7 +62,7 @@ view Hint(advice: Advice) {
     <button on.click={desk.follow_hint()}>
       if advice is :rub_out(_) { "Rub out" } else { "Stamp it in" }
     </button>
-    <button class="ghost icon" aria-label="Put the hint away" on.click={desk.put_hint_away()}>
+    <button class="ghost icon" aria-label="Put the hint away" on.click={desk.put_away()}>
       <Icon name={icons.x}/>
     </button>
   </div>

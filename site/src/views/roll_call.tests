@@ -1,0 +1,179 @@
+import test_tabs { BrowserTab, css, open_tab, role }
+import ../puzzles/chapters { chapters }
+import ../puzzles/generate { Draft }
+import ../reading { square, start_again }
+import ../rules/puzzle { Puzzle }
+import ../rules/week { shifts }
+
+with test_tabs
+
+fn call(tab: BrowserTab, shift: Str) { tab.click("Roll call for {shift}") }
+
+fn flip(tab: BrowserTab, machine: Str) { tab.click(role(:switch, machine)) }
+
+fn sentence(tab: BrowserTab) -> Text { tab.texts(css(".roll-text")).first() else "closed" }
+
+fn absences(tab: BrowserTab) -> List<Text> { tab.texts(css(".roll-call .absences")) }
+
+fn finish_by_hand(tab: BrowserTab, draft: Draft) {
+  puzzle = Puzzle.of(draft.mill, draft.ink) else panic("it has one solution")
+  for worker in puzzle.mill.workers() {
+    for shift in shifts {
+      if puzzle.solution.at(worker, shift) is :runs(machine)
+          and not puzzle.ink.works(worker, shift) {
+        tab.press("{Int(machine) + 1}")
+        tab.click(square(worker, shift))
+      }
+    }
+  }
+}
+
+test "a heading opens its roll call, which follows its switches and isn't a hint" {
+  tab = open_tab("/?roster=3")
+  call(tab, "Saturday day")
+  expect sentence(tab)
+    == "Available on Saturday’s day shift for the loom and the spinner: Ada, Dov and Edie."
+  expect absences(tab) == ["On a break: Bram and Cleo."]
+  expect tab.texts(css(".cover .who")) == ["Ada", "Dov", "Edie"]
+  expect [0, 3, 4].map(worker => tab.count(css(".cover line[data-worker='{worker}']"))) == [2, 1, 2]
+  expect tab.name_of(css(".heading.called")) == "Saturday day"
+  expect tab.count(css(".cell.called")) == 5 and tab.count(css(".called #square-4-10")) == 1
+
+  flip(tab, "Spinner")
+  expect sentence(tab) == "Available on Saturday’s day shift for the loom: Ada and Edie."
+  expect tab.texts(css(".cover .who")) == ["Ada", "Edie"] and tab.count(css(".cover .plate")) == 1
+  flip(tab, "Loom")
+  expect sentence(tab) == "Choose some machines." and tab.count(css(".cover, .absences")) == 0
+
+  call(tab, "Monday night")
+  expect sentence(tab) == "Choose some machines."
+  expect tab.name_of(css(".heading.called")) == "Monday night"
+  finish_by_hand(tab, chapters[2].draft())
+  expect tab.texts(css(".verdict"))[0].ends_with("You mended it without a hint.")
+  expect sentence(tab) == "closed" and tab.is_disabled("Roll call for Monday night")
+  tab.press("c")
+  tab.click("Undo")
+  expect sentence(tab) == "closed" and tab.count(css(".called")) == 0
+}
+
+test "C opens a square's roll call, which follows marks and Undo under any warnings" {
+  tab = open_tab("/?roster=5")
+  tab.press_in(square(2, 8), "c")
+  expect sentence(tab)
+    == "Available on Friday’s day shift for the loom and the spinner: Dov and Hal."
+  expect ["Loom", "Spinner", "Dye vat"].map(name => tab.is_checked(role(:switch, name)))
+    == [true, true, false]
+  flip(tab, "Dye vat")
+  expect sentence(tab)
+    == "Available on Friday’s day shift for the loom, the spinner and the dye vat: Bram, Dov and Hal."
+
+  for machine in ["Spinner", "Dye vat"] { flip(tab, machine) }
+  tab.right_click(square(7, 8))
+  lines = tab.texts(css(".warning-text, .roll-text"))
+  expect lines.first() == "Shortage on Friday’s day shift: nobody is available for the loom."
+  expect lines.last() == "Available on Friday’s day shift for the loom: nobody."
+
+  // The game's keys still work from a switch.
+  tab.press_in(role(:switch, "Loom"), "ctrl+z")
+  expect tab.texts(css(".warning-text, .roll-text"))
+    == ["Available on Friday’s day shift for the loom: Hal."]
+  tab.press("h")
+  expect sentence(tab) == "closed" and tab.count(css(".hint-text")) == 1
+}
+
+test "a roll call counts a break that runs on from Sunday night" {
+  tab = open_tab("/?roster=8")
+  call(tab, "Monday day")
+  for machine in ["Loom", "Spinner", "Boiler"] { flip(tab, machine) }
+  expect sentence(tab) == "Available on Monday’s day shift for the dye vat: Ada, Cleo, Dov and Ivy."
+  expect absences(tab) == ["On a break: Bram and Jem."]
+}
+
+test "a roll call believes a wrong mark, and keeps its switches when a machine is taken or freed" {
+  tab = open_tab("/?roster=1")
+  call(tab, "Thursday day")
+  expect sentence(tab) == "Available on Thursday’s day shift for the loom: Ada, Bram and Cleo."
+
+  // In the solution, Bram has this shift.
+  tab.click(square(0, 6))
+  expect sentence(tab) == "Available on Thursday’s day shift for the loom: Ada."
+  for _ in 0..2 { call(tab, "Thursday day") }
+  start_again(tab)
+  expect sentence(tab) == "Choose some machines."
+}
+
+test "another shift starts afresh, even when the first is called again" {
+  tab = open_tab("/?roster=3")
+  call(tab, "Saturday day")
+  flip(tab, "Loom")
+  for shift in ["Friday day", "Saturday day"] {
+    call(tab, shift)
+    expect tab.is_checked(role(:switch, "Loom")) and tab.is_checked(role(:switch, "Spinner"))
+  }
+}
+
+type Closing = heading | key | escape | escape_on_switch | button | hint | another_roster | reload
+
+test "each way of closing a roll call closes it" {
+  tab = open_tab("/?roster=3")
+  call(tab, "Saturday day")
+  expect tab.attribute("Roll call for Saturday day", "aria-expanded") == "true"
+  match each(Closing.all) {
+    :heading => call(tab, "Saturday day")
+    :key => tab.press_in(square(1, 10), "c")
+    :escape => tab.press("escape")
+    :escape_on_switch => tab.press_in(role(:switch, "Loom"), "escape")
+    :button => tab.click("Close the roll call")
+    :hint => {
+      tab.click("Hint")
+      tab.click("Put the hint away")
+    }
+    :another_roster => tab.click("4. Canteen Talk")
+    :reload => tab.reload()
+  }
+
+  expect tab.count(css(".roll-call, .called")) == 0 and tab.count(css(".progress")) == 1
+}
+
+test "Escape closes a menu or a dialog first, and leaves the roll call open" {
+  tab = open_tab("/?roster=3")
+  call(tab, "Saturday day")
+  tab.click(each("More rosters", "How to play"))
+  tab.press("escape")
+  expect tab.count(css("dialog, [role=menuitem]")) == 0 and sentence(tab) != "closed"
+}
+
+test "a roll call puts a hint away, and isn't saved or undone" {
+  tab = open_tab("/?roster=3")
+  tab.click("Hint")
+  tab.press("escape")
+  expect tab.count(css(".hint-text")) == 1
+  saved = tab.stored(:local, "mill")
+  call(tab, "Saturday day")
+  flip(tab, "Loom")
+  tab.press("escape")
+  expect tab.count(css(".hint-text, .advised")) == 0 and tab.is_disabled("Undo")
+  expect tab.stored(:local, "mill") == saved and tab.stored_keys(:local) == ["mill"]
+}
+
+test "C goes by the square that has the focus, and does nothing more when it's held or is a copy" {
+  tab = open_tab("/?roster=1")
+  tab.focus(square(2, 7))
+  tab.press("ctrl+c")
+  expect sentence(tab) == "closed"
+  tab.press("h")
+  tab.key_down("c")
+  tab.key_repeat("c")
+  tab.key_up("c")
+  expect tab.name_of(css(".heading.called")) == "Thursday night" and tab.is_focused(square(2, 7))
+}
+
+test "a roll call follows another tab's marks, until they finish the roster" {
+  (one, other) = (open_tab("/?roster=1"), open_tab("/?roster=1"))
+  call(one, "Thursday day")
+  other.right_click(square(0, 6))
+  expect sentence(one) == "Available on Thursday’s day shift for the loom: Bram and Cleo."
+  expect sentence(other) == "closed"
+  finish_by_hand(other, chapters[0].draft())
+  expect one.count(css(".verdict")) == 1 and sentence(one) == "closed"
+}
