@@ -20,6 +20,8 @@
     radial-gradient(circle at calc(100% - 4.1rem) 1.9rem, #a9702a08 3.55rem, #a9702a14 3.65rem 3.75rem, transparent 3.85rem);
 }
 
+.roster:has(:global(.roll-call)) { --slip-room: min(26rem, 50svh) }
+
 hgroup { display: grid; gap: .1rem }
 hgroup * { margin: 0 }
 h2 { font-size: 1.7rem; line-height: 1.15 }

@@ -35,6 +35,14 @@ pub fn look_at(square: Square) {
   Window.scroll_into_view(id_of(square))
 }
 
+// Warnings may have filled the slip, and the slip may now cover what was pressed.
+pub fn call_roll(shift: Shift, pressed: Str) {
+  desk.call_roll(shift)
+  if desk.called is none { return }
+  Window.scroll_into_view("roll-call")
+  Window.scroll_into_view(pressed)
+}
+
 pub fn stamp_on(square: Square) { toggle(square, @stamp) }
 
 // Making the same mark a second time rubs it out.
@@ -69,7 +77,7 @@ pub fn steer(from: Square, event: KeyEvent) {
     toggle(from, :blank)
   } else if shortcuts.keys_of(event) == "c" and not event.repeat {
     @cursor = from
-    desk.call_roll(from.shift)
+    call_roll(from.shift, id_of(from))
   } else {
     return
   }

@@ -32,7 +32,7 @@
 .heading :global(svg) { position: relative; width: .95rem; height: .95rem; pointer-events: none }
 
 /* All of a heading can be pressed, and a tab round its sun or moon shows that it can. */
-.heading button { position: absolute; inset: 0; width: 100%; min-height: 0; padding: 0; background: none; touch-action: manipulation }
+.heading button { position: absolute; inset: 0; width: 100%; min-height: 0; padding: 0; background: none; scroll-margin-bottom: calc(var(--slip-room) + .5rem); touch-action: manipulation }
 .heading button:enabled { cursor: pointer }
 .heading button:enabled::before { content: ""; position: absolute; inset: 1.25rem 2px 0; border-radius: 6px 6px 0 0; background: #e6d9b9 }
 .heading button:enabled:hover::before { background: var(--rule) }
@@ -163,7 +163,7 @@
 
   .heading { display: flex; align-items: center; justify-content: end; padding: 0 .2rem 0 0; border-bottom: 0; border-right: 2px solid var(--ink) }
   .heading :global(svg) { width: .75rem; height: .75rem }
-  .heading button:enabled::before { inset: 2px 0 2px auto; width: 1.1rem; border-radius: 6px 0 0 6px }
+  .heading button:enabled::before { inset: .45rem 0 .45rem auto; width: 1.1rem; border-radius: 6px 0 0 6px }
   .day { inset: 0 auto -100% 0; align-content: center; font-size: .78rem }
   .heading.echo .day { inset: 0 auto 0 0 }
 

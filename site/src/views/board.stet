@@ -67,12 +67,13 @@ view ShiftHeading(shift: Shift) {
   >
     // Tab passes it by, since the board is a single stop and C does the same from any square.
     <button
+      id="heading-{shift}"
       class="plain"
       tabindex="-1"
       aria-label="Roll call for {names.shift_label(shift)}"
       aria-expanded={is_called}
       disabled={desk.is_finished}
-      on.click={desk.call_roll(shift)}
+      on.click={hand.call_roll(shift, "heading-{shift}")}
     ></button>
     <ShiftName shift={shift}/>
   </div>

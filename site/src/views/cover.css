@@ -1,4 +1,4 @@
-.cover { flex: none }
+.cover { flex: none; max-width: 100%; height: auto; overflow: visible }
 line { stroke: var(--machine); stroke-width: 2.5; stroke-linecap: round }
 .plate { color: #fffaf0 }
 .plate rect { fill: var(--machine) }

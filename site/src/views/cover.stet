@@ -9,39 +9,66 @@ import ../words/warnings
 import ./portrait { Portrait }
 import ./symbols { MachineSymbol }
 
-const column_width = 48
+const widest_column = 48
 const machine_y = 15
-const worker_y = 62
 
-fn column_x(column: Int) -> Int { column * column_width + column_width / 2 }
+// This much fits on a phone, so a large crew has to stand closer together.
+const most_width = 308
+
+// The middle of one of `count` columns that share the width.
+fn column_x(column: Int, count: Int, width: Int) -> Int { (2 * column + 1) * width / (2 * count) }
 
 pub view Cover(shift: Shift, machines: List<Machine>) {
   live workers = shortage.workers_for(desk.puzzle.mill, desk.sheet, shift, machines)
 
-  width = max(machines.size, @workers.size) * column_width
+  columns = max(machines.size, @workers.size)
+  width = min(columns * widest_column, most_width)
+  face = min(32, width / columns - 1)
 
-  <svg class="cover" viewBox="0 0 {width} 92" width={width} height="92" aria-hidden="true">
+  // A crowd's lines need more room to fan out, and every other name goes on a second line.
+  is_crowd = columns * widest_column > most_width
+  (worker_y, name_drop) = if is_crowd { (88, 13) } else { (62, 0) }
+  height = worker_y + 30 + name_drop
+
+  <svg
+    class="cover"
+    viewBox="0 0 {width} {height}"
+    width={width}
+    height={height}
+    aria-hidden="true"
+  >
     for top, machine in machines key top {
+      x = column_x(top, machines.size, width)
       for bottom, worker in @workers key bottom {
         if not is_available(desk.puzzle.mill, desk.sheet, worker, shift, machine) { continue }
         <line
           data-machine={machine.name}
           data-worker={worker}
-          x1={column_x(top)}
+          x1={x}
           y1={machine_y + 12}
-          x2={column_x(bottom)}
-          y2={worker_y - 14}
+          x2={column_x(bottom, columns, width)}
+          y2={worker_y - face / 2 + 2}
         />
       }
-      <MachineBadge machine={machine} x={column_x(top)}/>
+      <MachineBadge machine={machine} x={x}/>
     }
     for column, worker in @workers key column {
-      <Portrait worker={worker} x={column_x(column) - 16} y={worker_y - 16} width="32" height="32"/>
-      <text class="who" x={column_x(column)} y="90">{names.person(worker)}</text>
+      x = column_x(column, columns, width)
+      <Portrait
+        worker={worker}
+        x={x - face / 2}
+        y={worker_y - face / 2}
+        width={face}
+        height={face}
+      />
+      <text class="who" x={x} y={worker_y + 28 + column % 2 * name_drop}>
+        {names.person(worker)}
+      </text>
     }
     for column in @workers.size..machines.size {
-      <circle class="missing" cx={column_x(column)} cy={worker_y} r="15"/>
-      <text class="query" x={column_x(column)} y={worker_y + 6}>"?"</text>
+      x = column_x(column, columns, width)
+      <circle class="missing" cx={x} cy={worker_y} r="15"/>
+      <text class="query" x={x} y={worker_y + 6}>"?"</text>
     }
   </svg>
 }

@@ -1,4 +1,4 @@
-import test_tabs { BrowserTab, css, open_tab, role }
+import test_tabs { BoundingBox, BrowserTab, css, open_blank_tab, open_tab, role, wait }
 import ../puzzles/chapters { chapters }
 import ../puzzles/generate { Draft }
 import ../reading { square, start_again }
@@ -176,4 +176,61 @@ test "a roll call follows another tab's marks, until they finish the roster" {
   expect sentence(other) == "closed"
   finish_by_hand(other, chapters[0].draft())
   expect one.count(css(".verdict")) == 1 and sentence(one) == "closed"
+}
+
+// Scrolling goes by whole pixels, so a box may be out by less than one.
+fn is_within(inner: BoundingBox, outer: BoundingBox) -> Bool {
+  inner.x > outer.x - 1.0
+    and inner.y > outer.y - 1.0
+    and inner.x + inner.width < outer.x + outer.width + 1.0
+    and inner.y + inner.height < outer.y + outer.height + 1.0
+}
+
+fn is_uncovered(tab: BrowserTab, target: Str) -> Bool {
+  box = tab.bounding_box(target)
+  box.y >= 0.0
+    and not tab.bounding_boxes(css(".note, .stamps, .corner")).any(over => over.overlaps(box))
+}
+
+test "on a phone a tap opens a roll call of the whole crew, which can be read without scrolling" {
+  set_time_limit(240s)
+  (width, height) = each((320, 640), (360, 640), (390, 750))
+  tab = open_blank_tab()
+  tab.add_touch_screen()
+  tab.resize(width, height)
+  tab.visit("/?roster=large-journeyman-7")
+  wait(1s)
+  tab.tap("Roll call for Sunday night")
+  tab.tap(role(:switch, "Spinner"))
+  wait(1s)
+
+  slip = tab.bounding_box(css(".note"))
+  expect slip.height <= F64(height) / 2.0 and not tab.overflows_horizontally(css("html"))
+  expect is_within(slip, BoundingBox { x: 0.0, y: 0.0, width: F64(width), height: F64(height) })
+  expect tab.bounding_boxes(css(".roll-call :is(.who, p, label, button)"))
+    .all(box => is_within(box, slip))
+  expect is_uncovered(tab, css(".heading.called"))
+
+  names = tab.bounding_boxes(css(".who"))
+  expect names.size == 11 and names.all(name => name.height.round() >= 11.0)
+  expect names.all(name => names.count(other => other.overlaps(name)) == 1)
+  expect tab.bounding_boxes(css(".heading button, .roll-call label"))
+    .all(box => box.width >= 40.0 and box.height >= 35.0)
+}
+
+test "a roll call comes into view under a slip full of warnings, and leaves its shift in sight" {
+  set_time_limit(240s)
+  (width, height) = each((360, 640), (844, 340), (1280, 600))
+  tab = open_tab("/?roster=3")
+  for shift in [3, 8, 10] {
+    for worker in [0, 1, 3, 4] { tab.right_click(square(worker, shift)) }
+  }
+
+  tab.resize(width, height)
+  expect tab.count(css(".warning-text")) == 3
+  pressed = each(css("#heading-4"), square(0, 4))
+  if pressed == square(0, 4) { tab.press_in(pressed, "c") } else { tab.click(pressed) }
+  wait(1s)
+  expect is_within(tab.bounding_box(css(".roll-text")), tab.bounding_box(css(".note")))
+  expect is_uncovered(tab, pressed)
 }
