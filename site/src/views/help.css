@@ -14,3 +14,6 @@
 .legend { --tile: 1.6rem; display: grid; gap: .3rem; padding: 0; font: 1rem/1.2 var(--font-heading) }
 .legend li { display: flex; align-items: center; gap: .6rem; margin: 0 }
 .hatched { flex: none; width: var(--tile); height: var(--tile); border: 1px solid var(--rule); background: #fffbf0 var(--hatching) }
+
+.grades { display: grid; gap: .2rem; padding-left: 1.3rem; font: 1rem/1.25 var(--font-heading) }
+.grades li { margin: 0 }

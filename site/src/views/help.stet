@@ -3,6 +3,8 @@ import icons { Icon }
 import widgets/dialog
 import widgets/shortcuts
 import ../play/commands
+import ../rules/grades { Grade }
+import ../words/names
 import ./symbols { Tile }
 
 pub view RulesNotice() {
@@ -40,8 +42,12 @@ pub view HelpButton(...button) {
         " is to run a machine on one shift, and leave that same machine to someone on the very next."
       </p>
       <Legend/>
+      <AboutRollCall/>
+      <AboutGrades/>
       <h3>"Keys"</h3>
-      <p>"The arrows move, Enter stamps and Delete rubs out. A right-click marks a rest."</p>
+      <p>
+        "The arrows move, Enter stamps, Delete rubs out and C calls the roll. A right-click marks a rest."
+      </p>
       <shortcuts.Sheet commands={commands.all}/>
       <footer><button class="primary" on.click={@is_open = false}>"Back to work"</button></footer>
     </dialog.Dialog>
@@ -60,5 +66,28 @@ view Legend() {
     <li>
       <span class="hatched"></span> "Ruled out by a break, or because there are no shifts left"
     </li>
+  </ul>
+}
+
+view AboutRollCall() {
+  <h3>"The roll call"</h3>
+  <p>
+    "Press a shift’s heading, or C on one of its squares, to see who’s available for the machines that you switch on. "
+    "If a " <b>"group"</b> " of machines has only as many workers as machines, they’re all on duty."
+  </p>
+  <p>
+    "It goes by your marks, right or wrong, and never counts as a hint. Call the same shift again, or press Escape, to close it."
+  </p>
+}
+
+view AboutGrades() {
+  <h3>"Grades"</h3>
+  <p>
+    "Choose a grade under “More rosters”, and then a size. That roster needs its grade’s reasoning, and its hints use nothing harder."
+  </p>
+  <ul class="grades">
+    for grade in Grade.all {
+      <li><b>"{names.grade(grade)}. "</b> "{names.demand(grade)}."</li>
+    }
   </ul>
 }

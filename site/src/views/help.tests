@@ -19,3 +19,15 @@ test "the game's keys do nothing behind the help" {
   for key in ["h", "h", "escape"] { tab.press(key) }
   expect tab.count(css("dialog")) == 0 and tab.is_disabled("Undo")
 }
+
+test "the help explains the roll call and each grade" {
+  tab = open_tab("/")
+  tab.click("How to play")
+  expect tab.texts(css("dialog h3")) == ["Marks", "The roll call", "Grades", "Keys"]
+  expect tab.has_text(css("dialog"), "Press a shift’s heading, or C on one of its squares")
+  expect tab.texts(css(".grades li")) == [
+    "Apprentice. One machine, note or remark at a time.",
+    "Journeyman. Also fit a worker’s shifts into the week.",
+    "Foreman. Also find groups of machines with few hands.",
+  ]
+}
