@@ -183,10 +183,15 @@ pub fn put_away() { @request = :nothing }
 
 // Calling a shift a second time closes its roll call.
 pub fn call_roll(shift: Shift) {
+  // It isn't saved, and so can't add to the count of hints either.
+  claim never uses Storage.set
+
   if @is_finished or @called?.shift == shift { return put_away() }
   @request = :roll_call(RollCall(@puzzle.mill, @sheet, shift))
 }
 
 pub fn switch_machine(machine: Machine, is_on: Bool) {
+  claim never uses Storage.set
+
   if edit @request is :roll_call(call) { call.switch(@puzzle.mill, machine, is_on) }
 }
