@@ -38,6 +38,20 @@ test "a roster is headed by its grade, if it has one" {
   expect tab.texts(css("hgroup .kicker, hgroup h2")) == [kicker, "The Mill Floor"]
 }
 
+test "a daily roster is headed by its own day's grade, and a bare date by none" {
+  set_time_limit(120s)
+  (code, kicker) = each(
+    ("daily-2027-01-12", "Apprentice’s daily roster, 2027-01-12"),
+    ("daily-2027-01-13", "Journeyman’s daily roster, 2027-01-13"),
+    ("daily-2027-01-16", "Foreman’s daily roster, 2027-01-16"),
+    ("2027-01-16", "Daily roster, 2027-01-16"),
+  )
+  tab = open_tab("/?roster={code}")
+  wait(1s)
+  expect tab.texts(css("hgroup .kicker, hgroup h2")) == [kicker, "Down Again"]
+  expect tab.has_text(css(".story"), "It falls off the wall every morning")
+}
+
 test "the largest roster fits each width of screen, with squares big enough to press" {
   set_time_limit(120s)
   tab = open_tab("/?roster=8")

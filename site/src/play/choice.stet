@@ -1,6 +1,7 @@
 // Which roster is on the desk, and how an address names it.
 import time { Date }
 import ../puzzles/chapters { chapters }
+import ../puzzles/daily
 import ../puzzles/generate { Draft }
 import ../puzzles/graded
 import ../puzzles/sizes { MillSize }
@@ -10,6 +11,8 @@ import ../words/names
 pub type Choice =
   | chapter(index: Size)
   | daily(Date)
+  // The daily roster from before it had a grade, which links and saved marks still name.
+  | old_daily(Date)
   | fresh(MillSize, seed: u32)
   | graded(MillSize, Grade, seed: u32)
 
@@ -17,14 +20,16 @@ pub type Choice =
 pub fn Choice.code(self) -> Text {
   match self {
     :chapter(index) => "{index + 1}"
-    :daily(date) => "{date}"
+    :daily(date) => "daily-{date}"
+    :old_daily(date) => "{date}"
     :fresh(size, seed) => "{size.name}-{seed}"
     :graded(size, grade, seed) => "{size.name}-{grade.name}-{seed}"
   }
 }
 
 pub fn Choice.parse(code: Str) -> Choice? {
-  if Date.parse(code) is some(date) { return :daily(date) }
+  if Date.parse(code) is some(date) { return :old_daily(date) }
+  if code.strip_prefix("daily-") is some(date) { return :daily(try Date.parse(date)) }
   if code.cut('-') is (name, some(rest)) {
     size = try MillSize.from_name(name)
     (grade, some(seed)) = rest.cut('-') else return :fresh(size, try parse_seed(rest))
@@ -39,11 +44,16 @@ fn parse_seed(text: Str) -> u32? { u32.of(try text.parse_digits(10)) }
 
 // For anything but a chapter, this can take a second or so.
 pub fn Choice.draft(self) -> Draft {
-  claim if self is :graded(_, grade, _) { result.grade == grade } else { result.grade is none }
+  claim match self {
+    :daily(date) => result.grade == daily.grade(date)
+    :graded(_, grade, _) => result.grade == grade
+    else => result.grade is none
+  }
 
   match self {
     :chapter(index) => chapters[index].draft()
-    :daily(date) => generate.generate(MillSize.medium.recipe(), date.day_number())
+    :daily(date) => daily.make(date)
+    :old_daily(date) => generate.generate(MillSize.medium.recipe(), date.day_number())
     :fresh(size, seed) => generate.generate(size.recipe(), seed)
     :graded(size, grade, seed) => graded.make(size.recipe(), grade, seed)
   }
@@ -58,13 +68,18 @@ pub fn Choice.heading(self) -> Heading {
       title: chapters[index].title,
       story: chapters[index].story,
     }
-    :daily(date) => Heading {
-      kicker: "Daily roster, {date}",
-      title: "Down Again",
-      story: "It falls off the wall every morning, and nobody will find a better pin. Everyone gets the same roster for this date.",
-    }
+    :daily(date) => daily_heading("{names.grade(daily.grade(date))}’s daily", date)
+    :old_daily(date) => daily_heading("Daily", date)
     :fresh(size, seed) => fresh_heading("Fresh", size, seed)
     :graded(size, grade, seed) => fresh_heading("{names.grade(grade)}’s", size, seed)
+  }
+}
+
+fn daily_heading(kind: Str, date: Date) -> Heading {
+  Heading {
+    kicker: "{kind} roster, {date}",
+    title: "Down Again",
+    story: "It falls off the wall every morning, and nobody will find a better pin. Everyone gets the same roster for this date.",
   }
 }
 
@@ -85,6 +100,7 @@ test "a code reads back as the roster that it names" (
   for choice in [
     Choice.chapter(seed % chapters.size),
     :daily(date),
+    :old_daily(date),
     :fresh(size, seed),
     :graded(size, grade, seed),
   ] {
@@ -97,4 +113,5 @@ expect Choice.parse("8") == :chapter(7)
 expect [
   "", "0", "9", "-1", "one", "huge-1", "small-", "small--1", "small-99999999999", "2027-02-30",
   "small--foreman-1", "small-foreman", "small-foreman--1", "small-foreman-1-1", "small-Foreman-1",
+  "daily", "daily-", "daily-20", "daily-2027-02-30", "daily-foreman-2027-01-11",
 ].all(code => Choice.parse(code) is none)

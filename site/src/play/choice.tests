@@ -150,6 +150,13 @@ test "the first seeds of each size and grade, and the farthest, give what they a
   expect fingerprint([0, 1, 2, 3, 4, 4294967295].map(seed => "{start}-{seed}")) == print
 }
 
+test "a week of daily rosters, and the farthest dates, give what they always have" {
+  set_time_limit(120s)
+  expect fingerprint(List.filled_by(7, day => "daily-2027-01-{11 + day}")) == "15726ba3c21dfd77"
+  expect fingerprint(["daily-0000-01-01", "daily-2028-02-29", "daily-9999-12-31"])
+    == "790c42ba20f831ba"
+}
+
 // A change to the hints may alter only one roster in many.
 test "the first seeds of each size, and the farthest, give what they always have" {
   set_time_limit(120s)
@@ -173,6 +180,7 @@ test "the page makes the same rosters" with test_tabs {
     "medium-4294967295",
     "large-300",
     "2027-01-08",
+    "daily-2027-01-16",
     "small-apprentice-0",
     "medium-journeyman-1",
     "large-foreman-4294967295",

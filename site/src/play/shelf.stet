@@ -15,7 +15,7 @@ pub fn address(choice: Choice) -> Href { "?roster={choice.code()}" }
 // The day changes at the player's own midnight.
 pub fn go_to_daily() {
   today = time.date(Clock.now() + 1m * Window.utc_offset_minutes())
-  router.push(address(:daily(today)))
+  router.push(address(:old_daily(today)))
 }
 
 pub fn go_to_fresh(size: MillSize) { go_to_graded(size, saves.grade) }
@@ -28,7 +28,7 @@ pub fn go_on_from(choice: Choice) {
   match choice {
     :chapter(index) if index + 1 < chapters.size => router.push(address(:chapter(index + 1)))
     :chapter(_) => go_to_fresh(:large)
-    :daily(_) => go_to_fresh(:medium)
+    :daily(_) | :old_daily(_) => go_to_fresh(:medium)
     :fresh(size, _) => go_to_fresh(size)
     :graded(size, grade, _) => go_to_graded(size, grade)
   }

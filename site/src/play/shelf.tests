@@ -150,7 +150,7 @@ test "the chosen grade outlasts a reload, and is where an ungraded roster leads"
 
 test "the book's last roster and the daily one lead on to the chosen grade" {
   set_time_limit(120s)
-  (code, size) = each(("8", "large"), ("2027-01-08", "medium"))
+  (code, size) = each(("8", "large"), ("2027-01-08", "medium"), ("daily-2027-01-08", "medium"))
   tab = open_tab("/")
   choose_grade(tab, "Apprentice")
   tab.visit("/?roster={code}")

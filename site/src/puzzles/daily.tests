@@ -1,0 +1,57 @@
+import ../rules/advice { advise }
+import ../rules/puzzle { Puzzle }
+import ../rules/reasons { Kind }
+import ../rules/roster
+import ../rules/sheet { Sheet }
+
+fn day(text: Str) -> Date { Date.parse(text) else panic("{text} isn't a date") }
+
+// The kind of each hint that it takes to finish the roster.
+fn hints_for(draft: Draft) -> List<Kind> {
+  puzzle = Puzzle.of(draft.mill, draft.ink, draft.grade) else panic("the draft was refused")
+  var marks = Sheet {}, kinds = List<Kind>()
+  while advise(puzzle, marks) is some(:step(hint)) {
+    kinds.push(hint.reason.kind())
+    hint.apply(edit marks)
+  }
+
+  expect roster.is_finished(puzzle.mill, puzzle.with_marks(marks))
+  kinds
+}
+
+test "each day has a half-blank Mill Floor, whose hints are just as hard as its day of the week" {
+  set_time_limit(120s)
+  (date, expected) = each(
+    ("2027-01-11", Grade.apprentice),
+    ("2027-01-12", Grade.apprentice),
+    ("2027-01-13", Grade.journeyman),
+    ("2027-01-14", Grade.journeyman),
+    ("2027-01-15", Grade.journeyman),
+    ("2027-01-16", Grade.foreman),
+    ("2027-01-17", Grade.foreman),
+    ("2027-01-18", Grade.apprentice),
+    ("2027-12-31", Grade.journeyman),
+    ("2028-01-01", Grade.foreman),
+    ("2028-02-29", Grade.apprentice),
+    ("0000-01-01", Grade.foreman),
+    ("1969-12-30", Grade.apprentice),
+    ("9999-12-31", Grade.journeyman),
+  )
+  draft = make(day(date))
+  expect draft.grade == expected
+  expect draft.mill.machines.size == 3 and draft.mill.cards.size == 8
+  expect draft.ink.rows.sum(row => row.count(mark => mark is not :blank)) <= 21
+
+  kinds = hints_for(draft)
+  match expected {
+    :apprentice => expect kinds.all(kind => kind is :plain)
+    :journeyman => expect kinds.has(:workload) and not kinds.has(:group)
+    :foreman => expect kinds.has(:group)
+  }
+}
+
+test "each day for three weeks has a crew of its own" {
+  set_time_limit(120s)
+  crews = day("2027-01-11").through(day("2027-01-31")).map(date => make(date).mill.cards)
+  expect Set.of(crews).size == 21
+}
