@@ -13,10 +13,9 @@ const seed_count = 1_000_000
 pub fn address(choice: Choice) -> Href { "?roster={choice.code()}" }
 
 // The day changes at the player's own midnight.
-pub fn go_to_daily() {
-  today = time.date(Clock.now() + 1m * Window.utc_offset_minutes())
-  router.push(address(:old_daily(today)))
-}
+pub fn today() -> time.Date { time.date(Clock.now() + 1m * Window.utc_offset_minutes()) }
+
+pub fn go_to_daily() { router.push(address(:daily(today()))) }
 
 pub fn go_to_fresh(size: MillSize) { go_to_graded(size, saves.grade) }
 

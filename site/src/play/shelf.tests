@@ -1,3 +1,5 @@
+import clock { FakeClock }
+import json
 import test_tabs { BrowserTab, css, open_blank_tab, open_tab, wait }
 import ../reading { row, square, start_again }
 
@@ -39,7 +41,9 @@ test "the daily roster goes by the player's own date" {
     order(tab, "Today’s roster")
     wait(1s)
     expect tab.count(css(".worker")) == 8
-    dates.push(time.Date.parse(tab.address().cut('=').1 else "") else panic("it has no date"))
+    dates.push(
+      time.Date.parse(tab.address().cut_text("=daily-").1 else "") else panic("it has no date")
+    )
   }
 
   // The two zones are exactly a day apart.
@@ -81,7 +85,7 @@ test "today's roster has today's date" {
   tab = open_tab("/")
   order(tab, "Today’s roster")
   wait(1s)
-  expect tab.address() == "/?roster=2027-03-01"
+  expect tab.address() == "/?roster=daily-2027-03-01"
 }
 
 test "the book's last roster leads on to a fresh one of the largest size" {
@@ -181,4 +185,173 @@ test "a choice of grade that can't be read is Journeyman, and costs no marks" {
   tab.reload()
   expect chosen_grade(tab) == "Journeyman" and row(tab, 1) == "-L--Lx...xL-L-"
   expect tab.count(css(".toast")) == 0
+}
+
+fn clock_at(moment: Str) -> FakeClock {
+  FakeClock { ms: (time.parse(moment) else panic("{moment} isn't a time")).ms() }
+}
+
+// What the menu has beside "Today’s roster".
+fn todays_grade(tab: BrowserTab) -> Text {
+  tab.click("More rosters")
+  [item] = tab.texts(css("[role=menuitem]", showing: "Today’s roster")) else panic("there's one")
+  tab.press("escape")
+  item.strip_prefix("Today’s roster ") else panic("{item} has no grade")
+}
+
+// Returns the roster's heading.
+fn pick_today(tab: BrowserTab) -> Text {
+  order(tab, "Today’s roster")
+  wait(1s)
+  heading(tab)
+}
+
+fn heading(tab: BrowserTab) -> Text { tab.texts(css("hgroup .kicker")).join("") }
+
+// A Mill Floor's ink and marks, its cards and its remarks.
+fn on_show(tab: BrowserTab) -> List<Text> {
+  List.filled_by(8, worker => row(tab, worker)) + tab.texts(css(".worker, .remarks p"))
+}
+
+fn open_tab_in(zone: Str, address: Str) -> BrowserTab {
+  tab = open_blank_tab(browser: zone)
+  tab.set_time_zone(zone)
+  tab.visit(address)
+  tab
+}
+
+test "on a Monday, today's roster is an apprentice's Mill Floor" {
+  set_time_limit(120s)
+  with Clock = clock_at("2027-01-11T12:00:00Z") {
+    tab = open_tab("/")
+    expect todays_grade(tab) == "Apprentice"
+    expect pick_today(tab) == "Apprentice’s daily roster, 2027-01-11"
+    expect tab.texts(css("hgroup h2")) == ["Down Again"]
+    expect tab.count(css(".stamp .machine")) == 3 and tab.count(css(".worker")) == 8
+    expect tab.texts(css(".progress b")) == ["{tab.count(css(".inked"))} of 42 places filled."]
+    expect tab.count(css(".inked")) <= 21
+  }
+}
+
+test "the menu and the heading name each day's grade" {
+  set_time_limit(120s)
+  (date, grade) = each(
+    ("2027-01-12", "Apprentice"),
+    ("2027-01-13", "Journeyman"),
+    ("2027-01-14", "Journeyman"),
+    ("2027-01-15", "Journeyman"),
+    ("2027-01-16", "Foreman"),
+    ("2027-01-17", "Foreman"),
+    ("2027-01-18", "Apprentice"),
+    ("2027-12-31", "Journeyman"),
+    ("2028-01-01", "Foreman"),
+    ("2028-02-29", "Apprentice"),
+  )
+  with Clock = clock_at("{date}T12:00:00Z") {
+    tab = open_tab("/")
+    expect todays_grade(tab) == grade and pick_today(tab) == "{grade}’s daily roster, {date}"
+  }
+}
+
+test "a roster stays open past midnight, while the menu moves on to the new day's" {
+  set_time_limit(120s)
+  with Clock = clock_at("2027-01-15T23:58:00Z") {
+    tab = open_tab("/")
+    expect pick_today(tab) == "Journeyman’s daily roster, 2027-01-15"
+    unmarked = on_show(tab)
+    tab.right_click(square(0, row(tab, 0).find('.') else panic("Ada has a blank square")))
+    marked = on_show(tab)
+    expect marked != unmarked
+
+    wait(5m)
+    expect heading(tab) == "Journeyman’s daily roster, 2027-01-15" and on_show(tab) == marked
+    expect todays_grade(tab) == "Foreman"
+    expect pick_today(tab) == "Foreman’s daily roster, 2027-01-16"
+      and tab.is_disabled("Start again")
+    tab.back()
+    wait(1s)
+    expect heading(tab) == "Journeyman’s daily roster, 2027-01-15" and on_show(tab) == marked
+  }
+}
+
+test "a menu that's left open over midnight names the grade that it would open" {
+  with Clock = clock_at("2027-01-17T23:59:50Z") {
+    tab = open_tab("/")
+    tab.click("More rosters")
+    expect tab.is_visible("Today’s roster Foreman")
+    wait(11s)
+    tab.click("Today’s roster Apprentice")
+    expect tab.address() == "/?roster=daily-2027-01-18"
+  }
+}
+
+test "players in different zones get their own date's roster, which is the same for both" {
+  set_time_limit(120s)
+  with Clock = clock_at("2027-01-17T03:00:00Z") {
+    first = open_tab_in("UTC", "/")
+    expect pick_today(first) == "Foreman’s daily roster, 2027-01-17"
+    sundays = on_show(first)
+    wait(24h)
+    expect todays_grade(first) == "Apprentice"
+    expect pick_today(first) == "Apprentice’s daily roster, 2027-01-18"
+      and on_show(first) != sundays
+
+    behind = open_tab_in("America/Los_Angeles", "/")
+    expect todays_grade(behind) == "Foreman"
+    expect pick_today(behind) == "Foreman’s daily roster, 2027-01-17" and on_show(behind) == sundays
+  }
+}
+
+test "the daily roster and the chosen grade leave each other alone" {
+  set_time_limit(240s)
+  with Clock = clock_at("2027-01-16T12:00:00Z") {
+    (chooser, other) = (open_tab("/"), open_tab("/", browser: "other"))
+    choose_grade(chooser, "Apprentice")
+    for tab in [chooser, other] {
+      expect todays_grade(tab) == "Foreman"
+        and pick_today(tab) == "Foreman’s daily roster, 2027-01-16"
+    }
+
+    expect on_show(chooser) == on_show(other)
+    for tab in [chooser, other] { finish_and_go_on(tab) }
+    expect chooser.address().starts_with("/?roster=medium-apprentice-")
+    expect other.address().starts_with("/?roster=medium-journeyman-")
+    expect chosen_grade(chooser) == "Apprentice" and chosen_grade(other) == "Journeyman"
+  }
+}
+
+test "a daily roster's address gives a friend the same one, days later and far away" {
+  set_time_limit(120s)
+  with Clock = clock_at("2027-01-16T12:00:00Z") {
+    tab = open_tab_in("UTC", "/")
+    expect pick_today(tab) == "Foreman’s daily roster, 2027-01-16"
+    wait(56h)
+    friend = open_tab_in("Pacific/Auckland", tab.address())
+    wait(1s)
+    expect todays_grade(friend) == "Apprentice"
+    expect heading(friend) == "Foreman’s daily roster, 2027-01-16"
+      and on_show(friend) == on_show(tab)
+  }
+}
+
+test "marks on a daily roster from before grades stay on it, and off that day's new one" {
+  set_time_limit(120s)
+  with Clock = clock_at("2027-01-08T12:00:00Z") {
+    tab = open_tab("/")
+    rows = json.encode(["V............."] + List.filled(7, ".............."))
+    tab.store(
+      :local,
+      "mill",
+      `{"last_opened":"2027-01-08","rosters":{"2027-01-08":{"rows":` + rows + `}}}`,
+    )
+    tab.visit("/")
+    wait(1s)
+    expect heading(tab) == "Daily roster, 2027-01-08" and row(tab, 0).starts_with("V")
+    before = on_show(tab)
+    expect pick_today(tab) == "Journeyman’s daily roster, 2027-01-08"
+      and tab.is_disabled("Start again")
+    tab.back()
+    wait(1s)
+    expect heading(tab) == "Daily roster, 2027-01-08" and on_show(tab) == before
+  }
 }

@@ -6,6 +6,7 @@ import ../play/desk
 import ../play/saves
 import ../play/shelf
 import ../puzzles/chapters { chapters }
+import ../puzzles/daily
 import ../puzzles/sizes { MillSize }
 import ../rules/grades { Grade }
 import ../words/names
@@ -19,7 +20,7 @@ pub view Masthead() {
     </nav>
     <menus.Menu class="on-wall">
       view label() { "More rosters" <Icon name={icons.chevron_down}/> }
-      <menus.MenuItem on.click={shelf.go_to_daily()}>"Today’s roster"</menus.MenuItem>
+      <DailyItem/>
       <hr/>
       <div role="group" aria-labelledby="grades">
         <p id="grades" class="kicker">"Grade of fresh rosters"</p>
@@ -36,6 +37,23 @@ pub view Masthead() {
     </menus.Menu>
     <HelpButton class="on-wall icon"/>
   </header>
+}
+
+// It's drawn anew each time that the menu opens.
+view DailyItem() {
+  var today = shelf.today()
+
+  // The menu may be left open over midnight, or while the device sleeps.
+  task follow_the_date {
+    loop {
+      await sleep(1s)
+      @today = shelf.today()
+    }
+  }
+
+  <menus.MenuItem on.click={shelf.go_to_daily()}>
+    "Today’s roster" <small>" {names.grade(daily.grade(@today))}"</small>
+  </menus.MenuItem>
 }
 
 // A RadioItem would close the menu, when there's still a size to pick.
