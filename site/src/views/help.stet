@@ -90,4 +90,7 @@ view AboutGrades() {
       <li><b>"{names.grade(grade)}. "</b> "{names.demand(grade)}."</li>
     }
   </ul>
+  <p>
+    "Today’s roster gets harder through the week. It’s Apprentice on Monday and Tuesday, Journeyman from Wednesday to Friday, and Foreman on Saturday and Sunday."
+  </p>
 }

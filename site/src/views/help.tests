@@ -31,3 +31,12 @@ test "the help explains the roll call and each grade" {
     "Foreman. Also find groups of machines with few hands.",
   ]
 }
+
+test "the help says which days have which grade" {
+  tab = open_tab("/")
+  tab.click("How to play")
+  expect tab.has_text(
+    css("dialog"),
+    "Apprentice on Monday and Tuesday, Journeyman from Wednesday to Friday, and Foreman on Saturday and Sunday.",
+  )
+}
