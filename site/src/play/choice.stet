@@ -62,6 +62,13 @@ pub fn Choice.draft(self) -> Draft {
 pub data Heading { kicker: Text, title: Text, story: Text }
 
 pub fn Choice.heading(self) -> Heading {
+  // A daily roster's heading never promises another grade than the roster has.
+  claim if self is :daily(date) {
+    if @draft() returns draft {
+      draft.grade is some(grade) and result.kicker == "{names.grade(grade)}’s daily roster, {date}"
+    }
+  }
+
   match self {
     :chapter(index) => Heading {
       kicker: "Roster {index + 1} of {chapters.size}",

@@ -1,5 +1,4 @@
 import ../rules/advice { advise }
-import ../rules/puzzle { Puzzle }
 import ../rules/reasons { Kind }
 import ../rules/roster
 import ../rules/sheet { Sheet }
