@@ -24,6 +24,7 @@
 
 hgroup { display: grid; gap: .1rem }
 hgroup * { margin: 0 }
+hgroup .kicker { text-wrap: balance }
 h2 { font-size: 1.7rem; line-height: 1.15 }
 .story { max-width: 52rem; color: var(--ink); font: 1.05rem/1.35 var(--font-heading) }
 
