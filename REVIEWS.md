@@ -47,3 +47,54 @@ README.md or a comment in the code names each of these gaps. I saw each one lose
 - **Saving and loading.** Two tabs taking turns on one roster, Back from another page, full storage
   (which gets a notice), no network, and a missing worker script.
 - **Screens** from 320 to 1366 pixels wide. I tried no other browser, real phone or screen reader.
+
+## 2027-01-09, a second review, at bcefb35
+
+I played the released site in Chromium, and looked where the first review didn't: at what the slip
+says, and at other ways of seeing and steering the page. I found two small bugs, both in what the
+board shows. Neither loses work or gives a wrong answer. The code hasn't changed since the first
+review, so its bug and its three questions still stand.
+
+### Bug: in high contrast, a hint doesn't show which marks are wrong
+
+- **Input.** Turn on forced colors, as a Windows contrast theme does (I used Chromium's emulation).
+  Open `?roster=1`, stamp Rest on all three workers' Wednesday and Thursday day shifts, and press Hint.
+- **The right answer.** The two wrong marks stand out, as they do in the usual colors. README.md says
+  that a hint points out all of the wrong marks and no others.
+- **What it did.** It said "2 of your marks are wrong.", and not a pixel of the board changed. The
+  only way to find them is to press "Rub out" and see what goes.
+- **Also in that mode,** ink looks the same as the player's own stamps, no square is hatched, and the
+  "Staffed" lamps look the same lit or unlit.
+
+### Bug: the keyboard's focus can't be seen on a hint's dotted squares
+
+- **Input.** Open `?roster=6` and press H 29 times, which brings up "Edie still owes 5 shifts". Use
+  the arrows to go along her row, from Friday's day shift to Saturday's.
+- **The right answer.** The blue ring moves with the focus, as it does on other squares. README.md
+  says that the board's keys go by that square, and these are the ones that the hint says to fill.
+- **What it did.** There was no ring, and the board was the same, pixel for pixel, at both squares.
+  Enter still stamped Saturday's, and the ring came back only then.
+
+### For the owner to decide
+
+- **Nothing tells a screen reader which marks are wrong,** when there are several. In the first
+  case above, in the usual colors, the hint changes no label or ARIA state on the board. README.md
+  says that no screen reader was tried, and I had none either.
+- **The letter keys do nothing on a Russian keyboard layout.** I tried H, R, E, D and C. Ctrl+Z works.
+  C is the only way to call the roll without a pointer.
+
+### What else I tried, and found right
+
+- **Warnings, roll calls and hints.** I wrote a separate model of README.md's rules, which reads only
+  the page, and compared the two after each of 7,587 random steps, over 83 openings of the book and of
+  fresh rosters. They agreed on the warnings and their order, roll calls, hatching, contradicted
+  remarks, Undo, Redo and the count of hints. Each step's explanation was true of its sheet. No hint
+  that gives a rest came up, so those are unchecked.
+- **Changing rosters.** Each of the book's to each other with a hint or a roll call showing, a dozen
+  slow ones left while being made, and 200 ungraded addresses, which each opened within a second.
+- **Saving.** Blocked storage (which gets a notice, and still plays), one roster's unreadable marks, a
+  frozen tab's Undo after another tab's marks, and a save of 3,000 rosters (27 ms a press).
+- **Addresses and dates.** A folder with a space in its name, `index.html`, extra parameters, broken
+  escapes, and a change of time zone while the page is open.
+- **Small screens.** On eight shapes, down to 320 pixels wide and 312 high, each of roster 8's hints
+  had its words, its button and one of its squares in sight.
