@@ -296,3 +296,75 @@ test "rosters that differ only in their grade keep their own marks" {
   expect tab.address() == "/?roster=small-foreman-1" and tab.is_enabled("Start again")
   expect List.filled_by(6, worker => row(tab, worker)) == marked
 }
+
+const all_lost = "Your saved marks couldn’t be read, so every roster starts blank."
+
+fn toasts(tab: BrowserTab) -> List<Text> {
+  tab.texts(css(".toast")).map(text => text.cut_text("OK").0.trim())
+}
+
+fn places(tab: BrowserTab) -> Text { tab.texts(css(".progress b")).join("") }
+
+fn open_roster(tab: BrowserTab, code: Str) {
+  tab.visit("/?roster={code}")
+  wait(1s)
+}
+
+// Changes one piece of what's saved, under whichever key it is.
+fn damage(tab: BrowserTab, good: Str, bad: Str, is_heard: Bool = true) {
+  [key] = tab.stored_keys(:local).filter(key => (tab.stored(:local, key) else "").contains(good))
+    else panic("{good} should be saved in one place")
+  tab.store(:local, key, (tab.stored(:local, key) else "").replace(good, bad), is_heard: is_heard)
+}
+
+// These two were copied from a browser, after play with the page of 2027-01-09.
+const old_save_of_one = `{"last_opened":"1","rosters":{"1":{"rows":["..............","....L.........",".............."],"hints_asked":0,"was_mended":false}}}`
+const old_save_of_three = `{"last_opened":"2","rosters":{"daily-2027-01-11":{"rows":["......S.......","..L........L.L",".S...S...V...S","V.V.V.V.V.V.V.","...S....S..S..","L....L.L.L....","....L..S......","........L.S.S."],"hints_asked":25,"was_mended":true},"1":{"rows":["..............","....L.........",".............."],"hints_asked":0,"was_mended":false},"2":{"rows":[],"hints_asked":1,"was_mended":false}}}`
+
+fn blank_tab_with(old_save: Str) -> BrowserTab {
+  tab = open_blank_tab()
+  tab.store(:local, "mill", old_save)
+  tab
+}
+
+fn tab_after_playing_three() -> BrowserTab {
+  tab = open_blank_tab()
+  open_roster(tab, "daily-2027-01-11")
+  while tab.count(css(".verdict")) == 0 { tab.press("h") }
+  open_roster(tab, "1")
+  tab.click(square(1, 4))
+  open_roster(tab, "2")
+  tab.click("Hint")
+  tab
+}
+
+test "a bad count of hints costs only its own roster, whichever page saved it" {
+  set_time_limit(120s)
+  tab = if each(true, false) {
+    blank_tab_with(old_save_of_three)
+  } else {
+    tab_after_playing_three()
+  }
+
+  damage(tab, `"hints_asked":1,`, `"hints_asked":-1,`)
+  open_roster(tab, "1")
+  expect places(tab) == "9 of 14 places filled." and toasts(tab).is_empty()
+  for _ in 0..2 { tab.click(square(1, 4)) }
+  open_roster(tab, "daily-2027-01-11")
+  expect tab.has_text(css(".verdict"), "with 25 hints") and toasts(tab).is_empty()
+  open_roster(tab, "2")
+  expect places(tab) == "6 of 14 places filled." and toasts(tab) == [lost]
+}
+
+test "a bad record of the last roster costs no marks" {
+  tab = blank_tab_with(old_save_of_one.replace(`"last_opened":"1"`, `"last_opened":7`))
+  tab.visit("/")
+  expect tab.address() == "/?roster=1" and places(tab) == "9 of 14 places filled."
+  expect toasts(tab).is_empty()
+}
+
+test "a save that's cut short says that every roster starts blank" {
+  tab = blank_tab_with(old_save_of_one[..old_save_of_one.size - 20])
+  tab.visit("/")
+  expect places(tab) == "8 of 14 places filled." and toasts(tab) == [all_lost]
+}
