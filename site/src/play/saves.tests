@@ -368,3 +368,70 @@ test "a save that's cut short says that every roster starts blank" {
   tab.visit("/")
   expect places(tab) == "8 of 14 places filled." and toasts(tab) == [all_lost]
 }
+
+// Rosters 1 to 3 have each been mended once, and now have a rest in Bram's row at these shifts.
+const rested = [4, 0, 2]
+
+fn played(roster: Int) -> Text {
+  var marks = Sheet {}
+  marks.set(1, rested[roster - 1], :rest)
+  rows = List.filled_by(roster + 2, worker => marks.row_text(Worker(worker)))
+  json.encode(Progress { rows, hints_asked: u32(100 * roster), was_mended: true })
+}
+
+fn tab_with_three_played() -> BrowserTab {
+  rosters = [1, 2, 3].map(roster => "\"{roster}\":{played(roster)}").join(",")
+  blank_tab_with(`{"last_opened":"3","rosters":{` + rosters + "}}")
+}
+
+const junk = ["", "-", "7", "?", "null", "1e99", `"`, ",", ":", "[", "]", `{`, `}`, `}}`, `\`]
+
+// Puts junk in place of one value, a few characters or all of the text.
+fn spoiled(edit rng: random.Rng, text: Str) -> Text {
+  filler = junk[rng.below(junk.size)]
+  at = rng.below(text.size)
+  match rng.below(4) {
+    0 => filler
+    1 => text.replace(["true", "00", `".............."`][rng.below(3)], filler)
+    else => text[..at] + filler + text[min(at + rng.below(4), text.size)..]
+  }
+}
+
+test "whatever damages one roster's progress, the others keep all of theirs and get no notice" {
+  set_time_limit(240s)
+  var rng = random.new(each(0..40))
+  tab = tab_with_three_played()
+  var order: List<Int> = [1, 2, 3]
+
+  // Rubbing out a rest and making it again has this page save the roster.
+  for roster in order.filter(_ => rng.chance(0.5)) {
+    open_roster(tab, "{roster}")
+    for _ in 0..2 { tab.right_click(square(1, rested[roster - 1])) }
+  }
+
+  open_roster(tab, "4")
+  victim = 1 + rng.below(3)
+  bad = spoiled(edit rng, played(victim))
+  for key in tab.stored_keys(:local) {
+    tab.store(:local, key, (tab.stored(:local, key) else "").replace(played(victim), bad))
+  }
+
+  rng.shuffle(edit order)
+  for roster in order {
+    open_roster(tab, "{roster}")
+    has_rest = row(tab, 1)[rested[roster - 1]] == '-'
+    if roster != victim {
+      expect has_rest and toasts(tab).is_empty() and tab.count(css(".mended[aria-current]")) == 1
+      var hints = 100 * roster
+      while tab.count(css(".verdict")) == 0 {
+        for _ in 0..2 { tab.press("h") }
+        hints += 1
+      }
+
+      expect tab.has_text(css(".verdict"), "with {hints} hints")
+    } else if json.try_decode<Progress>(bad) is none {
+      // Junk after the last of its values may leave it whole.
+      expect toasts(tab) == if has_rest { [] } else { [lost] }
+    }
+  }
+}
