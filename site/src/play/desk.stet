@@ -97,8 +97,9 @@ fn load_marks() {
 action tell_of_lost_marks() {
   skip if running
 
+  which = if saves.is_all_lost { "every" } else { "this" }
   _ = await toasts.show_with_button(
-    "Your saved marks couldn’t be read, so this roster starts blank.",
+    "Your saved marks couldn’t be read, so {which} roster starts blank.",
     "OK",
     kind: :warning,
     duration: 0s,

@@ -184,18 +184,26 @@ test "a save that can't be read gets a notice, and play and saving go on" {
   tab.click(square(1, 4))
   cut_save_short(tab, is_heard: each(false, true))
   tab.reload()
-  expect notices(tab) == 1 and tab.texts(css(".progress b")) == ["8 of 14 places filled."]
+  expect toasts(tab) == [all_lost] and tab.texts(css(".progress b")) == ["8 of 14 places filled."]
   tab.click(square(1, 4))
   tab.reload()
-  expect notices(tab) == 0 and tab.texts(css(".progress b")) == ["9 of 14 places filled."]
+  expect toasts(tab).is_empty() and tab.texts(css(".progress b")) == ["9 of 14 places filled."]
 }
 
 test "a save that can't be read gets its notice at any address" {
   tab = open_blank_tab()
-  tab.store(:local, "mill", each("", `{"rosters":{"1":{"rows":7}}}`))
+  tab.store(:local, "mill", each("", "7", `{"rosters":7}`, `{"rosters":{"1":{"rows":[]}`))
   tab.visit(each("/", "/?roster=99", "/?roster=small-1"))
   wait(1s)
-  expect notices(tab) == 1
+  expect toasts(tab).count(text => text == all_lost) == 1 and notices(tab) == 0
+}
+
+test "a bad value gets its notice at any address that leads to its roster, and at no other" {
+  (address, count) = each(("/", 1), ("/?roster=99", 1), ("/?roster=small-1", 0))
+  tab = blank_tab_with(`{"rosters":{"1":{"rows":7}}}`)
+  tab.visit(address)
+  wait(1s)
+  expect notices(tab) == count and not toasts(tab).has(all_lost)
 }
 
 test "marks that can't be read get a notice on their own roster, until there's a new one" {
@@ -243,9 +251,9 @@ test "an open page mends a save that goes bad, and gives no notice since nothing
   tab.click(square(1, 4))
   cut_save_short(tab, is_heard: each(false, true))
   tab.click(each(square(2, 9), "Hint", "2. Round the Corner"))
-  expect notices(tab) == 0
+  expect toasts(tab).is_empty()
   tab.visit("/?roster=1")
-  expect notices(tab) == 0 and row(tab, 1) == "-L--Lx...xL-L-"
+  expect toasts(tab).is_empty() and row(tab, 1) == "-L--Lx...xL-L-"
 }
 
 test "damage that a tab slept through gets a notice only on the roster that's damaged" {
@@ -270,11 +278,11 @@ test "if a save can be neither read nor replaced, marks still last until the pag
   cut_save_short(tab)
   tab.set_storage_full(true)
   tab.reload()
-  expect notices(tab) == 1
+  expect toasts(tab) == [all_lost]
   tab.click(square(1, 4))
   tab.click("2. Round the Corner")
   tab.back()
-  expect notices(tab) == 0 and row(tab, 1) == "-L--Lx...xL-L-"
+  expect toasts(tab).is_empty() and row(tab, 1) == "-L--Lx...xL-L-"
 }
 
 test "rosters that differ only in their grade keep their own marks" {
@@ -435,3 +443,34 @@ test "whatever damages one roster's progress, the others keep all of theirs and 
     }
   }
 }
+
+test "damage at any place in one roster's text leaves the others, and the last roster, as they were" {
+  good = json.decode<Saved>(old_save_of_three)
+  for victim, kept in good.rosters {
+    text = json.encode(kept)
+    for at in 0..text.size {
+      for filler in junk {
+        bad = text[..at] + filler + text[at + 1..]
+        saved = parse(old_save_of_three.replace(text, bad)) else panic("{bad} lost everything")
+        expect saved.last_opened == "2"
+        expect good.rosters.all((code, other) => code == victim or saved.rosters.get(code) == other)
+        found = saved.rosters.get(victim) else panic("{bad} was overlooked")
+        expect found == damaged or found.rows.size == kept.rows.size or bad.contains("[]")
+      }
+    }
+  }
+}
+
+test "a bad value is found in a save that someone has laid out or put in another order" {
+  text = json.pretty(`{"rosters":{"1":{"hints_asked":3},"2":{"hints_asked":-1}},"last_opened":7}`)
+  saved = parse(text) else panic("it lost everything")
+  expect saved.rosters.values() == [Progress { hints_asked: 3 }, damaged]
+    and saved.last_opened == ""
+}
+
+test "marks that have gone from a roster's text aren't taken for a roster with none" {
+  text = each(`{}`, `{"rows":null,"hints_asked":2}`, `{"rowz":["L............."],"hints_asked":2}`)
+  expect parse_progress(text) == damaged
+}
+
+expect parse_progress(`{"rows":["L............."],"newer":7}`).rows == ["L............."]
