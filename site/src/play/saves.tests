@@ -474,3 +474,60 @@ test "marks that have gone from a roster's text aren't taken for a roster with n
 }
 
 expect parse_progress(`{"rows":["L............."],"newer":7}`).rows == ["L............."]
+
+fn all_stored(tab: BrowserTab) -> Map<Text, Text> {
+  Map.of(tab.stored_keys(:local), key => (key, tab.stored(:local, key) else ""))
+}
+
+// Has `tab` hear of the writes that turned `before` into `after`.
+fn deliver(tab: BrowserTab, before: Map<Text, Text>, after: Map<Text, Text>) {
+  for key in Set.of(before.keys() + after.keys()) {
+    if before.get(key) != after.get(key) { tab.store(:local, key, after.get(key)) }
+  }
+}
+
+fn on_show(tab: BrowserTab) -> (List<Text>, Bool, Bool, List<Text>) {
+  rows = [0, 1, 2].map(worker => row(tab, worker))
+  (rows, tab.is_enabled("Undo"), tab.is_enabled("Redo"), tab.texts(css(".note, .toast")))
+}
+
+// Real tabs each have a copy of the storage, and hear of each other's writes a moment later. Here
+// they're in different browsers, so that the test can have both act before either has heard.
+test "whatever a tab does on other rosters at the same instant, this one goes as if it were alone" {
+  set_time_limit(240s)
+  var rng = random.new(each(0..16))
+  old_save = [none, some(old_save_of_one), some(old_save_of_three)][rng.below(3)]
+  [one, other, alone] = ["one", "other", "alone"].map(name => open_blank_tab(browser: name))
+    else panic("there are three")
+  for tab in [one, other, alone] {
+    tab.store(:local, "mill", old_save)
+    tab.visit("/?roster=1")
+  }
+
+  other.visit("/?roster=2")
+  for _ in 0..6 {
+    before = (all_stored(one), all_stored(other))
+    here = Press.all[rng.below(Press.all.size)]
+    for tab in [one, alone] { press(tab, here) }
+    match rng.below(3) {
+      0 => other.visit("/?roster={2 + rng.below(2)}")
+      1 => other.right_click(square(1, 0))
+      else => press(other, Press.all[rng.below(Press.all.size)])
+    }
+
+    // The other tab's writes land last.
+    after = (all_stored(one), all_stored(other))
+    deliver(other, before.0, after.0)
+    for tab in [one, other] { deliver(tab, before.1, after.1) }
+    expect on_show(one) == on_show(alone)
+  }
+
+  // The verdict has the count of hints.
+  for tab in [one, alone] { tab.reload() }
+  expect on_show(one) == on_show(alone)
+  for tab in [one, alone] {
+    while tab.count(css(".verdict")) == 0 { tab.press("h") }
+  }
+
+  expect on_show(one) == on_show(alone)
+}
