@@ -18,8 +18,9 @@ import ./views/toolbar { Toolbar }
 
 const config = site.Config { base: "./" }
 
-// Marks are saved as a whole sheet, so one that's out of date would wipe out another tab's work.
+// A roster's progress is saved whole, so a copy that's out of date would wipe out another tab's work.
 claim before saves.note_marks(_, _, _, _) { saves.read_again called }
+claim before saves.note_hint(_) { saves.read_again called }
 
 // Undo doesn't outlast a reload, so one stray press mustn't rub out a whole roster's work.
 claim before desk.start_again() { dialog.confirm returned true }
@@ -35,7 +36,7 @@ view Page() {
         toasts.show("There’s no roster at that address.", kind: :warning)
       }
 
-      return router.replace(shelf.address(saves.last_opened))
+      return router.replace(shelf.address(saves.last_opened()))
     }
 
     desk.open(choice)

@@ -1,4 +1,4 @@
-// Helpers with which page tests find squares, read the roster back and start it again.
+// Helpers with which page tests find squares, read back the roster and what's saved, and start again.
 import test_tabs { BrowserTab, css }
 
 pub fn square(worker: Int, shift: Int) -> Text { css("#square-{worker}-{shift}") }
@@ -20,6 +20,10 @@ fn letter(label: Str) -> Text {
     "boiler" => "B"
     else => panic("a square is labeled {label}")
   }
+}
+
+pub fn all_stored(tab: BrowserTab) -> Map<Text, Text> {
+  Map.of(tab.stored_keys(:local), key => (key, tab.stored(:local, key) else ""))
 }
 
 // The question's button has the same name as the toolbar's.

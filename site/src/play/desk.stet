@@ -71,6 +71,7 @@ pub action open(choice: Choice) {
   }
 
   saves.read_again()
+  saves.read_roster(choice)
   (@chosen, @puzzle, @is_loading) = (choice, accepted(draft), false)
   load_marks()
   hand.reset()
@@ -97,7 +98,7 @@ fn load_marks() {
 action tell_of_lost_marks() {
   skip if running
 
-  which = if saves.is_all_lost { "every" } else { "this" }
+  which = if saves.is_all_lost() { "every" } else { "this" }
   _ = await toasts.show_with_button(
     "Your saved marks couldn’t be read, so {which} roster starts blank.",
     "OK",

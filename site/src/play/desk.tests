@@ -1,5 +1,5 @@
 import test_tabs { BrowserTab, css, open_tab, wait }
-import ../reading { go_ahead, row, square }
+import ../reading { all_stored, go_ahead, row, square }
 
 with test_tabs
 
@@ -229,11 +229,11 @@ test "keeping the marks changes nothing, whichever of the game's keys are presse
   tab.click("Undo")
   tab.click("Hint")
   expect tab.is_enabled("Undo") and tab.is_enabled("Redo") and tab.count(css(".hint-text")) == 1
-  before = (tab.screen(), tab.stored(:local, "mill"))
+  before = (tab.screen(), all_stored(tab))
   tab.click("Start again")
   for key in ["h", "r", "ctrl+z", "ctrl+shift+z", "delete"] {
     tab.press(key)
-    expect tab.stored(:local, "mill") == before.1
+    expect all_stored(tab) == before.1
   }
 
   match each("escape", "enter", "click") {
@@ -241,7 +241,7 @@ test "keeping the marks changes nothing, whichever of the game's keys are presse
     key => tab.press(key)
   }
 
-  expect (tab.screen(), tab.stored(:local, "mill")) == before
+  expect (tab.screen(), all_stored(tab)) == before
   tab.press("ctrl+shift+z")
   expect row(tab, 1) == "-L--LxLx.xL-L-"
 }

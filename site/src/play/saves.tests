@@ -1,6 +1,6 @@
 import random
 import test_tabs { BrowserTab, css, open_blank_tab, open_tab, wait }
-import ../reading { row, square, start_again }
+import ../reading { all_stored, row, square, start_again }
 import ../rules/mill { Worker }
 import ../rules/week { Shift }
 
@@ -72,7 +72,7 @@ test "what's redone is saved too" {
 }
 
 test "marks that an earlier visit saved come back, each as the mark that it was" {
-  tab = open_tab("/?roster=1")
+  tab = open_blank_tab()
   tab.store(
     :local,
     "mill",
@@ -85,12 +85,9 @@ test "marks that an earlier visit saved come back, each as the mark that it was"
 
 test "a tab that slept through another's marks adds its stamp to them" {
   tab = open_tab("/?roster=1")
-  tab.store(
-    :local,
-    "mill",
-    `{"rosters":{"1":{"rows":["..............","....L.L......."]}}}`,
-    is_heard: false,
-  )
+  theirs = `{"rows":["..............","....L.L......."]}`
+  (key, text) = each(("mill/1", theirs), ("mill", `{"rosters":{"1":` + theirs + `}}`))
+  tab.store(:local, key, text, is_heard: false)
   tab.click(square(2, 9))
   shown = [row(tab, 1), row(tab, 2)]
   tab.reload()
@@ -117,13 +114,12 @@ fn press(tab: BrowserTab, what: Press) {
 }
 
 fn saved_marks(tab: BrowserTab) -> Sheet {
-  saved = json.decode<Saved>(tab.stored(:local, "mill") else panic("opening a roster saves"))
-  Sheet.parse((saved.rosters.get("1") else Progress {}).rows) else panic("the rows are damaged")
+  Sheet.parse(json.decode<Progress>(save_text(tab)).rows) else panic("the rows are damaged")
 }
 
 fn save_elsewhere(tab: BrowserTab, sheet: Sheet, is_heard: Bool) {
   rows = json.encode([sheet.row_text(0), sheet.row_text(1), sheet.row_text(2)].list())
-  tab.store(:local, "mill", `{"rosters":{"1":{"rows":` + rows + `}}}`, is_heard: is_heard)
+  tab.store(:local, "mill/1", `{"rows":` + rows + `}`, is_heard: is_heard)
 }
 
 test "no press loses another tab's marks, and what shows is what's saved" {
@@ -161,11 +157,13 @@ const lost = "Your saved marks couldn’t be read, so this roster starts blank."
 
 fn notices(tab: BrowserTab) -> Int { tab.count(css(".toast"), showing: lost) }
 
-fn save_text(tab: BrowserTab) -> Text { tab.stored(:local, "mill") else panic("nothing is saved") }
+fn save_text(tab: BrowserTab) -> Text {
+  tab.stored(:local, "mill/1") else panic("nothing is saved")
+}
 
-fn cut_save_short(tab: BrowserTab, is_heard: Bool = false) {
-  text = save_text(tab)
-  tab.store(:local, "mill", text[..text.size - 20], is_heard: is_heard)
+fn cut_short(tab: BrowserTab, key: Str, is_heard: Bool = false) {
+  text = tab.stored(:local, key) else panic("nothing is saved")
+  tab.store(:local, key, text[..text.size - 20], is_heard: is_heard)
 }
 
 // Leaves the tab on roster 2, with a rest there and the loom on roster 1 turned into a `?`.
@@ -174,17 +172,26 @@ fn tab_with_first_roster_damaged() -> BrowserTab {
   tab.click(square(1, 4))
   tab.visit("/?roster=2")
   tab.right_click(square(1, 0))
-  tab.store(:local, "mill", save_text(tab).replace("....L", "....?"))
+  damage(tab, "....L", "....?")
+  tab
+}
+
+// Opens roster 1, whose loom is in the old save or under the roster's own key.
+fn tab_with_loom_under(key: Str) -> BrowserTab {
+  tab = open_blank_tab()
+  if key == "mill" { tab.store(:local, key, old_save_of_one) }
+  tab.visit("/?roster=1")
+  if key != "mill" { tab.click(square(1, 4)) }
   tab
 }
 
 test "a save that can't be read gets a notice, and play and saving go on" {
-  tab = open_tab("/?roster=1")
-  expect notices(tab) == 0
-  tab.click(square(1, 4))
-  cut_save_short(tab, is_heard: each(false, true))
+  (key, notice) = each(("mill", all_lost), ("mill/1", lost))
+  tab = tab_with_loom_under(key)
+  expect toasts(tab).is_empty()
+  cut_short(tab, key, is_heard: each(false, true))
   tab.reload()
-  expect toasts(tab) == [all_lost] and tab.texts(css(".progress b")) == ["8 of 14 places filled."]
+  expect toasts(tab) == [notice] and tab.texts(css(".progress b")) == ["8 of 14 places filled."]
   tab.click(square(1, 4))
   tab.reload()
   expect toasts(tab).is_empty() and tab.texts(css(".progress b")) == ["9 of 14 places filled."]
@@ -247,9 +254,9 @@ test "another tab's saves don't bring the notice back, or put away a hint on the
 }
 
 test "an open page mends a save that goes bad, and gives no notice since nothing starts blank" {
-  tab = open_tab("/?roster=1")
-  tab.click(square(1, 4))
-  cut_save_short(tab, is_heard: each(false, true))
+  key = each("mill", "mill/1")
+  tab = tab_with_loom_under(key)
+  cut_short(tab, key, is_heard: each(false, true))
   tab.click(each(square(2, 9), "Hint", "2. Round the Corner"))
   expect toasts(tab).is_empty()
   tab.visit("/?roster=1")
@@ -259,30 +266,31 @@ test "an open page mends a save that goes bad, and gives no notice since nothing
 test "damage that a tab slept through gets a notice only on the roster that's damaged" {
   tab = open_tab("/?roster=1")
   tab.click(square(1, 4))
-  damaged = each(1, 2)
-  tab.store(:local, "mill", `{"rosters":{"` + "{damaged}" + `":{"rows":["?"]}}}`, is_heard: false)
+  roster = each(1, 2)
+  tab.store(:local, "mill/{roster}", each(`{"rows":["?"]}`, `{"hints_asked":-1}`), is_heard: false)
   tab.click("2. Round the Corner")
-  expect notices(tab) == Int(damaged == 2)
+  expect notices(tab) == Int(roster == 2)
 }
 
 test "marks that go bad on the open roster don't vanish without a word" {
   tab = open_tab("/?roster=1")
   tab.click(square(1, 4))
-  tab.store(:local, "mill", save_text(tab).replace("....L", "....?"), is_heard: each(false, true))
+  damage(tab, "....L", "....?", is_heard: each(false, true))
   tab.click(square(1, 6))
   expect notices(tab) == 1 and row(tab, 1) == "-L--.xLx.xL-L-"
 }
 
 test "if a save can be neither read nor replaced, marks still last until the page is closed" {
-  tab = open_tab("/?roster=1")
-  cut_save_short(tab)
+  (key, notice) = each(("mill", all_lost), ("mill/1", lost))
+  tab = tab_with_loom_under(key)
+  cut_short(tab, key)
   tab.set_storage_full(true)
   tab.reload()
-  expect toasts(tab) == [all_lost]
+  expect toasts(tab) == [unsaved, notice]
   tab.click(square(1, 4))
   tab.click("2. Round the Corner")
   tab.back()
-  expect toasts(tab).is_empty() and row(tab, 1) == "-L--Lx...xL-L-"
+  expect toasts(tab) == [unsaved] and row(tab, 1) == "-L--Lx...xL-L-"
 }
 
 test "rosters that differ only in their grade keep their own marks" {
@@ -305,6 +313,7 @@ test "rosters that differ only in their grade keep their own marks" {
   expect List.filled_by(6, worker => row(tab, worker)) == marked
 }
 
+const unsaved = "Your changes couldn't be saved on this device."
 const all_lost = "Your saved marks couldn’t be read, so every roster starts blank."
 
 fn toasts(tab: BrowserTab) -> List<Text> {
@@ -329,9 +338,9 @@ fn damage(tab: BrowserTab, good: Str, bad: Str, is_heard: Bool = true) {
 const old_save_of_one = `{"last_opened":"1","rosters":{"1":{"rows":["..............","....L.........",".............."],"hints_asked":0,"was_mended":false}}}`
 const old_save_of_three = `{"last_opened":"2","rosters":{"daily-2027-01-11":{"rows":["......S.......","..L........L.L",".S...S...V...S","V.V.V.V.V.V.V.","...S....S..S..","L....L.L.L....","....L..S......","........L.S.S."],"hints_asked":25,"was_mended":true},"1":{"rows":["..............","....L.........",".............."],"hints_asked":0,"was_mended":false},"2":{"rows":[],"hints_asked":1,"was_mended":false}}}`
 
-fn blank_tab_with(old_save: Str) -> BrowserTab {
+fn blank_tab_with(saved: Str) -> BrowserTab {
   tab = open_blank_tab()
-  tab.store(:local, "mill", old_save)
+  tab.store(:local, "mill", saved)
   tab
 }
 
@@ -451,7 +460,8 @@ test "damage at any place in one roster's text leaves the others, and the last r
     for at in 0..text.size {
       for filler in junk {
         bad = text[..at] + filler + text[at + 1..]
-        saved = parse(old_save_of_three.replace(text, bad)) else panic("{bad} lost everything")
+        saved =
+          parse_old_save(old_save_of_three.replace(text, bad)) else panic("{bad} lost everything")
         expect saved.last_opened == "2"
         expect good.rosters.all((code, other) => code == victim or saved.rosters.get(code) == other)
         found = saved.rosters.get(victim) else panic("{bad} was overlooked")
@@ -463,21 +473,17 @@ test "damage at any place in one roster's text leaves the others, and the last r
 
 test "a bad value is found in a save that someone has laid out or put in another order" {
   text = json.pretty(`{"rosters":{"1":{"hints_asked":3},"2":{"hints_asked":-1}},"last_opened":7}`)
-  saved = parse(text) else panic("it lost everything")
+  saved = parse_old_save(text) else panic("it lost everything")
   expect saved.rosters.values() == [Progress { hints_asked: 3 }, damaged]
     and saved.last_opened == ""
 }
 
 test "marks that have gone from a roster's text aren't taken for a roster with none" {
   text = each(`{}`, `{"rows":null,"hints_asked":2}`, `{"rowz":["L............."],"hints_asked":2}`)
-  expect parse_progress(text) == damaged
+  expect parse_progress(text) is none
 }
 
-expect parse_progress(`{"rows":["L............."],"newer":7}`).rows == ["L............."]
-
-fn all_stored(tab: BrowserTab) -> Map<Text, Text> {
-  Map.of(tab.stored_keys(:local), key => (key, tab.stored(:local, key) else ""))
-}
+expect parse_progress(`{"rows":["L............."],"newer":7}`)?.rows == ["L............."]
 
 // Has `tab` hear of the writes that turned `before` into `after`.
 fn deliver(tab: BrowserTab, before: Map<Text, Text>, after: Map<Text, Text>) {
@@ -496,11 +502,11 @@ fn on_show(tab: BrowserTab) -> (List<Text>, Bool, Bool, List<Text>) {
 test "whatever a tab does on other rosters at the same instant, this one goes as if it were alone" {
   set_time_limit(240s)
   var rng = random.new(each(0..16))
-  old_save = [none, some(old_save_of_one), some(old_save_of_three)][rng.below(3)]
+  earlier = [none, some(old_save_of_one), some(old_save_of_three)][rng.below(3)]
   [one, other, alone] = ["one", "other", "alone"].map(name => open_blank_tab(browser: name))
     else panic("there are three")
   for tab in [one, other, alone] {
-    tab.store(:local, "mill", old_save)
+    tab.store(:local, "mill", earlier)
     tab.visit("/?roster=1")
   }
 
@@ -530,4 +536,53 @@ test "whatever a tab does on other rosters at the same instant, this one goes as
   }
 
   expect on_show(one) == on_show(alone)
+}
+
+test "marks that couldn't be saved get a notice, which goes once they have been" {
+  tab = open_tab("/?roster=1")
+  tab.set_storage_full(true)
+  tab.click(square(1, 4))
+  expect toasts(tab) == [unsaved]
+  tab.click("OK")
+  expect toasts(tab).is_empty()
+  tab.right_click(square(0, 8))
+  expect toasts(tab) == [unsaved]
+  tab.set_storage_full(false)
+  tab.click(each(square(2, 9), "Hint", "2. Round the Corner"))
+  expect toasts(tab).is_empty()
+  tab.visit("/?roster=1")
+  expect row(tab, 1) == "-L--Lx...xL-L-"
+}
+
+test "the old save's marks don't come back once they've been rubbed out or damaged here" {
+  tab = tab_with_loom_under("mill")
+  start_again(tab)
+  is_damaged = each(false, true)
+  if is_damaged { cut_short(tab, "mill/1") }
+  tab.reload()
+  expect places(tab) == "8 of 14 places filled." and notices(tab) == Int(is_damaged)
+  expect tab.stored(:local, "mill") == old_save_of_one
+}
+
+test "an old save that's lost later costs no marks made since, and isn't called every roster" {
+  tab = tab_with_loom_under("mill")
+  tab.click(square(2, 9))
+  cut_short(tab, "mill")
+  tab.reload()
+  expect places(tab) == "10 of 14 places filled." and toasts(tab).is_empty()
+  tab.click("2. Round the Corner")
+  expect toasts(tab) == [lost]
+}
+
+test "this page's own record of the last roster costs no marks if it's bad" {
+  tab = tab_with_loom_under("mill/1")
+  tab.store(:local, last_opened_key, each("", "99", `{`))
+  tab.visit("/")
+  expect places(tab) == "9 of 14 places filled." and toasts(tab).is_empty()
+}
+
+test "a roster that's mended in one tab gets its badge in another" {
+  (one, other) = (open_tab("/?roster=1"), open_tab("/?roster=2"))
+  for _ in 0..10 { one.press("h") }
+  expect other.texts(css("nav .mended")) == ["1"]
 }

@@ -337,7 +337,7 @@ test "a daily roster's address gives a friend the same one, days later and far a
 test "marks on a daily roster from before grades stay on it, and off that day's new one" {
   set_time_limit(120s)
   with Clock = clock_at("2027-01-08T12:00:00Z") {
-    tab = open_tab("/")
+    tab = open_blank_tab()
     rows = json.encode(["V............."] + List.filled(7, ".............."))
     tab.store(
       :local,

@@ -1,7 +1,7 @@
 import test_tabs { BoundingBox, BrowserTab, css, open_blank_tab, open_tab, role, wait }
 import ../puzzles/chapters { chapters }
 import ../puzzles/generate { Draft }
-import ../reading { square, start_again }
+import ../reading { all_stored, square, start_again }
 import ../rules/puzzle { Puzzle }
 import ../rules/week { shifts }
 
@@ -148,12 +148,12 @@ test "a roll call puts a hint away, and isn't saved or undone" {
   tab.click("Hint")
   tab.press("escape")
   expect tab.count(css(".hint-text")) == 1
-  saved = tab.stored(:local, "mill")
+  saved = all_stored(tab)
   call(tab, "Saturday day")
   flip(tab, "Loom")
   tab.press("escape")
   expect tab.count(css(".hint-text, .advised")) == 0 and tab.is_disabled("Undo")
-  expect tab.stored(:local, "mill") == saved and tab.stored_keys(:local) == ["mill"]
+  expect all_stored(tab) == saved
 }
 
 test "C goes by the square that has the focus, and does nothing more when it's held or is a copy" {
