@@ -33,3 +33,53 @@ def fault_and_roll_call(tab):
     stamp(tab, "d", [(3, 5)])
     stamp(tab, "2", [(0, 8)])
     tab.click("#heading-0")
+
+
+def shortage_with_no_room(tab):
+    open_blank(tab, 1)
+    stamp(tab, "r", [(worker, shift) for worker in range(3) for shift in [6, 7, 8]])
+    stamp(tab, "1", [(0, 4)])
+
+
+def wrong_mark_at_fault(tab):
+    fault_and_roll_call(tab)
+    tab.click("#hint")
+
+
+def dotted_squares(tab):
+    open_blank(tab, 6)
+    for _ in range(29):
+        tab.press("h")
+
+    assert tab.text(".hint-text").startswith("Edie still owes 5 shifts")
+
+
+def contradicted_remark(tab):
+    open_blank(tab, 4)
+    stamp(tab, "r", [(2, 6)])
+
+
+def running_mill(tab):
+    open_blank(tab, 1)
+    for _ in range(10):
+        tab.press("h")
+
+    tab.run("async () => { while (!document.querySelector('.cell.now')) await new Promise(requestAnimationFrame) }")
+
+
+def mended_badge(tab):
+    running_mill(tab)
+    tab.visit(2)
+    keep_still(tab)
+
+
+ALL = [
+    fault_and_roll_call,
+    two_wrong_rests,
+    shortage_with_no_room,
+    wrong_mark_at_fault,
+    dotted_squares,
+    contradicted_remark,
+    running_mill,
+    mended_badge,
+]
