@@ -52,3 +52,10 @@ dialog.confirm { color: var(--ink); background: var(--paper) }
 }
 
 .kicker { color: var(--primary-text); font-size: .72rem; font-weight: 700; letter-spacing: .14em; text-transform: uppercase }
+
+/* A contrast theme's colors are meant to be read on its own background, and not on the bricks. */
+@media (forced-colors: active) {
+  :root { --hatching: repeating-linear-gradient(135deg, GrayText 0 1.5px, transparent 1.5px 7px) }
+  html { background-image: none }
+  .paper { outline: 1px solid }
+}

@@ -102,8 +102,8 @@ DRESS = """look => {
 WORDS_AND_SYMBOLS = """() => {
     const kind = it => it.matches(".wall") ? "" : `${kind(it.parentElement)} ${it.localName}.${it.classList}`
         + (it.ariaPressed ?? it.ariaCurrent ?? it.dataset.standing ?? "")
-    const found = [...document.querySelectorAll(".board *, .note *, .stamps *, nav *, .remarks *")].filter(it =>
-        it.checkVisibility() && !it.closest(".face") && (it.matches("svg:not(.cover), line, .missing")
+    const found = [...document.querySelectorAll(".board *, .note *, .stamps *, header *, .remarks *")].filter(it =>
+        it.checkVisibility() && !it.closest(".face, .sr-only") && (it.matches("svg:not(.cover), line, .missing")
             || [...it.childNodes].some(node => node.nodeType == Node.TEXT_NODE && node.data.trim())))
     for (const it of found) it.dataset.kind = kind(it)
     return found.map(it => it.dataset.kind)

@@ -189,3 +189,67 @@
   .worker, .corner { position: static }
   .cell button { scroll-margin-top: 0 }
 }
+
+/* A contrast theme has no tints, so each is replaced by a shape in the theme's own colors. */
+@media (forced-colors: active) {
+  .board button { border: 0 }
+
+  .heading, .heading.called, .heading.short :global(svg), .cell, .tally, .lamps span { forced-color-adjust: none }
+
+  .heading, .day { border-color: CanvasText; color: CanvasText }
+  .heading button:enabled::before { background: none; box-shadow: inset 0 0 0 1px CanvasText }
+  .heading button:enabled:hover::before { background: none; box-shadow: inset 0 0 0 2px Highlight }
+  .heading.called { color: HighlightText }
+  .heading.called button:enabled::before { background: Highlight; box-shadow: none }
+  .heading.short :global(svg) { color: Canvas; background: CanvasText; box-shadow: 0 0 0 3px CanvasText }
+
+  .tally, .tally.met { color: CanvasText }
+  .tally.met b { text-decoration: underline 2px }
+  .tally.stuck { color: Canvas; background: CanvasText; box-shadow: 0 0 0 1px CanvasText }
+  .board .tally .unit { color: inherit }
+
+  /* A day ends at a solid line, and its two shifts are parted by a dotted one. */
+  .board [role=row] .cell { border-color: CanvasText; color: CanvasText; background-color: Canvas }
+  .cell:not(.night, .echo) { border-right-style: dotted }
+
+  /* Ink has a corner turned down, and a shift that's called or running lies between rails. */
+  .cell.inked { background-image: linear-gradient(135deg, CanvasText var(--ink-corner, .45rem), transparent 0) }
+  .cell.blamed { --ink-corner: .75rem }
+  .cell.called { --rails: 4px }
+  .cell.now { --rails: 2px }
+  .cell.called, .cell.now { box-shadow: inset var(--rails) 0 Highlight, inset calc(-1 * var(--rails)) 0 Highlight }
+  .echo { opacity: .8 }
+  .echo :global(:not(.solid) > svg) { stroke-width: 3 }
+
+  .cell.blamed button { background: none; box-shadow: inset 0 0 0 1px Canvas, inset 0 0 0 3.5px CanvasText, inset 0 0 0 4.5px Canvas }
+  .cell.blamed button::before {
+    content: "!";
+    position: absolute;
+    inset: 1px 1px auto auto;
+    z-index: 1;
+    width: .8rem;
+    border: solid Canvas;
+    border-width: 0 0 1px 1px;
+    color: Canvas;
+    background: CanvasText;
+    font: 900 .85rem/.9rem var(--font-sans);
+    text-align: center;
+  }
+
+  .cell.advised button { background: Highlight }
+  .cell.advised:not(.blamed) button { box-shadow: none }
+  .cell.dotted button { outline-color: CanvasText }
+  .cell.dotted.advised button { outline-color: HighlightText }
+
+  /* A mark leaves room for what's drawn round it, and one that's only advised is part of the fill. */
+  :is(.blamed, .advised) :global(.tile) { scale: .8 }
+  .advised .preview { opacity: 1; --stamped: HighlightText; --under-stamp: transparent }
+
+  .lamps span { color: CanvasText; box-shadow: none }
+  .lamps span.lit { color: Canvas; background: CanvasText }
+}
+
+@media (forced-colors: active) and (max-width: 46rem) {
+  .cell:not(.night, .echo) { border-right-style: solid; border-bottom-style: dotted }
+  .cell.called, .cell.now { box-shadow: inset 0 var(--rails) Highlight, inset 0 calc(-1 * var(--rails)) Highlight }
+}

@@ -17,3 +17,7 @@
 
 .grades { display: grid; gap: .2rem; padding-left: 1.3rem; font: 1rem/1.25 var(--font-heading) }
 .grades li { margin: 0 }
+
+@media (forced-colors: active) {
+  .hatched { forced-color-adjust: none; border-color: CanvasText; background-color: Canvas }
+}

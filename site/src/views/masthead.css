@@ -34,3 +34,9 @@ small { margin-left: auto; padding-left: 1rem; color: var(--faded-ink) }
   nav { flex: 0 0 100%; justify-content: space-between; order: 1; margin: 0 }
   .on-wall:not(.icon) { padding-inline: .5rem; font-size: .8rem }
 }
+
+@media (forced-colors: active) {
+  a[aria-current] { border-color: LinkText; color: LinkText; background: Canvas; box-shadow: 0 0 0 2px Canvas, 0 0 0 4px CanvasText }
+  a:focus-visible { outline-color: Highlight }
+  a.mended { forced-color-adjust: none; border-color: Canvas; color: Canvas; background: LinkText }
+}

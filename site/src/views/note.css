@@ -38,3 +38,13 @@ ul { flex: 1 1 9rem; display: grid; gap: .2rem }
   .words, .progress { flex: 1 1 9rem }
   .buttons { flex: 0 0 100%; justify-content: end }
 }
+
+/* The slip's left edge gives its tone by a pattern. */
+@media (forced-colors: active) {
+  .note { border: 1px solid; border-left: 6px var(--tone-style, solid) }
+  .note:has(:global(.roll-call)) { border-left-color: Highlight }
+  .note:has(.warning-text) { --tone-style: double; border-left-color: CanvasText }
+  .note:has(.hint-text) { --tone-style: dashed; border-left-color: Highlight }
+  .note:has(.verdict) { --tone-style: dotted }
+  .sign { color: CanvasText }
+}

@@ -24,3 +24,7 @@ p { flex: 1; margin: 0; font: 1rem/1.2 var(--font-heading) }
 [data-standing=borne_out] .seal { border: 0; color: #fff; background: var(--good) }
 [data-standing=contradicted] p { color: var(--alarm) }
 [data-standing=contradicted] .seal { border: 0; color: #fff; background: var(--alarm) }
+
+@media (forced-colors: active) {
+  [data-standing=contradicted] .seal { forced-color-adjust: none; color: Canvas; background: CanvasText }
+}

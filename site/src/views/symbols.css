@@ -26,3 +26,13 @@
 .duty { color: var(--ink); background: #fffaf0; border: 1.5px dashed var(--ink); border-radius: 50% }
 .rest { color: var(--pencil) }
 .rest.solid { color: var(--faded-ink) }
+
+/* Ink is solid, as it is in the usual colors, and the player's own marks are in outline. */
+@media (forced-colors: active) {
+  .tile { forced-color-adjust: none }
+  .machine, .duty, .rest { border-color: currentColor; color: var(--stamped, LinkText); background: var(--under-stamp, Canvas) }
+  .machine { box-shadow: inset 0 0 0 1.5px currentColor }
+  .machine.solid { color: Canvas; background: CanvasText; box-shadow: none }
+  .rest.solid { color: CanvasText; background: none }
+  .rest.solid :global(svg) { stroke-width: 6 }
+}

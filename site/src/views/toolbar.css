@@ -36,3 +36,7 @@
 @media (max-height: 30rem) {
   .stamps { position: static }
 }
+
+@media (forced-colors: active) {
+  .stamp[aria-pressed=true] { color: HighlightText; background: Highlight; box-shadow: none }
+}
