@@ -4,11 +4,15 @@ import concurrent.futures
 
 from support import scenes
 from support.chromium import Tab, browser
-from support.pictures import CONTRAST_THEMES, changes, picture, set_theme, with_and_without
+from support.pictures import changes, picture, set_theme, with_and_without
 from support.scenes import square
 
-THEMES = ["usual", *CONTRAST_THEMES]
-BLUE = bytes.fromhex("2f5f9c")
+BLUE, BLACK, WHITE = map(bytes.fromhex, ["2f5f9c", "000000", "ffffff"])
+
+# The pixels across the ring, from the outside in. In a contrast theme it's the color of so much
+# else that it needs a clear line round it.
+RINGS = {"usual": [BLUE] * 3, "light": [WHITE] + [BLACK] * 3, "dark": [BLACK] + [WHITE] * 3}
+MARGIN = 4
 EDIE = 4
 
 faults = []
@@ -23,31 +27,26 @@ def focus(tab, selector):
     tab.run("selector => document.querySelector(selector).focus()", selector)
 
 
-def is_ring(changed, width, height):
-    """Whether the changes run all along each edge of a picture, corners apart."""
-    sides = [
-        ({x for x, y in changed if y < 6}, width),
-        ({x for x, y in changed if y >= height - 6}, width),
-        ({y for x, y in changed if x < 6}, height),
-        ({y for x, y in changed if x >= width - 6}, height),
-    ]
-    return all(side >= set(range(8, length - 8)) for side, length in sides)
+def has_ring(tab, theme, selector):
+    """Whether an unbroken band, three pixels thick, runs along each of a square's sides."""
+    rows = picture(tab, selector, margin=MARGIN)
+    columns = list(zip(*rows))
+
+    def is_crossed(line):
+        inward = list(line[:MARGIN + 3])
+        return any(inward[at:at + len(RINGS[theme])] == RINGS[theme] for at in range(MARGIN))
+
+    lines = rows[MARGIN:-MARGIN] + columns[MARGIN:-MARGIN]
+    return all(is_crossed(line) and is_crossed(line[::-1]) for line in lines)
 
 
-def has_ring(theme, plain, focused):
-    """The usual ring is known by its blue, and a contrast theme's has to stand out by its shade."""
-    if theme == "usual":
-        changed = [(x, y) for x, y in changes(plain, focused, 1) if focused[y][x] == BLUE]
-    else:
-        changed = changes(plain, focused)
-
-    return is_ring(changed, len(plain[0]), len(plain))
-
-
-def is_dotted(tab, id):
+def is_dotted(tab, theme, id):
     """Whether dots plainly show, over at least half as many pixels as there are round the square."""
     dotted, bare = with_and_without(tab, f".cell:has(#{id})", "dotted")
-    return len(changes(dotted, bare)) >= len(dotted) + len(dotted[0])
+
+    # The usual dots are brown, and on a phone they lie over the colored edge of an advised mark.
+    least_contrast = 2 if theme == "usual" else 3
+    return len(changes(dotted, bare, least_contrast)) >= len(dotted) + len(dotted[0])
 
 
 def check_along_dotted_squares(tab, theme, onward):
@@ -55,15 +54,14 @@ def check_along_dotted_squares(tab, theme, onward):
     dotted = tab.run("() => [...document.querySelectorAll('.dotted button')].map(it => it.id)")
     assert len(dotted) == 8
     way = [square(EDIE, shift) for shift in [8, 9, 10]]
-    plain = {selector: picture(tab, selector, margin=2) for selector in way}
     focus(tab, square(EDIE, 7))
     for here in way:
         tab.press(onward)
         assert "#" + tab.run("() => document.activeElement.id") == here
-        ringed = [it for it in way if has_ring(theme, plain[it], picture(tab, it, margin=2))]
+        ringed = [it for it in way if has_ring(tab, theme, it)]
         expect(ringed == [here], f"{theme}: the focus is on {here}, and the ring on {ringed}")
         for id in dotted:
-            expect(is_dotted(tab, id), f"{theme}: {id} has no dots while the focus is on {here}")
+            expect(is_dotted(tab, theme, id), f"{theme}: {id} has no dots while the focus is on {here}")
 
 
 LOOKS = "() => [...document.querySelectorAll('.cell:not(.echo)')].map(it => it.className)"
@@ -83,10 +81,9 @@ def check_every_look(tab, theme):
         for look in sorted(looks):
             tab.run(DRESS, look)
             tab.run("() => document.activeElement.blur()")
-            plain = picture(tab, here, margin=2)
+            expect(not has_ring(tab, theme, here), f"{theme}: {look} passes for the ring")
             focus(tab, here)
-            focused = picture(tab, here, margin=2)
-            expect(has_ring(theme, plain, focused), f"{theme}: no ring on {look}")
+            expect(has_ring(tab, theme, here), f"{theme}: no ring on {look}")
 
 
 def check_in(theme):
@@ -100,6 +97,6 @@ def check_in(theme):
 
 
 with concurrent.futures.ThreadPoolExecutor() as threads:
-    list(threads.map(check_in, THEMES))
+    list(threads.map(check_in, RINGS))
 
 assert not faults, "\n".join(["", *sorted(set(faults))])

@@ -23,12 +23,18 @@ def keep_still(tab):
 
 def picture(tab, selector, margin=0):
     """The rows of an element's pixels, each of which is its red, green and blue."""
-    x, y, width, height = tab.run("""selector => {
+    clip = tab.run("""(selector, margin) => {
         const box = document.querySelector(selector).getBoundingClientRect()
-        return [box.x + scrollX, box.y + scrollY, box.width, box.height].map(Math.round)
-    }""", selector)
-    clip = {"x": x - margin, "y": y - margin, "width": width + 2 * margin, "height": height + 2 * margin}
-    shot = tab.send("Page.captureScreenshot", clip={**clip, "scale": 1}, optimizeForSpeed=True)
+        const [left, top, right, bottom] = [box.left, box.top, box.right, box.bottom].map(Math.round)
+        return {
+            x: left + scrollX - margin,
+            y: top + scrollY - margin,
+            width: right - left + 2 * margin,
+            height: bottom - top + 2 * margin,
+            scale: 1,
+        }
+    }""", selector, margin)
+    shot = tab.send("Page.captureScreenshot", clip=clip, optimizeForSpeed=True)
     return read_png(base64.b64decode(shot["data"]))
 
 

@@ -110,13 +110,15 @@
 }
 
 .cell:not(.inked) button { cursor: pointer }
-.cell button:focus-visible { z-index: 2; outline: 3px solid var(--pencil); outline-offset: -2px }
 
 .preview { display: none; opacity: .35 }
 
-.cell.dotted button { outline: 2px dotted #8a6206; outline-offset: -4px }
+.cell.dotted button::after { content: ""; position: absolute; inset: 0; outline: 2px dotted #8a6206; outline-offset: -4px }
 .cell.advised button { z-index: 1; background: #ffd94a70; box-shadow: 0 0 0 2.5px #c98f06 }
 .advised .preview { display: block; opacity: .6 }
+
+/* A square's own outline is kept for this ring, which lies over whatever its neighbors show. */
+.board .cell button:focus-visible { z-index: 2; outline: 3px solid var(--pencil); outline-offset: -2px }
 
 @media (hover: hover) {
   button:hover .preview { display: block }
@@ -221,7 +223,9 @@
   .echo { opacity: .8 }
   .echo :global(:not(.solid) > svg) { stroke-width: 3 }
 
-  .cell.blamed button { background: none; box-shadow: inset 0 0 0 1px Canvas, inset 0 0 0 3.5px CanvasText, inset 0 0 0 4.5px Canvas }
+  /* A fault's frame is dashed, so that it isn't taken for the ring. */
+  .cell.blamed button { background: none; box-shadow: none }
+  .cell.blamed button::after { content: ""; position: absolute; inset: 0; border: 3px dashed CanvasText }
   .cell.blamed button::before {
     content: "!";
     position: absolute;
@@ -236,10 +240,12 @@
     text-align: center;
   }
 
-  .cell.advised button { background: Highlight }
-  .cell.advised:not(.blamed) button { box-shadow: none }
-  .cell.dotted button { outline-color: CanvasText }
-  .cell.dotted.advised button { outline-color: HighlightText }
+  .cell.advised button { background: Highlight; box-shadow: none }
+  .cell.advised.blamed button { box-shadow: inset 0 0 0 4px Canvas }
+  .cell.dotted button::after { outline-color: CanvasText; outline-offset: -5px }
+  .cell.dotted.advised button::after { outline-color: HighlightText }
+  .board [role=row] .cell button:focus-visible { outline: 4px solid CanvasText; box-shadow: 0 0 0 3px Canvas, inset 0 0 0 3px Canvas }
+  .cell.blamed button:focus-visible::after { inset: 3px; border-width: 2px }
 
   /* A mark leaves room for what's drawn round it, and one that's only advised is part of the fill. */
   :is(.blamed, .advised) :global(.tile) { scale: .8 }
