@@ -1,4 +1,4 @@
-import test_tabs { css, open_tab }
+import test_tabs { BrowserTab, css, open_tab }
 import ../reading { square, start_again }
 
 with test_tabs
@@ -144,4 +144,52 @@ test "a note with no machine left is counted when it's past the third warning, a
   tab.click(square(1, 5))
   expect tab.texts(css(".more")) == ["And 4 more."]
   expect tab.name_of(css(".blamed button")) == "Bram, Wednesday night: on duty"
+}
+
+fn labels_called_wrong(tab: BrowserTab) -> List<Text> {
+  [0, 1, 2]
+    .flat_map(worker => List.filled_by(14, shift => tab.name_of(square(worker, shift))))
+    .filter(label => label.ends_with(", wrong"))
+}
+
+test "a hint names two wrong marks, and their labels say so until it's put away" {
+  tab = open_tab("/?roster=1")
+  for worker in 0..3 {
+    for shift in [4, 6] { tab.right_click(square(worker, shift)) }
+  }
+
+  expect labels_called_wrong(tab).is_empty()
+  tab.click("Hint")
+  expect tab.texts(css(".hint-text")) == [
+    "2 of your marks are wrong: Bram on Wednesday’s day shift and Bram on Thursday’s day shift.",
+  ]
+  expect labels_called_wrong(tab)
+    == ["Bram, Wednesday day: rest, wrong", "Bram, Thursday day: rest, wrong"]
+  tab.click("Put the hint away")
+  expect labels_called_wrong(tab).is_empty()
+}
+
+test "a hint names the first three wrong marks, by worker and then by shift, and counts the rest" {
+  tab = open_tab("/?roster=1")
+  for (worker, shift) in [(2, 9), (2, 5), (1, 6), (1, 4), (0, 7), (0, 4)] {
+    tab.right_click(square(worker, shift))
+  }
+
+  tab.click("Hint")
+  expect tab.texts(css(".hint-text")) == [
+    "5 of your marks are wrong: Ada on Thursday night, Bram on Wednesday’s day shift, Bram on Thursday’s day shift and 2 more.",
+  ]
+  expect labels_called_wrong(tab) == [
+    "Ada, Thursday night: rest, wrong",
+    "Bram, Wednesday day: rest, wrong",
+    "Bram, Thursday day: rest, wrong",
+    "Cleo, Wednesday night: rest, wrong",
+    "Cleo, Friday night: rest, wrong",
+  ]
+  tab.click("Erase")
+  for shift in [9, 5] { tab.click(square(2, shift)) }
+  tab.click("Hint")
+  expect tab.texts(css(".hint-text")) == [
+    "3 of your marks are wrong: Ada on Thursday night, Bram on Wednesday’s day shift and Bram on Thursday’s day shift.",
+  ]
 }
