@@ -1,5 +1,14 @@
-import test_tabs { BrowserTab, css, open_tab }
+import json
+import random
+import test_tabs { BrowserTab, css, open_blank_tab, open_tab }
+import ../puzzles/chapters { chapters }
+import ../puzzles/players { careless_marks }
 import ../reading { square, start_again }
+import ../rules/mill { Worker }
+import ../rules/puzzle { Puzzle }
+import ../rules/sheet { Square }
+import ../rules/week { Shift }
+import ../words/names
 
 with test_tabs
 
@@ -192,4 +201,63 @@ test "a hint names the first three wrong marks, by worker and then by shift, and
   expect tab.texts(css(".hint-text")) == [
     "3 of your marks are wrong: Ada on Thursday night, Bram on Wednesday’s day shift and Bram on Thursday’s day shift.",
   ]
+}
+
+// The squares of roster 3 whose labels end in ", wrong".
+fn squares_called_wrong(tab: BrowserTab) -> List<Text> {
+  squares_of_five()
+    .filter(it => tab.name_of(square(it.worker, it.shift)).ends_with(", wrong"))
+    .map(spoken)
+}
+
+fn squares_of_five() -> List<Square> {
+  List.filled_by(5 * 14, index => Square { worker: Worker(index / 14), shift: Shift(index % 14) })
+}
+
+fn spoken(it: Square) -> Text {
+  "{names.person(it.worker)} on {names.shift_phrase(it.shift)}"
+}
+
+test "a screen reader is told of just the marks that aren't in the solution, and only by a hint" {
+  set_time_limit(120s)
+  var rng = random.new(each(0..20))
+  draft = chapters[2].draft()
+  puzzle = Puzzle.of(draft.mill, draft.ink) else panic("it has one solution")
+  marks = careless_marks(edit rng, puzzle)
+  wrong = squares_of_five()
+    .filter(
+      it => puzzle.ink.holds(it) is :blank and match marks.holds(it) {
+        :blank => false
+        :rest => puzzle.solution.holds(it) is :runs(_)
+        :duty => puzzle.solution.holds(it) is not :runs(_)
+        machine => puzzle.solution.holds(it) != machine
+      }
+    )
+    .map(spoken)
+
+  tab = open_blank_tab()
+  rows = json.encode(draft.mill.workers().map(worker => marks.row_text(worker)))
+  tab.store(:local, "mill/3", `{"rows":` + rows + `}`)
+  tab.visit("/?roster=3")
+  expect squares_called_wrong(tab).is_empty()
+  tab.click("Hint")
+  expect squares_called_wrong(tab) == wrong
+  said = tab.texts(css("[role=status] .hint-text"))[0]
+  count = "{wrong.size} of your marks are wrong"
+  match wrong {
+    [] => expect not said.contains("wrong")
+    [a] => expect said == "The mark for {a} is wrong."
+    [a, b] => expect said == "{count}: {a} and {b}."
+    [a, b, c] => expect said == "{count}: {a}, {b} and {c}."
+    [a, b, c, ..] => expect said == "{count}: {a}, {b}, {c} and {wrong.size - 3} more."
+  }
+
+  match rng.below(4) {
+    0 => tab.click("Put the hint away")
+    1 => tab.click("Roll call for Monday day")
+    2 => tab.right_click(square(4, 0))
+    else => tab.reload()
+  }
+
+  expect squares_called_wrong(tab).is_empty()
 }
