@@ -50,7 +50,8 @@ test "a hint points out wrong marks before anything else, and leaves the right o
   expect tab.texts(css(".hint-text")) == ["The mark for Ada on Thursday’s day shift is wrong."]
   tab.right_click(square(2, 9))
   tab.click("Hint")
-  expect tab.texts(css(".hint-text")) == ["2 of your marks are wrong."]
+  expect tab.texts(css(".hint-text"))
+    == ["2 of your marks are wrong: Ada on Thursday’s day shift and Cleo on Friday night."]
   tab.click("Rub out")
   expect [row(tab, 0), row(tab, 1), row(tab, 2)]
     == ["L--Lxx...x-L--", "-L--Lx...xL-L-", "--L-x.....---L"]

@@ -122,7 +122,7 @@ fn is_ruled_out(square: Square) -> Bool {
       is some(:on_break | :no_shifts_left)
 }
 
-fn square_label(square: Square, mark: Mark, is_off: Bool) -> Text {
+fn square_label(square: Square, mark: Mark, is_off: Bool, is_called_wrong: Bool) -> Text {
   holds = match mark {
     :blank => if is_off { "ruled out" } else { "blank" }
     :rest => "rest"
@@ -130,7 +130,8 @@ fn square_label(square: Square, mark: Mark, is_off: Bool) -> Text {
     :runs(machine) => machine.label
   }
 
-  "{names.person(square.worker)}, {names.shift_label(square.shift)}: {holds}"
+  ending = if is_called_wrong { ", wrong" } else { "" }
+  "{names.person(square.worker)}, {names.shift_label(square.shift)}: {holds}{ending}"
 }
 
 view Cell(square: Square) {
@@ -138,6 +139,7 @@ view Cell(square: Square) {
   live is_ink = desk.is_inked(square)
   live is_blamed = desk.warnings.any(trouble => trouble.blames(desk.sheet, square))
   live advised = desk.hint?.moves().first_where(move => move.square == square)
+  live is_called_wrong = desk.hint is some(:rub_out(squares)) and squares.has(square)
   live is_off = is_ruled_out(square)
 
   <div
@@ -160,7 +162,7 @@ view Cell(square: Square) {
       on.click={hand.stamp_on(square)}
       on.contextmenu.prevent={hand.toggle(square, :rest)}
       class="plain"
-      aria-label={square_label(square, @mark, @is_off)}
+      aria-label={square_label(square, @mark, @is_off, @is_called_wrong)}
       aria-invalid={@is_blamed}
       aria-disabled={@is_ink}
     >

@@ -2,7 +2,7 @@ import json
 import random
 import test_tabs { BrowserTab, css, open_blank_tab, open_tab }
 import ../puzzles/chapters { chapters }
-import ../puzzles/players { careless_marks }
+import ../puzzles/players { careless_marks, right_marks }
 import ../reading { square, start_again }
 import ../rules/mill { Worker }
 import ../rules/puzzle { Puzzle }
@@ -220,10 +220,11 @@ fn spoken(it: Square) -> Text {
 
 test "a screen reader is told of just the marks that aren't in the solution, and only by a hint" {
   set_time_limit(120s)
-  var rng = random.new(each(0..20))
+  seed = each(0..23)
+  var rng = random.new(seed)
   draft = chapters[2].draft()
   puzzle = Puzzle.of(draft.mill, draft.ink) else panic("it has one solution")
-  marks = careless_marks(edit rng, puzzle)
+  marks = if seed < 3 { right_marks(edit rng, puzzle) } else { careless_marks(edit rng, puzzle) }
   wrong = squares_of_five()
     .filter(
       it => puzzle.ink.holds(it) is :blank and match marks.holds(it) {

@@ -19,12 +19,16 @@ pub fn explain(mill: Mill, sheet: Sheet, advice: Advice) -> Text {
   }
 }
 
-fn wrong_marks(squares: [Square]) -> Text {
-  if squares is [only] {
-    return "The mark for {person(only.worker)} on {shift_phrase(only.shift)} is wrong."
-  }
+const most_marks_named = 3
 
-  "{squares.size} of your marks are wrong."
+fn wrong_marks(squares: [Square]) -> Text {
+  var named = squares[..min(most_marks_named, squares.size)].map(
+    square => "{person(square.worker)} on {shift_phrase(square.shift)}"
+  )
+
+  if named is [only] { return "The mark for {only} is wrong." }
+  if squares.size > named.size { named.push("{squares.size - named.size} more") }
+  "{squares.size} of your marks are wrong: {names.listed(named)}."
 }
 
 fn reasoning(mill: Mill, sheet: Sheet, hint: Hint) -> Text {
