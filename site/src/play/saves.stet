@@ -30,8 +30,10 @@ fn parse_progress(text: Str) -> Progress? {
 // that could write over another's new marks. Both fields know a roster by its code.
 data Saved is Json { last_opened: Text = "", rosters: Map<Text, Progress> = Map() }
 
+const old_save_key = "mill"
+
 live old_save = storage.slot(
-  "mill",
+  old_save_key,
   Saved {},
   from_text: parse_old_save,
   shows_notice: false,
@@ -42,9 +44,12 @@ live old_save = storage.slot(
 live is_old_save_lost = @old_save.is_unreadable and @old_save.found is none
 
 // Damage may have left the text something other than JSON, so this finds each value by the name
-// before it. If the list of rosters has lost an end, there's no telling which are missing.
+// before it. It returns none if everything is lost.
 fn parse_old_save(text: Str) -> Saved? {
-  if json.try_decode<Saved>(text) is none and not has_both_ends(text) { return none }
+  if json.try_decode<Saved>(text) is some(whole) and json.encode(whole) == text { return whole }
+
+  // If it has been cut short, there's no telling which rosters are missing.
+  if not text.ends_with(`}}`) and json.RawJson.read_json(text) is none { return none }
 
   var saved = Saved {}, rest = text[..]
   while rest.cut('"') is (name, some(after)) {
@@ -58,13 +63,8 @@ fn parse_old_save(text: Str) -> Saved? {
     }
   }
 
-  saved
-}
-
-fn has_both_ends(text: Str) -> Bool {
-  rosters = text.cut_text(`"rosters":`).1 else return false
-  rosters.trim().starts_with(`{`)
-    and (text.ends_with(`}}`) or json.RawJson.read_json(text) is not none)
+  had_none = (text.cut_text(`"rosters":`).1 else "").trim().starts_with(`{}`)
+  if saved.rosters.is_empty() and not had_none { none } else { saved }
 }
 
 const roster_prefix = "mill/"
@@ -105,7 +105,7 @@ pub fn read_again() {
 
   // The slot's own `set` would do nothing, since its value hasn't changed.
   if @old_save.is_unreadable and @old_save.found is some(found) {
-    _ = write("mill", json.encode(found))
+    _ = write(old_save_key, json.encode(found))
   }
 }
 

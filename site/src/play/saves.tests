@@ -586,3 +586,13 @@ test "a roster that's mended in one tab gets its badge in another" {
   for _ in 0..10 { one.press("h") }
   expect other.texts(css("nav .mended")) == ["1"]
 }
+
+test "an old save whose rosters have gone isn't taken for one that never had any" {
+  text = each(`{}`, `{"last_opened":"1"}`, `{"last_opened":"1","rosters":null}`)
+  expect parse_old_save(text) is none
+}
+
+expect parse_old_save(`{"last_opened":7,"rosters":{}}`) == Saved {}
+
+expect parse_old_save(old_save_of_three.replace(`"rosters":{`, "?"))
+  == json.try_decode<Saved>(old_save_of_three)
