@@ -95,16 +95,19 @@ CHOOSE = """part => {
 
 DRESS = """look => {
     const it = document.querySelector("[data-tried]")
-    for (const [name, value] of JSON.parse(look)) value ? it.setAttribute(name, value) : it.removeAttribute(name)
+    for (const [name, value] of JSON.parse(look)) {
+        if (value) it.setAttribute(name, value); else it.removeAttribute(name)
+    }
 }"""
 
 # Sorts the words and symbols into kinds, by the classes on them and round them.
 WORDS_AND_SYMBOLS = """() => {
     const kind = it => it.matches(".wall") ? "" : `${kind(it.parentElement)} ${it.localName}.${it.classList}`
         + (it.ariaPressed ?? it.ariaCurrent ?? it.dataset.standing ?? "")
-    const found = [...document.querySelectorAll(".board *, .note *, .stamps *, header *, .remarks *")].filter(it =>
-        it.checkVisibility() && !it.closest(".face, .sr-only") && (it.matches("svg:not(.cover), line, .missing")
-            || [...it.childNodes].some(node => node.nodeType == Node.TEXT_NODE && node.data.trim())))
+    const has_words = it => [...it.childNodes].some(node => node instanceof Text && node.data.trim())
+    const found = [...document.querySelectorAll(".board *, .note *, .stamps *, header *, .remarks *")]
+        .filter(it => it.checkVisibility() && !it.closest(".face, .sr-only"))
+        .filter(it => it.matches("svg:not(.cover), line, .missing") || has_words(it))
     for (const it of found) it.dataset.kind = kind(it)
     return found.map(it => it.dataset.kind)
 }"""

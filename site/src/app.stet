@@ -18,7 +18,8 @@ import ./views/toolbar { Toolbar }
 
 const config = site.Config { base: "./" }
 
-// A roster's progress is saved whole, so a copy that's out of date would wipe out another tab's work.
+// A roster's progress is saved whole, so a copy that's out of date would wipe out another tab's
+// work.
 claim before saves.note_marks(_, _, _, _) { saves.read_again called }
 claim before saves.note_hint(_) { saves.read_again called }
 

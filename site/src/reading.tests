@@ -1,4 +1,5 @@
-// Helpers with which page tests find squares, read back the roster and what's saved, and start again.
+// Helpers with which page tests find squares, read back the roster and what's saved, and start
+// again.
 import test_tabs { BrowserTab, css }
 
 pub fn square(worker: Int, shift: Int) -> Text { css("#square-{worker}-{shift}") }

@@ -64,7 +64,9 @@ def running_mill(tab):
     for _ in range(10):
         tab.press("h")
 
-    tab.run("async () => { while (!document.querySelector('.cell.now')) await new Promise(requestAnimationFrame) }")
+    tab.run("""async () => {
+        while (!document.querySelector(".cell.now")) await new Promise(requestAnimationFrame)
+    }""")
 
 
 def mended_badge(tab):
