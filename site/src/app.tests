@@ -1,6 +1,7 @@
 import json
 import random
 import test_tabs { BoundingBox, css, open_tab, wait }
+import ./playing { finish_by_hints }
 import ./reading { square }
 
 with test_tabs
@@ -81,7 +82,7 @@ test "on a phone the next roster starts at its top" {
   set_time_limit(120s)
   tab = open_tab("/")
   tab.resize(390, 600)
-  for _ in 0..10 { tab.press("h") }
+  finish_by_hints(tab)
   expect tab.bounding_box(css(".story")).y < 0.0
   tab.click("Next roster")
   wait(1s)

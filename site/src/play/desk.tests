@@ -1,5 +1,6 @@
 import test_tabs { BrowserTab, css, open_tab, wait }
-import ../reading { all_stored, go_ahead, row, square }
+import ../playing { finish_by_hand, finish_by_hints, go_ahead }
+import ../reading { all_stored, is_finished, places, row, square, verdict }
 
 with test_tabs
 
@@ -9,7 +10,7 @@ test "placing every machine finishes the roster, which then can't be stamped on"
     tab.click(square(worker, shift))
   }
 
-  expect tab.count(css(".verdict")) == 0
+  expect not is_finished(tab)
   tab.click(square(2, 9))
   expect tab.texts(css(".verdict"))
     == ["The roster is back on the wall. You mended it without a hint."]
@@ -81,15 +82,6 @@ fn glance_at_hint(tab: BrowserTab) {
   tab.click("Put the hint away")
 }
 
-// Stamps whatever roster 1 still lacks, and gives the end of the verdict.
-fn finish_by_hand(tab: BrowserTab) -> Text {
-  for (worker, shift) in [(1, 4), (2, 5), (1, 6), (0, 7), (1, 8), (2, 9)] {
-    if row(tab, worker)[shift] != 'L' { tab.click(square(worker, shift)) }
-  }
-
-  tab.texts(css(".verdict"))[0].replace("The roster is back on the wall. ", "")
-}
-
 type Meanwhile =
   | nothing
   | erasing_a_blank
@@ -134,7 +126,8 @@ test "a hint that's put away counts again only after a change, a reload or anoth
   }
 
   glance_at_hint(tab)
-  expect finish_by_hand(tab) == "You mended it with {count}."
+  finish_by_hand(tab, 1)
+  expect verdict(tab) == "You mended it with {count}."
 }
 
 test "Start again keeps the count of hints, and only going ahead makes the next one count" {
@@ -145,19 +138,18 @@ test "Start again keeps the count of hints, and only going ahead makes the next 
   tab.click("Start again")
   tab.click(css("dialog button", text: answer))
   glance_at_hint(tab)
-  expect finish_by_hand(tab) == "You mended it with {count}."
+  finish_by_hand(tab, 1)
+  expect verdict(tab) == "You mended it with {count}."
 }
 
 test "hints lead through a large roster, by way of a group of two machines" {
   set_time_limit(120s)
   tab = open_tab("/?roster=5")
   var groups = List<Text>()
-  while tab.count(css(".verdict")) == 0 {
-    tab.press("h")
+  finish_by_hints(tab, after_press: () => {
     if tab.count(css(".cover .plate")) == 2 { groups.extend(tab.texts(css(".hint-text"))) }
-    tab.press("h")
     expect tab.count(css(".warning-text")) == 0
-  }
+  })
 
   expect groups.size == 2 and groups.all(text => text.contains("so both are needed"))
   expect row(tab, 7) == "----S---L-L-L-"
@@ -168,14 +160,14 @@ test "the hints that finish a graded roster reach its grade, and go no higher" {
   code = each("large-apprentice-1", "small-journeyman-1", "small-foreman-1")
   tab = open_tab("/?roster={code}")
   wait(1s)
-  var workloads = 0, groups = 0
-  while tab.count(css(".verdict")) == 0 {
-    tab.press("h")
-    if tab.has_text(css(".hint-text"), "still owes") { workloads += 1 }
+  var said = List<Text>(), groups = 0
+  presses = finish_by_hints(tab, after_press: () => {
+    said.extend(tab.texts(css(".hint-text")))
     if tab.count(css(".cover .plate")) > 1 { groups += 1 }
-    tab.press("h")
-  }
+  })
 
+  expect presses == 2 * said.size
+  workloads = said.count(text => text.contains("still owes"))
   match code {
     "large-apprentice-1" => expect workloads == 0 and groups == 0
     "small-journeyman-1" => expect workloads > 0 and groups == 0
@@ -200,11 +192,8 @@ test "saved rows past the end of the crew don't count as marks, or get in the wa
   )
   tab.reload()
   expect tab.is_disabled("Start again")
-  for _ in 0..10 { tab.press("h") }
-  expect tab.count(css(".verdict")) == 1
+  expect finish_by_hints(tab) == 10
 }
-
-fn places(tab: BrowserTab) -> List<Text> { tab.texts(css(".progress b")) }
 
 test "Start again asks first, and only rubs out the marks if the player goes ahead" {
   tab = open_tab("/?roster=1")
@@ -214,14 +203,14 @@ test "Start again asks first, and only rubs out the marks if the player goes ahe
   expect tab.texts(css("dialog button")) == ["Keep them", "Start again"]
   expect tab.is_focused("Keep them")
   for key in ["h", "escape"] { tab.press(key) }
-  expect places(tab) == ["9 of 14 places filled."] and tab.count(css("dialog, .hint-text")) == 0
+  expect places(tab) == "9 of 14 places filled." and tab.count(css("dialog, .hint-text")) == 0
   tab.reload()
-  expect places(tab) == ["9 of 14 places filled."]
+  expect places(tab) == "9 of 14 places filled."
   tab.click("Start again")
   go_ahead(tab)
-  expect places(tab) == ["8 of 14 places filled."]
+  expect places(tab) == "8 of 14 places filled."
   tab.click("Undo")
-  expect places(tab) == ["9 of 14 places filled."]
+  expect places(tab) == "9 of 14 places filled."
 }
 
 test "keeping the marks changes nothing, whichever of the game's keys are pressed meanwhile" {
@@ -271,18 +260,18 @@ test "the game's keys do nothing behind the question, even once the focus has le
 
   for key in ["ctrl+z", "h"] { tab.press(key) }
   tab.click("Keep them")
-  expect places(tab) == ["9 of 14 places filled."]
+  expect places(tab) == "9 of 14 places filled."
 }
 
 test "Start again asks on a finished roster too" {
   tab = open_tab("/?roster=1")
-  for _ in 0..10 { tab.press("h") }
+  finish_by_hints(tab)
   tab.click("Start again")
   tab.click("Keep them")
-  expect tab.count(css(".verdict")) == 1
+  expect is_finished(tab)
   tab.click("Start again")
   go_ahead(tab)
-  expect places(tab) == ["8 of 14 places filled."]
+  expect places(tab) == "8 of 14 places filled."
 }
 
 test "leaving or reloading with the question open keeps the marks of both rosters" {
@@ -292,7 +281,7 @@ test "leaving or reloading with the question open keeps the marks of both roster
   tab.right_click(square(1, 0))
   tab.click("Start again")
   tab.back()
-  expect tab.count(css("dialog")) == 0 and places(tab) == ["9 of 14 places filled."]
+  expect tab.count(css("dialog")) == 0 and places(tab) == "9 of 14 places filled."
   tab.forward()
   tab.click("Start again")
   tab.reload()
@@ -305,7 +294,7 @@ test "marks that another tab makes while the question is open go too, and Undo b
   one.click("Start again")
   other.click(square(1, 6))
   go_ahead(one)
-  expect places(other) == ["8 of 14 places filled."]
+  expect places(other) == "8 of 14 places filled."
   one.click("Undo")
   expect row(other, 1) == "-L--LxLx.xL-L-"
 }

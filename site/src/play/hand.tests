@@ -1,5 +1,6 @@
 import test_tabs { css, open_tab }
-import ../reading { row, square, start_again }
+import ../playing { start_again }
+import ../reading { row, square }
 
 with test_tabs
 

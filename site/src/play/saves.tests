@@ -1,6 +1,7 @@
 import random
 import test_tabs { BrowserTab, css, open_blank_tab, open_tab, wait }
-import ../reading { all_stored, row, square, start_again }
+import ../playing { finish_by_hints, open_roster, start_again }
+import ../reading { all_stored, on_show, places, row, rows, square, toasts, verdict }
 import ../rules/mill { Worker }
 import ../rules/week { Shift }
 
@@ -22,9 +23,8 @@ test "what's undone stays undone, and hints stay counted, after a reload" {
   tab = open_tab("/")
   for key in ["h", "h", "h", "h", "ctrl+z"] { tab.press(key) }
   tab.reload()
-  expect tab.texts(css(".progress b")) == ["9 of 14 places filled."]
-  for _ in 0..8 { tab.press("h") }
-  expect tab.texts(css(".verdict"))[0].ends_with("with 6 hints.")
+  expect places(tab) == "9 of 14 places filled."
+  expect finish_by_hints(tab) == 8 and verdict(tab) == "You mended it with 6 hints."
 }
 
 test "two tabs share a roster, and neither undoes the other's work" {
@@ -58,8 +58,7 @@ test "saved marks that have been tampered with can't cover ink or break the page
 test "the game goes on when the browser can't save" {
   tab = open_tab("/?roster=1")
   tab.set_storage_full(true)
-  for _ in 0..10 { tab.press("h") }
-  expect tab.count(css(".verdict")) == 1
+  expect finish_by_hints(tab) == 10
 }
 
 test "what's redone is saved too" {
@@ -118,8 +117,8 @@ fn saved_marks(tab: BrowserTab) -> Sheet {
 }
 
 fn save_elsewhere(tab: BrowserTab, sheet: Sheet, is_heard: Bool) {
-  rows = json.encode([sheet.row_text(0), sheet.row_text(1), sheet.row_text(2)].list())
-  tab.store(:local, "mill/1", `{"rows":` + rows + `}`, is_heard: is_heard)
+  text = json.encode([sheet.row_text(0), sheet.row_text(1), sheet.row_text(2)].list())
+  tab.store(:local, "mill/1", `{"rows":` + text + `}`, is_heard: is_heard)
 }
 
 test "no press loses another tab's marks, and what shows is what's saved" {
@@ -148,14 +147,12 @@ test "no press loses another tab's marks, and what shows is what's saved" {
   }
 
   press(tab, :stamp)
-  shown = [0, 1, 2].map(worker => row(tab, worker))
+  shown = rows(tab)
   tab.reload()
-  expect shown == [0, 1, 2].map(worker => row(tab, worker))
+  expect shown == rows(tab)
 }
 
 const lost = "Your saved marks couldn’t be read, so this roster starts blank."
-
-fn notices(tab: BrowserTab) -> Int { tab.count(css(".toast"), showing: lost) }
 
 fn save_text(tab: BrowserTab) -> Text {
   tab.stored(:local, "mill/1") else panic("nothing is saved")
@@ -191,10 +188,10 @@ test "a save that can't be read gets a notice, and play and saving go on" {
   expect toasts(tab).is_empty()
   cut_short(tab, key, is_heard: each(false, true))
   tab.reload()
-  expect toasts(tab) == [notice] and tab.texts(css(".progress b")) == ["8 of 14 places filled."]
+  expect toasts(tab) == [notice] and places(tab) == "8 of 14 places filled."
   tab.click(square(1, 4))
   tab.reload()
-  expect toasts(tab).is_empty() and tab.texts(css(".progress b")) == ["9 of 14 places filled."]
+  expect toasts(tab).is_empty() and places(tab) == "9 of 14 places filled."
 }
 
 test "a save that can't be read gets its notice at any address" {
@@ -202,7 +199,7 @@ test "a save that can't be read gets its notice at any address" {
   tab.store(:local, "mill", each("", "7", `{"rosters":7}`, `{"rosters":{"1":{"rows":[]}`))
   tab.visit(each("/", "/?roster=99", "/?roster=small-1"))
   wait(1s)
-  expect toasts(tab).count(text => text == all_lost) == 1 and notices(tab) == 0
+  expect toasts(tab).count(text => text == all_lost) == 1 and not toasts(tab).has(lost)
 }
 
 test "a bad value gets its notice at any address that leads to its roster, and at no other" {
@@ -210,30 +207,32 @@ test "a bad value gets its notice at any address that leads to its roster, and a
   tab = blank_tab_with(`{"rosters":{"1":{"rows":7}}}`)
   tab.visit(address)
   wait(1s)
-  expect notices(tab) == count and not toasts(tab).has(all_lost)
+  expect toasts(tab).count(text => text == lost) == count and not toasts(tab).has(all_lost)
 }
 
 test "marks that can't be read get a notice on their own roster, until there's a new one" {
   tab = tab_with_first_roster_damaged()
   tab.reload()
-  expect notices(tab) == 0 and row(tab, 1) == "-..x--L---...."
+  expect toasts(tab).is_empty() and row(tab, 1) == "-..x--L---...."
   tab.visit("/?roster=1")
-  expect notices(tab) == 1 and row(tab, 1) == "-L--.....xL-L-" and tab.is_disabled("Start again")
+  expect toasts(tab) == [lost]
+    and row(tab, 1) == "-L--.....xL-L-"
+    and tab.is_disabled("Start again")
   tab.click(square(1, 6))
   tab.reload()
-  expect notices(tab) == 0 and row(tab, 1) == "-L--.xLx.xL-L-"
+  expect toasts(tab).is_empty() and row(tab, 1) == "-L--.xLx.xL-L-"
 }
 
 test "the notice stays until it's dismissed, or another roster is opened" {
   tab = tab_with_first_roster_damaged()
   tab.click("1. A Ring of Tea")
   wait(1m)
-  expect notices(tab) == 1
+  expect toasts(tab) == [lost]
   tab.back()
-  expect notices(tab) == 0
+  expect toasts(tab).is_empty()
   tab.forward()
   tab.click("OK")
-  expect notices(tab) == 0
+  expect toasts(tab).is_empty()
 }
 
 test "each roster whose marks can't be read gets its own notice" {
@@ -241,7 +240,7 @@ test "each roster whose marks can't be read gets its own notice" {
   tab.store(:local, "mill", `{"rosters":{"1":{"rows":["?"]},"2":{"rows":["?"]}}}`)
   tab.visit("/?roster=1")
   tab.click("2. Round the Corner")
-  expect notices(tab) == 1
+  expect toasts(tab) == [lost]
 }
 
 test "another tab's saves don't bring the notice back, or put away a hint on the blank roster" {
@@ -250,7 +249,7 @@ test "another tab's saves don't bring the notice back, or put away a hint on the
   tab.click("OK")
   tab.click("Hint")
   other.right_click(square(1, 1))
-  expect notices(tab) == 0 and tab.count(css(".hint-text")) == 1
+  expect toasts(tab).is_empty() and tab.count(css(".hint-text")) == 1
 }
 
 test "an open page mends a save that goes bad, and gives no notice since nothing starts blank" {
@@ -269,7 +268,7 @@ test "damage that a tab slept through gets a notice only on the roster that's da
   roster = each(1, 2)
   tab.store(:local, "mill/{roster}", each(`{"rows":["?"]}`, `{"hints_asked":-1}`), is_heard: false)
   tab.click("2. Round the Corner")
-  expect notices(tab) == Int(roster == 2)
+  expect toasts(tab) == if roster == 2 { [lost] } else { [] }
 }
 
 test "marks that go bad on the open roster don't vanish without a word" {
@@ -277,7 +276,7 @@ test "marks that go bad on the open roster don't vanish without a word" {
   tab.click(square(1, 4))
   damage(tab, "....L", "....?", is_heard: each(false, true))
   tab.click(square(1, 6))
-  expect notices(tab) == 1 and row(tab, 1) == "-L--.xLx.xL-L-"
+  expect toasts(tab) == [lost] and row(tab, 1) == "-L--.xLx.xL-L-"
 }
 
 test "if a save can be neither read nor replaced, marks still last until the page is closed" {
@@ -298,34 +297,21 @@ test "rosters that differ only in their grade keep their own marks" {
   tab = open_tab("/?roster=small-foreman-1")
   wait(1s)
   for _ in 0..2 { tab.press("h") }
-  marked = List.filled_by(6, worker => row(tab, worker))
+  marked = rows(tab)
   for other in ["small-1", "small-journeyman-1"] {
-    tab.visit("/?roster={other}")
-    wait(1s)
+    open_roster(tab, "{other}")
     expect tab.is_disabled("Start again")
   }
 
-  tab.visit("/?roster=small-foreman-1")
-  wait(1s)
+  open_roster(tab, "small-foreman-1")
   tab.visit("/")
   wait(1s)
   expect tab.address() == "/?roster=small-foreman-1" and tab.is_enabled("Start again")
-  expect List.filled_by(6, worker => row(tab, worker)) == marked
+  expect rows(tab) == marked
 }
 
 const unsaved = "Your changes couldn't be saved on this device."
 const all_lost = "Your saved marks couldn’t be read, so every roster starts blank."
-
-fn toasts(tab: BrowserTab) -> List<Text> {
-  tab.texts(css(".toast")).map(text => text.cut_text("OK").0.trim())
-}
-
-fn places(tab: BrowserTab) -> Text { tab.texts(css(".progress b")).join("") }
-
-fn open_roster(tab: BrowserTab, code: Str) {
-  tab.visit("/?roster={code}")
-  wait(1s)
-}
 
 // Changes one piece of what's saved, under whichever key it is.
 fn damage(tab: BrowserTab, good: Str, bad: Str, is_heard: Bool = true) {
@@ -347,7 +333,7 @@ fn blank_tab_with(saved: Str) -> BrowserTab {
 fn tab_after_playing_three() -> BrowserTab {
   tab = open_blank_tab()
   open_roster(tab, "daily-2027-01-11")
-  while tab.count(css(".verdict")) == 0 { tab.press("h") }
+  finish_by_hints(tab)
   open_roster(tab, "1")
   tab.click(square(1, 4))
   open_roster(tab, "2")
@@ -368,7 +354,7 @@ test "a bad count of hints costs only its own roster, whichever page saved it" {
   expect places(tab) == "9 of 14 places filled." and toasts(tab).is_empty()
   for _ in 0..2 { tab.click(square(1, 4)) }
   open_roster(tab, "daily-2027-01-11")
-  expect tab.has_text(css(".verdict"), "with 25 hints") and toasts(tab).is_empty()
+  expect verdict(tab) == "You mended it with 25 hints." and toasts(tab).is_empty()
   open_roster(tab, "2")
   expect places(tab) == "6 of 14 places filled." and toasts(tab) == [lost]
 }
@@ -392,8 +378,8 @@ const rested = [4, 0, 2]
 fn played(roster: Int) -> Text {
   var marks = Sheet {}
   marks.set(1, rested[roster - 1], :rest)
-  rows = List.filled_by(roster + 2, worker => marks.row_text(Worker(worker)))
-  json.encode(Progress { rows, hints_asked: u32(100 * roster), was_mended: true })
+  marked = List.filled_by(roster + 2, worker => marks.row_text(Worker(worker)))
+  json.encode(Progress { rows: marked, hints_asked: u32(100 * roster), was_mended: true })
 }
 
 fn tab_with_three_played() -> BrowserTab {
@@ -439,13 +425,8 @@ test "whatever damages one roster's progress, the others keep all of theirs and 
     has_rest = row(tab, 1)[rested[roster - 1]] == '-'
     if roster != victim {
       expect has_rest and toasts(tab).is_empty() and tab.count(css(".mended[aria-current]")) == 1
-      var hints = 100 * roster
-      while tab.count(css(".verdict")) == 0 {
-        for _ in 0..2 { tab.press("h") }
-        hints += 1
-      }
-
-      expect tab.has_text(css(".verdict"), "with {hints} hints")
+      hints = 100 * roster + finish_by_hints(tab) / 2
+      expect verdict(tab) == "You mended it with {hints} hints."
     } else if json.try_decode<Progress>(bad) is none {
       // Junk after the last of its values may leave it whole.
       expect toasts(tab) == if has_rest { [] } else { [lost] }
@@ -492,9 +473,9 @@ fn deliver(tab: BrowserTab, before: Map<Text, Text>, after: Map<Text, Text>) {
   }
 }
 
-fn on_show(tab: BrowserTab) -> (List<Text>, Bool, Bool, List<Text>) {
-  rows = [0, 1, 2].map(worker => row(tab, worker))
-  (rows, tab.is_enabled("Undo"), tab.is_enabled("Redo"), tab.texts(css(".note, .toast")))
+fn expect_alike(one: BrowserTab, other: BrowserTab) {
+  expect on_show(one) == on_show(other)
+  for button in ["Undo", "Redo"] { expect one.is_enabled(button) == other.is_enabled(button) }
 }
 
 // Real tabs each have a copy of the storage, and hear of each other's writes a moment later. Here
@@ -525,17 +506,14 @@ test "whatever a tab does on other rosters at the same instant, this one goes as
     after = (all_stored(one), all_stored(other))
     deliver(other, before.0, after.0)
     for tab in [one, other] { deliver(tab, before.1, after.1) }
-    expect on_show(one) == on_show(alone)
+    expect_alike(one, alone)
   }
 
   // The verdict has the count of hints.
   for tab in [one, alone] { tab.reload() }
-  expect on_show(one) == on_show(alone)
-  for tab in [one, alone] {
-    while tab.count(css(".verdict")) == 0 { tab.press("h") }
-  }
-
-  expect on_show(one) == on_show(alone)
+  expect_alike(one, alone)
+  for tab in [one, alone] { finish_by_hints(tab) }
+  expect_alike(one, alone)
 }
 
 test "marks that couldn't be saved get a notice, which goes once they have been" {
@@ -560,7 +538,8 @@ test "the old save's marks don't come back once they've been rubbed out or damag
   is_damaged = each(false, true)
   if is_damaged { cut_short(tab, "mill/1") }
   tab.reload()
-  expect places(tab) == "8 of 14 places filled." and notices(tab) == Int(is_damaged)
+  expect places(tab) == "8 of 14 places filled."
+  expect toasts(tab) == if is_damaged { [lost] } else { [] }
   expect tab.stored(:local, "mill") == old_save_of_one
 }
 
@@ -583,7 +562,7 @@ test "this page's own record of the last roster costs no marks if it's bad" {
 
 test "a roster that's mended in one tab gets its badge in another" {
   (one, other) = (open_tab("/?roster=1"), open_tab("/?roster=2"))
-  for _ in 0..10 { one.press("h") }
+  finish_by_hints(one)
   expect other.texts(css("nav .mended")) == ["1"]
 }
 

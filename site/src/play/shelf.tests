@@ -1,7 +1,8 @@
 import clock { FakeClock }
 import json
 import test_tabs { BrowserTab, css, open_blank_tab, open_tab, wait }
-import ../reading { row, square, start_again }
+import ../playing { finish_by_hints, open_roster, start_again }
+import ../reading { heading, is_finished, on_show, places, row, square }
 
 with test_tabs
 
@@ -12,12 +13,12 @@ fn order(tab: BrowserTab, item: Str) {
 
 test "a mended roster shines on the wall, even if it's started again, and leads to the next" {
   tab = open_tab("/")
-  for _ in 0..10 { tab.press("h") }
+  finish_by_hints(tab)
   tab.click("Next roster")
   expect tab.texts(css("nav [aria-current]")) == ["2"] and tab.texts(css("nav .mended")) == ["1"]
   tab.click("1. A Ring of Tea, mended")
   start_again(tab)
-  expect tab.count(css(".verdict")) == 0 and tab.texts(css("nav .mended")) == ["1"]
+  expect not is_finished(tab) and tab.texts(css("nav .mended")) == ["1"]
 }
 
 test "a fresh roster has an address that gives a friend the same one" {
@@ -73,7 +74,7 @@ test "the cursor and the stamp start over on a smaller roster" {
 test "a fresh roster leads on to another of the same size" {
   tab = open_tab("/?roster=small-1")
   wait(1s)
-  while tab.count(css(".verdict")) == 0 { tab.press("h") }
+  finish_by_hints(tab)
   tab.click("Next roster")
   wait(1s)
   expect tab.address().starts_with("/?roster=small-") and tab.address() != "/?roster=small-1"
@@ -91,7 +92,7 @@ test "today's roster has today's date" {
 test "the book's last roster leads on to a fresh one of the largest size" {
   set_time_limit(120s)
   tab = open_tab("/?roster=8")
-  while tab.count(css(".verdict")) == 0 { tab.press("h") }
+  finish_by_hints(tab)
   tab.click("Next roster")
   wait(1s)
   expect tab.address().starts_with("/?roster=large-journeyman-") and tab.count(css(".worker")) == 11
@@ -112,7 +113,7 @@ fn chosen_grade(tab: BrowserTab) -> Text {
 
 fn finish_and_go_on(tab: BrowserTab) {
   wait(1s)
-  while tab.count(css(".verdict")) == 0 { tab.press("h") }
+  finish_by_hints(tab)
   tab.click("Next roster")
   wait(1s)
 }
@@ -141,13 +142,12 @@ test "the chosen grade outlasts a reload, and is where an ungraded roster leads"
   wait(1s)
   expect tab.address().starts_with("/?roster=medium-foreman-")
   expect tab.count(css(".stamp .machine")) == 3 and tab.count(css(".worker")) == 8
-  expect tab.texts(css(".progress b")) == ["{tab.count(css(".inked"))} of 42 places filled."]
+  expect places(tab) == "{tab.count(css(".inked"))} of 42 places filled."
   expect tab.count(css(".inked")) <= 21
 
-  tab.visit("/?roster=medium-20")
-  wait(1s)
-  expect tab.texts(css("hgroup .kicker")) == ["Fresh roster no. 20"]
-  expect tab.texts(css(".progress b")) == ["11 of 42 places filled."]
+  open_roster(tab, "medium-20")
+  expect heading(tab) == "Fresh roster no. 20"
+  expect places(tab) == "11 of 42 places filled."
   finish_and_go_on(tab)
   expect tab.address().starts_with("/?roster=medium-foreman-")
 }
@@ -206,13 +206,6 @@ fn pick_today(tab: BrowserTab) -> Text {
   heading(tab)
 }
 
-fn heading(tab: BrowserTab) -> Text { tab.texts(css("hgroup .kicker")).join("") }
-
-// A Mill Floor's ink and marks, its cards and its remarks.
-fn on_show(tab: BrowserTab) -> List<Text> {
-  List.filled_by(8, worker => row(tab, worker)) + tab.texts(css(".worker, .remarks p"))
-}
-
 fn open_tab_in(zone: Str, address: Str) -> BrowserTab {
   tab = open_blank_tab(browser: zone)
   tab.set_time_zone(zone)
@@ -228,7 +221,7 @@ test "on a Monday, today's roster is an apprentice's Mill Floor" {
     expect pick_today(tab) == "Apprentice’s daily roster, 2027-01-11"
     expect tab.texts(css("hgroup h2")) == ["Down Again"]
     expect tab.count(css(".stamp .machine")) == 3 and tab.count(css(".worker")) == 8
-    expect tab.texts(css(".progress b")) == ["{tab.count(css(".inked"))} of 42 places filled."]
+    expect places(tab) == "{tab.count(css(".inked"))} of 42 places filled."
     expect tab.count(css(".inked")) <= 21
   }
 }

@@ -1,9 +1,10 @@
 import json
 import random
 import test_tabs { BrowserTab, css, open_blank_tab, open_tab }
+import ../playing { start_again }
 import ../puzzles/chapters { chapters }
 import ../puzzles/players { careless_marks, right_marks }
-import ../reading { square, start_again }
+import ../reading { labels_called_wrong, places, row, square }
 import ../rules/mill { Worker }
 import ../rules/puzzle { Puzzle }
 import ../rules/sheet { Square }
@@ -14,9 +15,9 @@ with test_tabs
 
 test "the slip counts the places that are filled" {
   tab = open_tab("/")
-  expect tab.texts(css(".progress b")) == ["8 of 14 places filled."]
+  expect places(tab) == "8 of 14 places filled."
   tab.click(square(1, 4))
-  expect tab.texts(css(".progress b")) == ["9 of 14 places filled."]
+  expect places(tab) == "9 of 14 places filled."
 }
 
 test "too short a break across the end of the week is reported, on both squares" {
@@ -155,12 +156,6 @@ test "a note with no machine left is counted when it's past the third warning, a
   expect tab.name_of(css(".blamed button")) == "Bram, Wednesday night: on duty"
 }
 
-fn labels_called_wrong(tab: BrowserTab) -> List<Text> {
-  [0, 1, 2]
-    .flat_map(worker => List.filled_by(14, shift => tab.name_of(square(worker, shift))))
-    .filter(label => label.ends_with(", wrong"))
-}
-
 test "a hint names two wrong marks, and their labels say so until it's put away" {
   tab = open_tab("/?roster=1")
   for worker in 0..3 {
@@ -174,6 +169,7 @@ test "a hint names two wrong marks, and their labels say so until it's put away"
   ]
   expect labels_called_wrong(tab)
     == ["Bram, Wednesday day: rest, wrong", "Bram, Thursday day: rest, wrong"]
+  expect row(tab, 1) == "-L---.-..xL-L-"
   tab.click("Put the hint away")
   expect labels_called_wrong(tab).is_empty()
 }

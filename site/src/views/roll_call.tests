@@ -1,9 +1,6 @@
 import test_tabs { BoundingBox, BrowserTab, css, open_blank_tab, open_tab, role, wait }
-import ../puzzles/chapters { chapters }
-import ../puzzles/generate { Draft }
-import ../reading { all_stored, square, start_again }
-import ../rules/puzzle { Puzzle }
-import ../rules/week { shifts }
+import ../playing { finish_by_hand, open_roster, start_again }
+import ../reading { all_stored, is_finished, square, verdict }
 
 with test_tabs
 
@@ -14,19 +11,6 @@ fn flip(tab: BrowserTab, machine: Str) { tab.click(role(:switch, machine)) }
 fn sentence(tab: BrowserTab) -> Text { tab.texts(css(".roll-text")).first() else "closed" }
 
 fn absences(tab: BrowserTab) -> List<Text> { tab.texts(css(".roll-call .absences")) }
-
-fn finish_by_hand(tab: BrowserTab, draft: Draft) {
-  puzzle = Puzzle.of(draft.mill, draft.ink) else panic("it has one solution")
-  for worker in puzzle.mill.workers() {
-    for shift in shifts {
-      if puzzle.solution.at(worker, shift) is :runs(machine)
-          and not puzzle.ink.works(worker, shift) {
-        tab.press("{Int(machine) + 1}")
-        tab.click(square(worker, shift))
-      }
-    }
-  }
-}
 
 test "a heading opens its roll call, which follows its switches and isn't a hint" {
   tab = open_tab("/?roster=3")
@@ -48,8 +32,8 @@ test "a heading opens its roll call, which follows its switches and isn't a hint
   call(tab, "Monday night")
   expect sentence(tab) == "Choose some machines."
   expect tab.name_of(css(".heading.called")) == "Monday night"
-  finish_by_hand(tab, chapters[2].draft())
-  expect tab.texts(css(".verdict"))[0].ends_with("You mended it without a hint.")
+  finish_by_hand(tab, 3)
+  expect verdict(tab) == "You mended it without a hint."
   expect sentence(tab) == "closed" and tab.is_disabled("Roll call for Monday night")
   tab.press("c")
   tab.click("Undo")
@@ -174,8 +158,8 @@ test "a roll call follows another tab's marks, until they finish the roster" {
   other.right_click(square(0, 6))
   expect sentence(one) == "Available on Thursday’s day shift for the loom: Bram and Cleo."
   expect sentence(other) == "closed"
-  finish_by_hand(other, chapters[0].draft())
-  expect one.count(css(".verdict")) == 1 and sentence(one) == "closed"
+  finish_by_hand(other, 1)
+  expect is_finished(one) and sentence(one) == "closed"
 }
 
 // Scrolling goes by whole pixels, so a box may be out by less than one.
@@ -198,8 +182,7 @@ test "on a phone a tap opens a roll call of the whole crew, which can be read wi
   tab = open_blank_tab()
   tab.add_touch_screen()
   tab.resize(width, height)
-  tab.visit("/?roster=large-journeyman-7")
-  wait(1s)
+  open_roster(tab, "large-journeyman-7")
   tab.tap("Roll call for Sunday night")
   tab.tap(role(:switch, "Spinner"))
   wait(1s)

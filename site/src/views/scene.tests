@@ -1,5 +1,6 @@
 import test_tabs { BrowserTab, css, open_blank_tab, open_tab, wait }
-import ../reading { square }
+import ../playing { finish_by_hints }
+import ../reading { is_finished, square }
 
 with test_tabs
 
@@ -27,7 +28,7 @@ test "a window is lit for each shift that has one worker on every machine" {
 
 test "a mended mill runs on from Sunday night into Monday, and stops if the roster is undone" {
   tab = open_tab("/")
-  for _ in 0..10 { tab.press("h") }
+  finish_by_hints(tab)
   wait(1s + 2400ms * 13)
   expect tab.texts(css("figcaption b")) == ["Sunday night"]
     and tab.texts(css(".operator")) == ["loom: Cleo"]
@@ -44,9 +45,9 @@ test "the wheel keeps still for someone who has asked for less motion" {
   tab = open_blank_tab()
   tab.set_reduced_motion(true)
   tab.visit("/")
-  for _ in 0..10 { tab.press("h") }
+  finish_by_hints(tab)
   wait(5s)
-  expect tab.count(css(".verdict")) == 1 and tab.count(css(".wheel.turning")) == 0
+  expect is_finished(tab) and tab.count(css(".wheel.turning")) == 0
 }
 
 fn coordinate(tab: BrowserTab, shift: Int, axis: Str) -> F64 {
