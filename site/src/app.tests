@@ -1,8 +1,8 @@
-import json
 import random
 import test_tabs { BoundingBox, css, open_tab, wait }
 import ./playing { finish_by_hints }
 import ./reading { square }
+import ./storing { progress_text }
 
 with test_tabs
 
@@ -120,7 +120,7 @@ test "however long the slip is, the arrows keep their square in sight on each sh
     11,
     _ => List.filled_by(14, _ => if rng.chance(0.4) { "-" } else { "." }).join(""),
   )
-  tab.store(:local, "mill", `{"rosters":{"8":{"rows":` + json.encode(rows) + `}}}`)
+  tab.store(:local, "mill/8", progress_text(rows))
   tab.reload()
   expect tab.count(css(".warning-text")) == 3
   tab.focus(square(0, 0))

@@ -58,7 +58,3 @@ pub fn toasts(tab: BrowserTab) -> List<Text> {
 pub fn on_show(tab: BrowserTab) -> List<Text> {
   rows(tab) + tab.texts(css(".worker, .remarks p, .note, .toast"))
 }
-
-pub fn all_stored(tab: BrowserTab) -> Map<Text, Text> {
-  Map.of(tab.stored_keys(:local), key => (key, tab.stored(:local, key) else ""))
-}

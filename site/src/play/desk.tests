@@ -1,6 +1,7 @@
 import test_tabs { BrowserTab, css, open_tab, wait }
 import ../playing { finish_by_hand, finish_by_hints, go_ahead }
-import ../reading { all_stored, is_finished, places, row, square, verdict }
+import ../reading { is_finished, places, row, square, verdict }
+import ../storing { all_stored, blank_row, progress_text }
 
 with test_tabs
 
@@ -185,11 +186,7 @@ test "holding the hint key down shows one hint, and stamps nothing" {
 
 test "saved rows past the end of the crew don't count as marks, or get in the way of hints" {
   tab = open_tab("/?roster=1")
-  tab.store(
-    :local,
-    "mill",
-    `{"rosters":{"1":{"rows":["..............","..............","..............","LLLLLLLLLLLLLL"]}}}`,
-  )
+  tab.store(:local, "mill/1", progress_text([blank_row, blank_row, blank_row, "LLLLLLLLLLLLLL"]))
   tab.reload()
   expect tab.is_disabled("Start again")
   expect finish_by_hints(tab) == 10

@@ -1,9 +1,13 @@
 import random
 import test_tabs { BrowserTab, css, open_blank_tab, open_tab, wait }
 import ../playing { finish_by_hints, open_roster, start_again }
-import ../reading { all_stored, on_show, places, row, rows, square, toasts, verdict }
+import ../reading { on_show, places, row, rows, square, toasts, verdict }
 import ../rules/mill { Worker }
 import ../rules/week { Shift }
+import ../storing {
+  all_lost, all_stored, blank_row, blank_tab_with, cut_short, damage, lost, old_save_of_one,
+  old_save_of_three, old_save_text, progress_text, stored_text, tab_with_loom_under, unsaved,
+}
 
 with test_tabs
 
@@ -47,7 +51,10 @@ test "a tab on another roster leaves this one's undo alone" {
 
 test "saved marks that have been tampered with can't cover ink or break the page" {
   tab = open_tab("/?roster=1")
-  tab.store(:local, "mill", `{"rosters":{"1":{"rows":["BBBB..B......."]},"2":{"rows":["?"]}}}`)
+  tab.store(:local, "mill", old_save_text([
+    ("1", progress_text(["BBBB..B......."])),
+    ("2", progress_text(["?"])),
+  ]))
   tab.reload()
   expect row(tab, 0).starts_with("L--LxxB")
   expect tab.texts(css(".warning-text")).first() == "Ada isn’t trained on the boiler."
@@ -71,12 +78,11 @@ test "what's redone is saved too" {
 }
 
 test "marks that an earlier visit saved come back, each as the mark that it was" {
-  tab = open_blank_tab()
-  tab.store(
-    :local,
-    "mill",
-    `{"last_opened":"8","rosters":{"8":{"rows":["L.S.....V.B.*-"]},"2":{"was_mended":true}}}`,
+  saved = old_save_text(
+    [("8", progress_text(["L.S.....V.B.*-"])), ("2", `{"was_mended":true}`)],
+    last_opened: "8",
   )
+  tab = blank_tab_with("mill", saved)
   tab.visit("/")
   expect tab.address() == "/?roster=8" and tab.texts(css("nav .mended")) == ["2"]
   expect row(tab, 0) == "LxSxxLxxVxBx*-"
@@ -84,8 +90,8 @@ test "marks that an earlier visit saved come back, each as the mark that it was"
 
 test "a tab that slept through another's marks adds its stamp to them" {
   tab = open_tab("/?roster=1")
-  theirs = `{"rows":["..............","....L.L......."]}`
-  (key, text) = each(("mill/1", theirs), ("mill", `{"rosters":{"1":` + theirs + `}}`))
+  theirs = progress_text([blank_row, "....L.L......."])
+  (key, text) = each(("mill/1", theirs), ("mill", old_save_text([("1", theirs)])))
   tab.store(:local, key, text, is_heard: false)
   tab.click(square(2, 9))
   shown = [row(tab, 1), row(tab, 2)]
@@ -113,12 +119,13 @@ fn press(tab: BrowserTab, what: Press) {
 }
 
 fn saved_marks(tab: BrowserTab) -> Sheet {
-  Sheet.parse(json.decode<Progress>(save_text(tab)).rows) else panic("the rows are damaged")
+  Sheet.parse(json.decode<Progress>(stored_text(tab, "mill/1")).rows)
+    else panic("the rows are damaged")
 }
 
 fn save_elsewhere(tab: BrowserTab, sheet: Sheet, is_heard: Bool) {
-  text = json.encode([sheet.row_text(0), sheet.row_text(1), sheet.row_text(2)].list())
-  tab.store(:local, "mill/1", `{"rows":` + text + `}`, is_heard: is_heard)
+  text = progress_text([sheet.row_text(0), sheet.row_text(1), sheet.row_text(2)])
+  tab.store(:local, "mill/1", text, is_heard: is_heard)
 }
 
 test "no press loses another tab's marks, and what shows is what's saved" {
@@ -152,17 +159,6 @@ test "no press loses another tab's marks, and what shows is what's saved" {
   expect shown == rows(tab)
 }
 
-const lost = "Your saved marks couldn’t be read, so this roster starts blank."
-
-fn save_text(tab: BrowserTab) -> Text {
-  tab.stored(:local, "mill/1") else panic("nothing is saved")
-}
-
-fn cut_short(tab: BrowserTab, key: Str, is_heard: Bool = false) {
-  text = tab.stored(:local, key) else panic("nothing is saved")
-  tab.store(:local, key, text[..text.size - 20], is_heard: is_heard)
-}
-
 // Leaves the tab on roster 2, with a rest there and the loom on roster 1 turned into a `?`.
 fn tab_with_first_roster_damaged() -> BrowserTab {
   tab = open_tab("/?roster=1")
@@ -170,15 +166,6 @@ fn tab_with_first_roster_damaged() -> BrowserTab {
   tab.visit("/?roster=2")
   tab.right_click(square(1, 0))
   damage(tab, "....L", "....?")
-  tab
-}
-
-// Opens roster 1, whose loom is in the old save or under the roster's own key.
-fn tab_with_loom_under(key: Str) -> BrowserTab {
-  tab = open_blank_tab()
-  if key == "mill" { tab.store(:local, key, old_save_of_one) }
-  tab.visit("/?roster=1")
-  if key != "mill" { tab.click(square(1, 4)) }
   tab
 }
 
@@ -195,8 +182,7 @@ test "a save that can't be read gets a notice, and play and saving go on" {
 }
 
 test "a save that can't be read gets its notice at any address" {
-  tab = open_blank_tab()
-  tab.store(:local, "mill", each("", "7", `{"rosters":7}`, `{"rosters":{"1":{"rows":[]}`))
+  tab = blank_tab_with("mill", each("", "7", `{"rosters":7}`, `{"rosters":{"1":{"rows":[]}`))
   tab.visit(each("/", "/?roster=99", "/?roster=small-1"))
   wait(1s)
   expect toasts(tab).count(text => text == all_lost) == 1 and not toasts(tab).has(lost)
@@ -204,7 +190,7 @@ test "a save that can't be read gets its notice at any address" {
 
 test "a bad value gets its notice at any address that leads to its roster, and at no other" {
   (address, count) = each(("/", 1), ("/?roster=99", 1), ("/?roster=small-1", 0))
-  tab = blank_tab_with(`{"rosters":{"1":{"rows":7}}}`)
+  tab = blank_tab_with("mill", `{"rosters":{"1":{"rows":7}}}`)
   tab.visit(address)
   wait(1s)
   expect toasts(tab).count(text => text == lost) == count and not toasts(tab).has(all_lost)
@@ -236,8 +222,8 @@ test "the notice stays until it's dismissed, or another roster is opened" {
 }
 
 test "each roster whose marks can't be read gets its own notice" {
-  tab = open_blank_tab()
-  tab.store(:local, "mill", `{"rosters":{"1":{"rows":["?"]},"2":{"rows":["?"]}}}`)
+  bad = progress_text(["?"])
+  tab = blank_tab_with("mill", old_save_text([("1", bad), ("2", bad)]))
   tab.visit("/?roster=1")
   tab.click("2. Round the Corner")
   expect toasts(tab) == [lost]
@@ -310,26 +296,6 @@ test "rosters that differ only in their grade keep their own marks" {
   expect rows(tab) == marked
 }
 
-const unsaved = "Your changes couldn't be saved on this device."
-const all_lost = "Your saved marks couldn’t be read, so every roster starts blank."
-
-// Changes one piece of what's saved, under whichever key it is.
-fn damage(tab: BrowserTab, good: Str, bad: Str, is_heard: Bool = true) {
-  [key] = tab.stored_keys(:local).filter(key => (tab.stored(:local, key) else "").contains(good))
-    else panic("{good} should be saved in one place")
-  tab.store(:local, key, (tab.stored(:local, key) else "").replace(good, bad), is_heard: is_heard)
-}
-
-// These two were copied from a browser, after play with the page of 2027-01-09.
-const old_save_of_one = `{"last_opened":"1","rosters":{"1":{"rows":["..............","....L.........",".............."],"hints_asked":0,"was_mended":false}}}`
-const old_save_of_three = `{"last_opened":"2","rosters":{"daily-2027-01-11":{"rows":["......S.......","..L........L.L",".S...S...V...S","V.V.V.V.V.V.V.","...S....S..S..","L....L.L.L....","....L..S......","........L.S.S."],"hints_asked":25,"was_mended":true},"1":{"rows":["..............","....L.........",".............."],"hints_asked":0,"was_mended":false},"2":{"rows":[],"hints_asked":1,"was_mended":false}}}`
-
-fn blank_tab_with(saved: Str) -> BrowserTab {
-  tab = open_blank_tab()
-  tab.store(:local, "mill", saved)
-  tab
-}
-
 fn tab_after_playing_three() -> BrowserTab {
   tab = open_blank_tab()
   open_roster(tab, "daily-2027-01-11")
@@ -344,7 +310,7 @@ fn tab_after_playing_three() -> BrowserTab {
 test "a bad count of hints costs only its own roster, whichever page saved it" {
   set_time_limit(120s)
   tab = if each(true, false) {
-    blank_tab_with(old_save_of_three)
+    blank_tab_with("mill", old_save_of_three)
   } else {
     tab_after_playing_three()
   }
@@ -360,14 +326,14 @@ test "a bad count of hints costs only its own roster, whichever page saved it" {
 }
 
 test "a bad record of the last roster costs no marks" {
-  tab = blank_tab_with(old_save_of_one.replace(`"last_opened":"1"`, `"last_opened":7`))
+  tab = blank_tab_with("mill", old_save_of_one.replace(`"last_opened":"1"`, `"last_opened":7`))
   tab.visit("/")
   expect tab.address() == "/?roster=1" and places(tab) == "9 of 14 places filled."
   expect toasts(tab).is_empty()
 }
 
 test "a save that's cut short says that every roster starts blank" {
-  tab = blank_tab_with(old_save_of_one[..old_save_of_one.size - 20])
+  tab = blank_tab_with("mill", old_save_of_one[..old_save_of_one.size - 20])
   tab.visit("/")
   expect places(tab) == "8 of 14 places filled." and toasts(tab) == [all_lost]
 }
@@ -379,12 +345,12 @@ fn played(roster: Int) -> Text {
   var marks = Sheet {}
   marks.set(1, rested[roster - 1], :rest)
   marked = List.filled_by(roster + 2, worker => marks.row_text(Worker(worker)))
-  json.encode(Progress { rows: marked, hints_asked: u32(100 * roster), was_mended: true })
+  progress_text(marked, hints_asked: 100 * roster, was_mended: true)
 }
 
 fn tab_with_three_played() -> BrowserTab {
-  rosters = [1, 2, 3].map(roster => "\"{roster}\":{played(roster)}").join(",")
-  blank_tab_with(`{"last_opened":"3","rosters":{` + rosters + "}}")
+  rosters = [1, 2, 3].map(roster => ("{roster}", played(roster)))
+  blank_tab_with("mill", old_save_text(rosters, last_opened: "3"))
 }
 
 const junk = ["", "-", "7", "?", "null", "1e99", `"`, ",", ":", "[", "]", `{`, `}`, `}}`, `\`]
@@ -416,7 +382,7 @@ test "whatever damages one roster's progress, the others keep all of theirs and 
   victim = 1 + rng.below(3)
   bad = spoiled(edit rng, played(victim))
   for key in tab.stored_keys(:local) {
-    tab.store(:local, key, (tab.stored(:local, key) else "").replace(played(victim), bad))
+    tab.store(:local, key, stored_text(tab, key).replace(played(victim), bad))
   }
 
   rng.shuffle(edit order)

@@ -1,8 +1,8 @@
 import clock { FakeClock }
-import json
 import test_tabs { BrowserTab, css, open_blank_tab, open_tab, wait }
 import ../playing { finish_by_hints, open_roster, start_again }
 import ../reading { heading, is_finished, on_show, places, row, square }
+import ../storing { blank_row, blank_tab_with, old_save_text, progress_text }
 
 with test_tabs
 
@@ -330,13 +330,8 @@ test "a daily roster's address gives a friend the same one, days later and far a
 test "marks on a daily roster from before grades stay on it, and off that day's new one" {
   set_time_limit(120s)
   with Clock = clock_at("2027-01-08T12:00:00Z") {
-    tab = open_blank_tab()
-    rows = json.encode(["V............."] + List.filled(7, ".............."))
-    tab.store(
-      :local,
-      "mill",
-      `{"last_opened":"2027-01-08","rosters":{"2027-01-08":{"rows":` + rows + `}}}`,
-    )
+    saved = progress_text(["V............."] + List.filled(7, blank_row))
+    tab = blank_tab_with("mill", old_save_text([("2027-01-08", saved)], last_opened: "2027-01-08"))
     tab.visit("/")
     wait(1s)
     expect heading(tab) == "Daily roster, 2027-01-08" and row(tab, 0).starts_with("V")

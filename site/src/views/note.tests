@@ -1,6 +1,5 @@
-import json
 import random
-import test_tabs { BrowserTab, css, open_blank_tab, open_tab }
+import test_tabs { BrowserTab, css, open_tab }
 import ../playing { start_again }
 import ../puzzles/chapters { chapters }
 import ../puzzles/players { careless_marks, right_marks }
@@ -9,6 +8,7 @@ import ../rules/mill { Worker }
 import ../rules/puzzle { Puzzle }
 import ../rules/sheet { Square }
 import ../rules/week { Shift }
+import ../storing { blank_tab_with, progress_text }
 import ../words/names
 
 with test_tabs
@@ -232,9 +232,8 @@ test "a screen reader is told of just the marks that aren't in the solution, and
     )
     .map(spoken)
 
-  tab = open_blank_tab()
-  rows = json.encode(draft.mill.workers().map(worker => marks.row_text(worker)))
-  tab.store(:local, "mill/3", `{"rows":` + rows + `}`)
+  saved = progress_text(draft.mill.workers().map(worker => marks.row_text(worker)))
+  tab = blank_tab_with("mill/3", saved)
   tab.visit("/?roster=3")
   expect squares_called_wrong(tab).is_empty()
   tab.click("Hint")

@@ -1,6 +1,7 @@
 import test_tabs { BoundingBox, BrowserTab, css, open_blank_tab, open_tab, role, wait }
 import ../playing { finish_by_hand, open_roster, start_again }
-import ../reading { all_stored, is_finished, square, verdict }
+import ../reading { is_finished, square, verdict }
+import ../storing { all_stored }
 
 with test_tabs
 
