@@ -59,6 +59,16 @@ test "the arrow keys go round the week, and stop at the ends of the crew" {
   expect row(tab, 2).starts_with(".")
 }
 
+test "End and Home go to the ends of a worker's week, whichever way the board is turned" {
+  set_time_limit(120s)
+  tab = open_tab("/?roster=3")
+  tab.resize(each(1366, 390), 800)
+  tab.press_in(square(1, 4), "end")
+  expect tab.is_focused(square(1, 13))
+  tab.press("home")
+  expect tab.is_focused(square(1, 0))
+}
+
 test "undo and redo step through the marks, and starting again can be undone too" {
   tab = open_tab("/")
   expect tab.is_disabled("Undo") and tab.is_disabled("Start again")

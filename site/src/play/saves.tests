@@ -1,12 +1,13 @@
 import random
 import test_tabs { BrowserTab, css, open_blank_tab, open_tab, wait }
-import ../playing { finish_by_hints, open_roster, start_again }
-import ../reading { on_show, places, row, rows, square, toasts, verdict }
+import ../playing { finish_by_hand, finish_by_hints, open_roster, start_again }
+import ../reading { heading, on_show, places, row, rows, square, toasts, verdict }
 import ../rules/mill { Worker }
 import ../rules/week { Shift }
 import ../storing {
-  all_lost, all_stored, blank_row, blank_tab_with, cut_short, damage, lost, old_save_of_one,
-  old_save_of_three, old_save_text, progress_text, stored_text, tab_with_loom_under, unsaved,
+  all_lost, all_stored, blank_row, blank_tab_with, cut_short, damage, loom_rows, lost,
+  old_save_of_one, old_save_of_three, old_save_text, progress_text, stored_text,
+  tab_with_loom_under, unsaved,
 }
 
 with test_tabs
@@ -541,3 +542,95 @@ expect parse_old_save(`{"last_opened":7,"rosters":{}}`) == Saved {}
 
 expect parse_old_save(old_save_of_three.replace(`"rosters":{`, "?"))
   == json.try_decode<Saved>(old_save_of_three)
+
+fn mended_loom(hints_asked: Int) -> Text {
+  progress_text(loom_rows, hints_asked: hints_asked, was_mended: true)
+}
+
+test "a hint takes all of a roster's progress from the old save to its own key, and opening doesn't" {
+  saved = old_save_text([("1", mended_loom(3))], last_opened: "1")
+  tab = blank_tab_with("mill", saved)
+  tab.visit("/?roster=1")
+  expect tab.stored(:local, "mill/1") is none
+  tab.click("Hint")
+  expect tab.stored(:local, "mill/1") == mended_loom(4) and tab.stored(:local, "mill") == saved
+  tab.store(:local, "mill", none)
+  tab.reload()
+  expect places(tab) == "9 of 14 places filled." and tab.texts(css("nav .mended")) == ["1"]
+  finish_by_hand(tab, 1)
+  expect verdict(tab) == "You mended it with 4 hints."
+}
+
+test "a roster whose marks can't be read keeps its badge and its hints, and a hint keeps the notice" {
+  tab = blank_tab_with("mill/1", mended_loom(3).replace("L", "?"))
+  tab.visit("/?roster=1")
+  expect places(tab) == "8 of 14 places filled." and tab.texts(css("nav .mended")) == ["1"]
+  expect toasts(tab) == [lost]
+  tab.click("Hint")
+  tab.reload()
+  expect toasts(tab) == [lost]
+  finish_by_hand(tab, 1)
+  expect verdict(tab) == "You mended it with 4 hints."
+  tab.reload()
+  expect toasts(tab).is_empty()
+}
+
+test "a hint is counted on a roster whose progress can't be read at all, and keeps the notice" {
+  bad = `{"hints_asked":-1}`
+  (key, text) = each(("mill/1", bad), ("mill", old_save_text([("1", bad)])))
+  tab = blank_tab_with(key, text)
+  tab.visit("/?roster=1")
+  tab.click("Hint")
+  expect tab.stored(:local, "mill/1") == progress_text(["?"], hints_asked: 1, was_mended: false)
+  tab.reload()
+  expect toasts(tab) == [lost]
+}
+
+test "the notice for an old save that's cut short comes back until the player does something" {
+  tab = blank_tab_with("mill", old_save_text([("1", mended_loom(3))], last_opened: "1"))
+  cut_short(tab, "mill")
+  tab.visit("/?roster=2")
+  expect toasts(tab) == [all_lost]
+  tab.click("OK")
+  tab.reload()
+  expect toasts(tab) == [all_lost]
+  match each("mark", "Hint", "3. The New Spinner") {
+    "mark" => tab.right_click(square(1, 0))
+    button => tab.click(button)
+  }
+
+  tab.visit("/?roster=1")
+  expect places(tab) == "8 of 14 places filled." and toasts(tab).is_empty()
+}
+
+test "an old save that's written back still has its damaged rosters as damaged" {
+  tab = blank_tab_with("mill", old_save_text([("2", `{"hints_asked":-1}`), ("1", mended_loom(3))]))
+  tab.visit("/?roster=1")
+  cut_short(tab, "mill")
+  tab.click("Hint")
+  tab.visit("/?roster=2")
+  expect toasts(tab) == [lost] and tab.texts(css("nav .mended")) == ["1"]
+}
+
+test "a count of hints that can go no higher stays there, and hints still show" {
+  tab = blank_tab_with("mill/1", mended_loom(4294967295))
+  tab.visit("/?roster=1")
+  tab.click("Hint")
+  expect tab.count(css(".hint-text")) == 1
+  finish_by_hand(tab, 1)
+  expect verdict(tab) == "You mended it with 4,294,967,295 hints." and toasts(tab).is_empty()
+}
+
+test "an address with leading zeros is the same roster, with the same marks" {
+  tab = open_tab("/?roster=01")
+  expect heading(tab) == "Roster 1 of 8"
+  tab.click(square(1, 4))
+  tab.visit("/?roster=1")
+  expect places(tab) == "9 of 14 places filled."
+
+  open_roster(tab, "small-001")
+  expect heading(tab) == "Fresh roster no. 1" and places(tab) == "8 of 28 places filled."
+  tab.right_click(square(0, 0))
+  open_roster(tab, "small-1")
+  expect row(tab, 0).starts_with("-")
+}

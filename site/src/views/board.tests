@@ -1,4 +1,4 @@
-import test_tabs { css, open_tab }
+import test_tabs { BrowserTab, css, open_tab }
 import ../puzzles/chapters { chapters }
 import ../reading { row, square }
 import ../rules/mill { Machine }
@@ -68,4 +68,23 @@ test "a card shows when its worker has no room left for their shifts" {
   expect tab.count(css(".tally.stuck")) == 0
   tab.right_click(square(0, 8))
   expect tab.texts(css(".tally.stuck b")) == ["3/4"]
+}
+
+test "only those who can't take the stamp in hand fall back, and only a full count shows as met" {
+  tab = open_tab("/?roster=3")
+  expect tab.texts(css(".untrained .name")) == ["Dov"] and tab.count(css(".untrained .face")) == 1
+  expect tab.texts(css(".tally.met b")) == ["7/7"]
+  tab.click(each("Spinner", "Rest"))
+  expect tab.count(css(".untrained")) == 0
+}
+
+test "the squares beyond the ends of the week are hatched like those that they repeat" {
+  tab = open_tab("/?roster=3")
+  expect workers_with(tab, ".worker + .echo.off") == ["Ada", "Dov"]
+  expect workers_with(tab, ".echo.off:last-child") == ["Bram", "Cleo"]
+  expect tab.count(css(".echo.off")) == 4
+}
+
+fn workers_with(tab: BrowserTab, selector: Str) -> List<Text> {
+  tab.texts(css("[role=row]:has({selector}) .name"))
 }

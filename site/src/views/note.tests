@@ -3,7 +3,7 @@ import test_tabs { BrowserTab, css, open_tab }
 import ../playing { start_again }
 import ../puzzles/chapters { chapters }
 import ../puzzles/players { careless_marks, right_marks }
-import ../reading { labels_called_wrong, places, row, square }
+import ../reading { labels_called_wrong, places, row, rows, square }
 import ../rules/mill { Worker }
 import ../rules/puzzle { Puzzle }
 import ../rules/sheet { Square }
@@ -197,6 +197,32 @@ test "a hint names the first three wrong marks, by worker and then by shift, and
   expect tab.texts(css(".hint-text")) == [
     "3 of your marks are wrong: Ada on Thursday night, Bram on Wednesday’s day shift and Bram on Thursday’s day shift.",
   ]
+}
+
+test "wrong marks of every kind are named, and are rubbed out and brought back together" {
+  tab = open_tab("/?roster=1")
+  for (stamp, worker, shift) in [
+    ("Rest", 2, 9), ("On duty", 2, 6), ("On duty", 1, 4), ("Loom", 1, 5), ("Loom", 0, 6),
+  ] {
+    tab.click(stamp)
+    tab.click(square(worker, shift))
+  }
+
+  marked = rows(tab)
+  tab.click("Hint")
+  expect tab.texts(css(".hint-text")) == [
+    "4 of your marks are wrong: Ada on Thursday’s day shift, Bram on Wednesday night, Cleo on Thursday’s day shift and 1 more.",
+  ]
+  expect labels_called_wrong(tab) == [
+    "Ada, Thursday day: loom, wrong",
+    "Bram, Wednesday night: loom, wrong",
+    "Cleo, Thursday day: on duty, wrong",
+    "Cleo, Friday night: rest, wrong",
+  ]
+  tab.click("Rub out")
+  expect rows(tab) == ["L--Lxx...x-L--", "-L--*x...xL-L-", "--L-x.....---L"]
+  tab.click("Undo")
+  expect rows(tab) == marked
 }
 
 // The squares of roster 3 whose labels end in ", wrong".
