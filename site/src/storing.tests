@@ -17,6 +17,8 @@ pub const loom_rows: List<Text> = [blank_row, "....L.........", blank_row]
 pub const old_save_of_one = `{"last_opened":"1","rosters":{"1":{"rows":["..............","....L.........",".............."],"hints_asked":0,"was_mended":false}}}`
 pub const old_save_of_three = `{"last_opened":"2","rosters":{"daily-2027-01-11":{"rows":["......S.......","..L........L.L",".S...S...V...S","V.V.V.V.V.V.V.","...S....S..S..","L....L.L.L....","....L..S......","........L.S.S."],"hints_asked":25,"was_mended":true},"1":{"rows":["..............","....L.........",".............."],"hints_asked":0,"was_mended":false},"2":{"rows":[],"hints_asked":1,"was_mended":false}}}`
 
+pub const junk = ["", "-", "7", "?", "null", "1e99", `"`, ",", ":", "[", "]", `{`, `}`, `}}`, `\`]
+
 // One roster's progress. The fields that aren't given are left out.
 pub fn progress_text(rows: List<Text>, hints_asked: Int? = none, was_mended: Bool? = none) -> Text {
   var fields: List<Text> = [field("rows", json.encode(rows))]

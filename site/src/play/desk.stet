@@ -2,7 +2,6 @@
 import worker
 import extra/undo
 import widgets/dialog
-import widgets/toasts
 import ../puzzles/generate { Draft }
 import ../rules/advice { Advice, advise }
 import ../rules/cards
@@ -17,9 +16,12 @@ import ../rules/troubles
 import ../rules/week { Shift, shifts }
 import ./choice { Choice }
 import ./hand
-import ./saves
+import ./notices
+import ./saves { SavedMarks }
 
-pub var chosen = Choice.chapter(0)
+// There's none until the first roster has opened, and meanwhile the page is headed as for roster 1.
+pub var opened: Choice? = none
+pub live chosen: Choice = @opened else :chapter(0)
 pub var puzzle = accepted(Choice.chapter(0).draft())
 
 // While a roster is being made, `puzzle` is still the last one, and mustn't be shown or changed.
@@ -48,7 +50,7 @@ pub live places_filled = shifts.sum(
   )
 )
 
-pub live hints_asked = Int(saves.progress(@chosen).hints_asked)
+pub live hints_asked = Int(saves.progress(@chosen)?.hints_asked else 0)
 pub live is_untouched = @sheet == @puzzle.ink
 pub live can_undo = @history.can_undo()
 pub live can_redo = @history.can_redo()
@@ -63,48 +65,33 @@ pub action open(choice: Choice) {
 
   @is_loading = true
   put_away()
-  tell_of_lost_marks.stop()
+  notices.withdraw_loss()
   draft = if choice is :chapter(_) {
     choice.draft()
   } else {
     await worker.run(() => choice.draft()) else choice.draft()
   }
 
-  saves.read_again()
-  saves.read_roster(choice)
-  (@chosen, @puzzle, @is_loading) = (choice, accepted(draft), false)
-  load_marks()
+  saved = saves.switch_to(choice)
+  (@opened, @puzzle, @is_loading) = (choice, accepted(draft), false)
+  load_marks(saved)
   hand.reset()
-  saves.note_opened(choice)
 }
 
 // Another tab has saved something. If it was this roster, Undo mustn't wipe out that tab's work.
 pub fn catch_up() {
   // While a roster is being opened, `chosen` is still the last one, whose notice mustn't show.
   if @is_loading { return }
-  if (saves.marks(@chosen) else Sheet {}) != @marks { load_marks() }
+  saved = saves.marks(@chosen)
+  if saved.sheet != @marks { load_marks(saved) }
 }
 
-fn load_marks() {
-  saved = saves.marks(@chosen)
-  if saved is none { tell_of_lost_marks() }
-  @marks = saved else Sheet {}
+fn load_marks(saved: SavedMarks) {
+  if saved.loss is some(loss) { notices.tell_of_loss(loss) }
+  @marks = saved.sheet
   put_away_if_outdated()
   @counted_sheet = none
   @history.clear()
-}
-
-// It's about this roster, so it has to go when another is opened, which a plain toast can't.
-action tell_of_lost_marks() {
-  skip if running
-
-  which = if saves.is_all_lost() { "every" } else { "this" }
-  _ = await toasts.show_with_button(
-    "Your saved marks couldn’t be read, so {which} roster starts blank.",
-    "OK",
-    kind: :warning,
-    duration: 0s,
-  )
 }
 
 // Any change to the sheet puts the hint away, or the next one would show without being asked for.
@@ -122,7 +109,7 @@ fn marks_changed() {
 pub fn is_inked(square: Square) -> Bool { @puzzle.ink.holds(square) is not :blank }
 
 pub fn write(square: Square, mark: Mark) {
-  saves.read_again()
+  saves.sync()
   make_moves([Move { square, mark }])
 }
 
@@ -147,23 +134,23 @@ pub action ask_to_start_again() {
 
 // It's public so that app.stet's claim can name it.
 pub fn start_again() {
-  saves.read_again()
+  saves.sync()
   @history.change(edit @marks, it => it = Sheet {})
   marks_changed()
 }
 
 pub fn take_back() {
-  saves.read_again()
+  saves.sync()
   if @history.undo(edit @marks) { marks_changed() }
 }
 
 pub fn do_again() {
-  saves.read_again()
+  saves.sync()
   if @history.redo(edit @marks) { marks_changed() }
 }
 
 pub fn ask_for_hint() {
-  saves.read_again()
+  saves.sync()
   if @hint is not none { return }
 
   // There's no advice only once the roster is finished.
@@ -177,7 +164,7 @@ pub fn ask_for_hint() {
 }
 
 pub fn follow_hint() {
-  saves.read_again()
+  saves.sync()
   make_moves((@hint else return).moves())
 }
 

@@ -5,7 +5,7 @@ import ../reading { heading, on_show, places, row, rows, square, toasts, verdict
 import ../rules/mill { Worker }
 import ../rules/week { Shift }
 import ../storing {
-  all_lost, all_stored, blank_row, blank_tab_with, cut_short, damage, loom_rows, lost,
+  all_lost, all_stored, blank_row, blank_tab_with, cut_short, damage, junk, loom_rows, lost,
   old_save_of_one, old_save_of_three, old_save_text, progress_text, stored_text,
   tab_with_loom_under, unsaved,
 }
@@ -354,8 +354,6 @@ fn tab_with_three_played() -> BrowserTab {
   blank_tab_with("mill", old_save_text(rosters, last_opened: "3"))
 }
 
-const junk = ["", "-", "7", "?", "null", "1e99", `"`, ",", ":", "[", "]", `{`, `}`, `}}`, `\`]
-
 // Puts junk in place of one value, a few characters or all of the text.
 fn spoiled(edit rng: random.Rng, text: Str) -> Text {
   filler = junk[rng.below(junk.size)]
@@ -400,38 +398,6 @@ test "whatever damages one roster's progress, the others keep all of theirs and 
     }
   }
 }
-
-test "damage at any place in one roster's text leaves the others, and the last roster, as they were" {
-  good = json.decode<Saved>(old_save_of_three)
-  for victim, kept in good.rosters {
-    text = json.encode(kept)
-    for at in 0..text.size {
-      for filler in junk {
-        bad = text[..at] + filler + text[at + 1..]
-        saved =
-          parse_old_save(old_save_of_three.replace(text, bad)) else panic("{bad} lost everything")
-        expect saved.last_opened == "2"
-        expect good.rosters.all((code, other) => code == victim or saved.rosters.get(code) == other)
-        found = saved.rosters.get(victim) else panic("{bad} was overlooked")
-        expect found == damaged or found.rows.size == kept.rows.size or bad.contains("[]")
-      }
-    }
-  }
-}
-
-test "a bad value is found in a save that someone has laid out or put in another order" {
-  text = json.pretty(`{"rosters":{"1":{"hints_asked":3},"2":{"hints_asked":-1}},"last_opened":7}`)
-  saved = parse_old_save(text) else panic("it lost everything")
-  expect saved.rosters.values() == [Progress { hints_asked: 3 }, damaged]
-    and saved.last_opened == ""
-}
-
-test "marks that have gone from a roster's text aren't taken for a roster with none" {
-  text = each(`{}`, `{"rows":null,"hints_asked":2}`, `{"rowz":["L............."],"hints_asked":2}`)
-  expect parse_progress(text) is none
-}
-
-expect parse_progress(`{"rows":["L............."],"newer":7}`)?.rows == ["L............."]
 
 // Has `tab` hear of the writes that turned `before` into `after`.
 fn deliver(tab: BrowserTab, before: Map<Text, Text>, after: Map<Text, Text>) {
@@ -532,16 +498,6 @@ test "a roster that's mended in one tab gets its badge in another" {
   finish_by_hints(one)
   expect other.texts(css("nav .mended")) == ["1"]
 }
-
-test "an old save whose rosters have gone isn't taken for one that never had any" {
-  text = each(`{}`, `{"last_opened":"1"}`, `{"last_opened":"1","rosters":null}`)
-  expect parse_old_save(text) is none
-}
-
-expect parse_old_save(`{"last_opened":7,"rosters":{}}`) == Saved {}
-
-expect parse_old_save(old_save_of_three.replace(`"rosters":{`, "?"))
-  == json.try_decode<Saved>(old_save_of_three)
 
 fn mended_loom(hints_asked: Int) -> Text {
   progress_text(loom_rows, hints_asked: hints_asked, was_mended: true)

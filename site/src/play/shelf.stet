@@ -5,7 +5,7 @@ import ../puzzles/chapters { chapters }
 import ../puzzles/sizes { MillSize }
 import ../rules/grades { Grade }
 import ./choice { Choice }
-import ./saves
+import ./chosen_grade
 
 // Seeds are kept short enough to read out.
 const seed_count = 1_000_000
@@ -17,7 +17,7 @@ pub fn today() -> time.Date { time.date(Clock.now() + 1m * Window.utc_offset_min
 
 pub fn go_to_daily() { router.push(address(:daily(today()))) }
 
-pub fn go_to_fresh(size: MillSize) { go_to_graded(size, saves.grade) }
+pub fn go_to_fresh(size: MillSize) { go_to_graded(size, chosen_grade.grade) }
 
 fn go_to_graded(size: MillSize, grade: Grade) {
   router.push(address(:graded(size, grade, u32(Random.below(seed_count)))))

@@ -2,6 +2,7 @@
 import icons { Icon }
 import widgets/menus
 import ../play/choice { Choice }
+import ../play/chosen_grade
 import ../play/desk
 import ../play/saves
 import ../play/shelf
@@ -60,8 +61,8 @@ view DailyItem() {
 view GradeItem(grade: Grade) {
   <menus.CheckboxItem
     role="menuitemradio"
-    checked={saves.grade == grade}
-    on.click={saves.choose_grade(grade)}
+    checked={chosen_grade.grade == grade}
+    on.click={chosen_grade.choose(grade)}
   >
     <span class="grade">{names.grade(grade)} <small>" {names.demand(grade)}"</small></span>
   </menus.CheckboxItem>
@@ -69,7 +70,7 @@ view GradeItem(grade: Grade) {
 
 view ChapterLink(index: Size) {
   choice = Choice.chapter(index)
-  was_mended = saves.progress(choice).was_mended
+  was_mended = saves.progress(choice)?.was_mended else false
   title = chapters[index].title
 
   <a
