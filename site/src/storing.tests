@@ -10,9 +10,6 @@ pub const unsaved = "Your changes couldn't be saved on this device."
 
 pub const blank_row = ".............."
 
-// Roster 1's first move, which is the loom on Bram's Wednesday day shift.
-pub const loom_rows: List<Text> = [blank_row, "....L.........", blank_row]
-
 // These two were copied from a browser, after play with the page of 2027-01-09.
 pub const old_save_of_one = `{"last_opened":"1","rosters":{"1":{"rows":["..............","....L.........",".............."],"hints_asked":0,"was_mended":false}}}`
 pub const old_save_of_three = `{"last_opened":"2","rosters":{"daily-2027-01-11":{"rows":["......S.......","..L........L.L",".S...S...V...S","V.V.V.V.V.V.V.","...S....S..S..","L....L.L.L....","....L..S......","........L.S.S."],"hints_asked":25,"was_mended":true},"1":{"rows":["..............","....L.........",".............."],"hints_asked":0,"was_mended":false},"2":{"rows":[],"hints_asked":1,"was_mended":false}}}`
@@ -25,6 +22,15 @@ pub fn progress_text(rows: List<Text>, hints_asked: Int? = none, was_mended: Boo
   if hints_asked is some(count) { fields.push(field("hints_asked", "{count}")) }
   if was_mended is some(was) { fields.push(field("was_mended", "{was}")) }
   object(fields)
+}
+
+// Roster 1 has been mended once, and now has just the loom on Bram's Wednesday day shift.
+pub fn mended_loom(hints_asked: Int) -> Text {
+  progress_text(
+    [blank_row, "....L.........", blank_row],
+    hints_asked: hints_asked,
+    was_mended: true,
+  )
 }
 
 // Each roster is given as its code and the text of its progress.
