@@ -5,18 +5,12 @@ import itertools
 
 from support import scenes
 from support.chromium import Tab, browser
+from support.faults import expect, report
 from support.pictures import CONTRAST_THEMES, changes, picture, set_theme, with_and_without
 from support.scenes import cell
 
 # Fewer changed pixels than this might be overlooked.
 PLAIN_TO_SEE = 16
-
-faults = []
-
-
-def expect(is_right, fault):
-    if not is_right:
-        faults.append(fault)
 
 
 def shows(tab, selector, *classes):
@@ -176,4 +170,4 @@ def check_at(width):
 with concurrent.futures.ThreadPoolExecutor() as threads:
     list(threads.map(check_at, [1280, 390]))
 
-assert not faults, "\n".join(["", *sorted(set(faults))])
+report()

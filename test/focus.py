@@ -4,6 +4,7 @@ import concurrent.futures
 
 from support import scenes
 from support.chromium import Tab, browser
+from support.faults import expect, report
 from support.pictures import changes, picture, set_theme, with_and_without
 from support.scenes import square
 
@@ -14,13 +15,6 @@ BLUE, BLACK, WHITE = map(bytes.fromhex, ["2f5f9c", "000000", "ffffff"])
 RINGS = {"usual": [BLUE] * 3, "light": [WHITE] + [BLACK] * 3, "dark": [BLACK] + [WHITE] * 3}
 MARGIN = 4
 EDIE = 4
-
-faults = []
-
-
-def expect(is_right, fault):
-    if not is_right:
-        faults.append(fault)
 
 
 def focus(tab, selector):
@@ -99,4 +93,4 @@ def check_in(theme):
 with concurrent.futures.ThreadPoolExecutor() as threads:
     list(threads.map(check_in, RINGS))
 
-assert not faults, "\n".join(["", *sorted(set(faults))])
+report()

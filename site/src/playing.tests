@@ -1,8 +1,8 @@
 // Helpers with which page tests do what takes a player several steps.
 import test_tabs { BrowserTab, css, wait }
 import ./puzzles/chapters { chapters }
+import ./puzzles/players { puzzle_of }
 import ./reading { is_finished, row, square }
-import ./rules/puzzle { Puzzle }
 import ./rules/week { shifts }
 
 // Loads the page, and waits for the roster to be made.
@@ -36,8 +36,7 @@ pub fn do_nothing() {}
 
 // Stamps whatever machines this roster of the book still lacks.
 pub fn finish_by_hand(tab: BrowserTab, roster: Int) {
-  draft = chapters[roster - 1].draft()
-  puzzle = Puzzle.of(draft.mill, draft.ink) else panic("it has one solution")
+  puzzle = puzzle_of(chapters[roster - 1].draft())
   for worker in puzzle.mill.workers() {
     shown = row(tab, worker)
     for shift in shifts {

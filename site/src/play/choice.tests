@@ -3,9 +3,9 @@
 import codec
 import sha256
 import test_tabs { css, open_tab, wait }
+import ../puzzles/players { puzzle_of }
 import ../reading { row }
 import ../rules/mill { Card, Remark }
-import ../rules/puzzle { Puzzle }
 import ../words/quotes
 
 fn draft_for(code: Str) -> Draft {
@@ -14,8 +14,7 @@ fn draft_for(code: Str) -> Draft {
 
 // For each worker, their ink, their solved row and their card. Then the remarks, in order.
 fn printed(code: Str) -> List<Text> {
-  draft = draft_for(code)
-  puzzle = Puzzle.of(draft.mill, draft.ink, draft.grade) else panic("{code} has no single solution")
+  puzzle = puzzle_of(draft_for(code))
   puzzle.mill.workers().map(worker => {
     solved = puzzle.solution.row_text(worker).replace("-", ".")
     "{puzzle.ink.row_text(worker)} {solved} {card_text(puzzle.mill.cards[worker])}"

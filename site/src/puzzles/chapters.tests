@@ -6,7 +6,7 @@ import ../rules/roster
 import ../rules/sheet { Square }
 import ../rules/troubles
 import ../rules/week { shifts }
-import ./players { right_marks }
+import ./players { puzzle_of, right_marks }
 
 test "every chapter has exactly one solution" {
   draft = chapters[each(0..chapters.size)].draft()
@@ -15,8 +15,7 @@ test "every chapter has exactly one solution" {
 
 test "hints finish every chapter from wherever a player has got to without a mistake" {
   set_time_limit(120s)
-  draft = chapters[each(0..chapters.size)].draft()
-  puzzle = Puzzle.of(draft.mill, draft.ink) else panic("it has one solution")
+  puzzle = puzzle_of(chapters[each(0..chapters.size)].draft())
   var rng = random.new(0)
   for _ in 0..50 {
     sheet = puzzle.with_marks(right_marks(edit rng, puzzle))

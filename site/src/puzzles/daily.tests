@@ -1,22 +1,7 @@
-import ../rules/advice { advise }
-import ../rules/reasons { Kind }
-import ../rules/roster
 import ../rules/sheet { Sheet }
+import ./players { kinds_advised, puzzle_of }
 
 fn day(text: Str) -> Date { Date.parse(text) else panic("{text} isn't a date") }
-
-// The kind of each hint that it takes to finish the roster.
-fn hints_for(draft: Draft) -> List<Kind> {
-  puzzle = Puzzle.of(draft.mill, draft.ink, draft.grade) else panic("the draft was refused")
-  var marks = Sheet {}, kinds = List<Kind>()
-  while advise(puzzle, marks) is some(:step(hint)) {
-    kinds.push(hint.reason.kind())
-    hint.apply(edit marks)
-  }
-
-  expect roster.is_finished(puzzle.mill, puzzle.with_marks(marks))
-  kinds
-}
 
 test "each day has a half-blank Mill Floor, whose hints are just as hard as its day of the week" {
   set_time_limit(120s)
@@ -41,7 +26,7 @@ test "each day has a half-blank Mill Floor, whose hints are just as hard as its 
   expect draft.mill.machines.size == 3 and draft.mill.cards.size == 8
   expect draft.ink.rows.sum(row => row.count(mark => mark is not :blank)) <= 21
 
-  kinds = hints_for(draft)
+  kinds = kinds_advised(puzzle_of(draft), Sheet {})
   match expected {
     :apprentice => expect kinds.all(kind => kind is :plain)
     :journeyman => expect kinds.has(:workload) and not kinds.has(:group)

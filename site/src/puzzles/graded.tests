@@ -1,5 +1,4 @@
-import ../rules/advice { advise }
-import ./players { right_marks }
+import ./players { kinds_advised, puzzle_of, right_marks }
 import ./sizes { MillSize }
 
 // Whether these kinds of step are enough, which tells the grades apart without `grades.of`.
@@ -28,18 +27,10 @@ test "hints finish a graded puzzle from any right marks, with reasons that are w
     (Grade.foreman, [Kind.plain, :workload, :group].list()),
   )
   seed: u32 = each(3, 4, 5)
-  draft = make(each(MillSize.all).recipe(), grade, seed)
-  puzzle = Puzzle.of(draft.mill, draft.ink, draft.grade) else panic("the draft was refused")
+  puzzle = puzzle_of(make(each(MillSize.all).recipe(), grade, seed))
   var rng = random.new(seed)
   for _ in 0..10 {
-    var marks = right_marks(edit rng, puzzle)
-    while advise(puzzle, marks) is some(:step(hint)) {
-      expect allowed.has(hint.reason.kind())
-      expect hint.is_explained(puzzle.mill, puzzle.with_marks(marks))
-      hint.apply(edit marks)
-    }
-
-    expect roster.is_finished(puzzle.mill, puzzle.with_marks(marks))
+    expect kinds_advised(puzzle, right_marks(edit rng, puzzle)).all(kind => allowed.has(kind))
   }
 }
 

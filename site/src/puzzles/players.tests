@@ -1,8 +1,16 @@
-// Makes up the marks of a player who is partway through a puzzle.
+// Stands in for a player, who is partway through a puzzle or follows its hints to the end.
 import random { Rng }
+import ../rules/advice { advise }
 import ../rules/puzzle { Puzzle }
+import ../rules/reasons { Kind }
+import ../rules/roster
 import ../rules/sheet { Mark, Sheet, Square }
 import ../rules/week { shift_count }
+import ./generate { Draft }
+
+pub fn puzzle_of(draft: Draft) -> Puzzle {
+  Puzzle.of(draft.mill, draft.ink, draft.grade) else panic("the draft was refused")
+}
 
 fn any_square(edit rng: Rng, puzzle: Puzzle) -> Square {
   Square { worker: rng.below(puzzle.mill.cards.size), shift: rng.below(shift_count) }
@@ -31,4 +39,18 @@ pub fn careless_marks(edit rng: Rng, puzzle: Puzzle) -> Sheet {
   }
 
   marks
+}
+
+// The kinds of step with which hints finish the puzzle from these marks, easiest first. Each
+// hint's reason has to lead to its marks.
+pub fn kinds_advised(puzzle: Puzzle, take marks: Sheet) -> List<Kind> {
+  var kinds = List<Kind>()
+  while advise(puzzle, marks) is some(:step(hint)) {
+    expect hint.is_explained(puzzle.mill, puzzle.with_marks(marks))
+    kinds.push(hint.reason.kind())
+    hint.apply(edit marks)
+  }
+
+  expect roster.is_finished(puzzle.mill, puzzle.with_marks(marks))
+  Kind.all.filter(kind => kinds.has(kind))
 }

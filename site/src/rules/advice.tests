@@ -1,10 +1,9 @@
 import random
 import ../puzzles/chapters { chapters }
-import ../puzzles/players { right_marks }
+import ../puzzles/players { kinds_advised, puzzle_of, right_marks }
 import ../words/explanations { explain }
 import ./grades { Grade }
 import ./mill { Card, Mill, Remark }
-import ./reasons { Kind }
 import ./samples { sheet_of }
 import ./sheet { Mark }
 
@@ -76,22 +75,9 @@ test "each hint's reason leads to its marks, whichever right marks come with the
   expect hidden >= 10
 }
 
-// The kinds of step with which hints finish the puzzle from these marks.
-fn kinds_advised(puzzle: Puzzle, take marks: Sheet) -> List<Kind> {
-  var kinds = List<Kind>()
-  while advise(puzzle, marks) is some(:step(hint)) {
-    expect hint.is_explained(puzzle.mill, puzzle.with_marks(marks))
-    kinds.push(hint.reason.kind())
-    hint.apply(edit marks)
-  }
-
-  expect roster.is_finished(puzzle.mill, puzzle.with_marks(marks))
-  Kind.all.filter(kind => kinds.has(kind))
-}
-
 test "a roster's hints only skip its groups once it has a grade that's below them" {
   draft = chapters[7].draft()
-  plain = Puzzle.of(draft.mill, draft.ink) else panic("it has one solution")
+  plain = puzzle_of(draft)
   graded = Puzzle.of(draft.mill, draft.ink, :journeyman) else panic("that's its grade")
   expect kinds_advised(plain, Sheet {}) == [:plain, :workload, :group]
   expect kinds_advised(graded, Sheet {}) == [:plain, :workload]

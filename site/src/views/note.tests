@@ -2,10 +2,9 @@ import random
 import test_tabs { BrowserTab, css, open_tab }
 import ../playing { start_again }
 import ../puzzles/chapters { chapters }
-import ../puzzles/players { careless_marks, right_marks }
+import ../puzzles/players { careless_marks, puzzle_of, right_marks }
 import ../reading { labels_called_wrong, places, row, rows, square }
 import ../rules/mill { Worker }
-import ../rules/puzzle { Puzzle }
 import ../rules/sheet { Square }
 import ../rules/week { Shift }
 import ../storing { blank_tab_with, progress_text }
@@ -244,8 +243,7 @@ test "a screen reader is told of just the marks that aren't in the solution, and
   set_time_limit(120s)
   seed = each(0..23)
   var rng = random.new(seed)
-  draft = chapters[2].draft()
-  puzzle = Puzzle.of(draft.mill, draft.ink) else panic("it has one solution")
+  puzzle = puzzle_of(chapters[2].draft())
   marks = if seed < 3 { right_marks(edit rng, puzzle) } else { careless_marks(edit rng, puzzle) }
   wrong = squares_of_five()
     .filter(
@@ -258,7 +256,7 @@ test "a screen reader is told of just the marks that aren't in the solution, and
     )
     .map(spoken)
 
-  saved = progress_text(draft.mill.workers().map(worker => marks.row_text(worker)))
+  saved = progress_text(puzzle.mill.workers().map(worker => marks.row_text(worker)))
   tab = blank_tab_with("mill/3", saved)
   tab.visit("/?roster=3")
   expect squares_called_wrong(tab).is_empty()

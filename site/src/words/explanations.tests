@@ -1,9 +1,8 @@
 import random
 import ../puzzles/chapters { chapters }
-import ../puzzles/players { careless_marks }
+import ../puzzles/players { careless_marks, puzzle_of }
 import ../rules/advice { advise }
 import ../rules/progress
-import ../rules/puzzle { Puzzle }
 import ../rules/troubles
 import ../rules/mill { Card, Remark, Saying }
 import ../rules/reasons { Reason }
@@ -55,8 +54,7 @@ test "a careless player has a sentence for every warning and hint, all the way t
   seed: u32,
 ) {
   set_time_limit(120s)
-  draft = chapters[seed % chapters.size].draft()
-  puzzle = Puzzle.of(draft.mill, draft.ink) else panic("it has one solution")
+  puzzle = puzzle_of(chapters[seed % chapters.size].draft())
   var rng = random.new(seed)
   var marks = careless_marks(edit rng, puzzle)
   while advise(puzzle, marks) is some(advice) {
