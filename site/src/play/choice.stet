@@ -2,8 +2,9 @@
 import time { Date }
 import ../puzzles/chapters { chapters }
 import ../puzzles/daily
-import ../puzzles/generate { Draft }
+import ../puzzles/draft { Draft }
 import ../puzzles/graded
+import ../puzzles/old_generator
 import ../puzzles/sizes { MillSize }
 import ../rules/grades { Grade }
 import ../words/names
@@ -11,19 +12,19 @@ import ../words/names
 pub type Choice =
   | chapter(index: Size)
   | daily(Date)
-  // The daily roster from before it had a grade, which links and saved marks still name.
+  | fresh(MillSize, Grade, seed: u32)
+  // These two are from before rosters had grades. Only old links and saved marks still name them.
   | old_daily(Date)
-  | fresh(MillSize, seed: u32)
-  | graded(MillSize, Grade, seed: u32)
+  | old_fresh(MillSize, seed: u32)
 
 // The name that the roster has in an address and in saved progress.
 pub fn Choice.code(self) -> Text {
   match self {
     :chapter(index) => "{index + 1}"
     :daily(date) => "daily-{date}"
+    :fresh(size, grade, seed) => "{size.name}-{grade.name}-{seed}"
     :old_daily(date) => "{date}"
-    :fresh(size, seed) => "{size.name}-{seed}"
-    :graded(size, grade, seed) => "{size.name}-{grade.name}-{seed}"
+    :old_fresh(size, seed) => "{size.name}-{seed}"
   }
 }
 
@@ -32,8 +33,8 @@ pub fn Choice.parse(code: Str) -> Choice? {
   if code.strip_prefix("daily-") is some(date) { return :daily(try Date.parse(date)) }
   if code.cut('-') is (name, some(rest)) {
     size = try MillSize.from_name(name)
-    (grade, some(seed)) = rest.cut('-') else return :fresh(size, try parse_seed(rest))
-    return :graded(size, try Grade.from_name(grade), try parse_seed(seed))
+    (grade, some(seed)) = rest.cut('-') else return :old_fresh(size, try parse_seed(rest))
+    return :fresh(size, try Grade.from_name(grade), try parse_seed(seed))
   }
 
   number = try code.parse_digits(10)
@@ -46,16 +47,16 @@ fn parse_seed(text: Str) -> u32? { u32.of(try text.parse_digits(10)) }
 pub fn Choice.draft(self) -> Draft {
   claim match self {
     :daily(date) => result.grade == daily.grade(date)
-    :graded(_, grade, _) => result.grade == grade
+    :fresh(_, grade, _) => result.grade == grade
     else => result.grade is none
   }
 
   match self {
     :chapter(index) => chapters[index].draft()
     :daily(date) => daily.make(date)
-    :old_daily(date) => generate.generate(MillSize.medium.recipe(), date.day_number())
-    :fresh(size, seed) => generate.generate(size.recipe(), seed)
-    :graded(size, grade, seed) => graded.make(size.recipe(), grade, seed)
+    :fresh(size, grade, seed) => graded.make(size.recipe(), grade, seed)
+    :old_daily(date) => old_generator.make(:medium, date.day_number())
+    :old_fresh(size, seed) => old_generator.make(size, seed)
   }
 }
 
@@ -76,9 +77,9 @@ pub fn Choice.heading(self) -> Heading {
       story: chapters[index].story,
     }
     :daily(date) => daily_heading("{names.grade(daily.grade(date))}’s daily", date)
+    :fresh(size, grade, seed) => fresh_heading("{names.grade(grade)}’s", size, seed)
     :old_daily(date) => daily_heading("Daily", date)
-    :fresh(size, seed) => fresh_heading("Fresh", size, seed)
-    :graded(size, grade, seed) => fresh_heading("{names.grade(grade)}’s", size, seed)
+    :old_fresh(size, seed) => fresh_heading("Fresh", size, seed)
   }
 }
 
@@ -107,9 +108,9 @@ test "a code reads back as the roster that it names" (
   for choice in [
     Choice.chapter(seed % chapters.size),
     :daily(date),
+    :fresh(size, grade, seed),
     :old_daily(date),
-    :fresh(size, seed),
-    :graded(size, grade, seed),
+    :old_fresh(size, seed),
   ] {
     expect Choice.parse(choice.code()) == choice
   }

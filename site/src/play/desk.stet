@@ -2,7 +2,7 @@
 import worker
 import extra/undo
 import widgets/dialog
-import ../puzzles/generate { Draft }
+import ../puzzles/draft { Draft }
 import ../rules/advice { Advice, advise }
 import ../rules/cards
 import ../rules/mill { Machine }

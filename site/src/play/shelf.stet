@@ -17,18 +17,16 @@ pub fn today() -> time.Date { time.date(Clock.now() + 1m * Window.utc_offset_min
 
 pub fn go_to_daily() { router.push(address(:daily(today()))) }
 
-pub fn go_to_fresh(size: MillSize) { go_to_graded(size, chosen_grade.grade) }
-
-fn go_to_graded(size: MillSize, grade: Grade) {
-  router.push(address(:graded(size, grade, u32(Random.below(seed_count)))))
+pub fn go_to_fresh(size: MillSize, grade: Grade) {
+  router.push(address(:fresh(size, grade, u32(Random.below(seed_count)))))
 }
 
 pub fn go_on_from(choice: Choice) {
   match choice {
     :chapter(index) if index + 1 < chapters.size => router.push(address(:chapter(index + 1)))
-    :chapter(_) => go_to_fresh(:large)
-    :daily(_) | :old_daily(_) => go_to_fresh(:medium)
-    :fresh(size, _) => go_to_fresh(size)
-    :graded(size, grade, _) => go_to_graded(size, grade)
+    :chapter(_) => go_to_fresh(:large, chosen_grade.grade)
+    :daily(_) | :old_daily(_) => go_to_fresh(:medium, chosen_grade.grade)
+    :old_fresh(size, _) => go_to_fresh(size, chosen_grade.grade)
+    :fresh(size, grade, _) => go_to_fresh(size, grade)
   }
 }

@@ -1,7 +1,7 @@
 // The rosters in the book, each of which teaches something or asks more than the last.
 import ../rules/mill { Break, Card, Machine, Mill, Remark, Saying, Worker, Workload }
 import ../rules/sheet { Sheet }
-import ./generate { Draft }
+import ./draft { Draft }
 
 pub data Chapter {
   title: Text,

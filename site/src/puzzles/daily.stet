@@ -3,7 +3,7 @@ import time { Date }
 import ../rules/grades { Grade }
 import ../rules/puzzle { Puzzle }
 import ../rules/week { shift_count }
-import ./generate { Draft }
+import ./draft { Draft }
 import ./graded
 import ./sizes { MillSize }
 

@@ -9,12 +9,12 @@ import ../rules/reasons { Kind, Move }
 import ../rules/roster
 import ../rules/sheet { Sheet, Square }
 import ../rules/week { shift_count }
-import ./generate { Draft, Recipe }
+import ./draft { Draft }
+import ./recipe { Recipe }
 
 // Drawing a roster takes about a hundredth of the time that finding its ink does.
 const draws_for_groups = 20
 
-// Only the recipe's machines, breaks and number of remarks are used.
 pub fn make(recipe: Recipe, grade: Grade, seed: u32) -> Draft {
   claim result.grade == grade and Puzzle.of(result.mill, result.ink, grade) is not none
   claim 2 * result.mill.workers().sum(worker => result.ink.shifts_worked(worker))
@@ -36,7 +36,7 @@ fn attempt(edit rng: Rng, recipe: Recipe, grade: Grade) -> (Mill, Sheet) {
   (mill, full, worked) = if grade is :foreman {
     draw_for_groups(edit rng, recipe)
   } else {
-    generate.draw_roster(edit rng, recipe)
+    recipe.draw_roster(edit rng)
   }
 
   answers = worked.map(square => Move { square, mark: full.holds(square) })
@@ -47,7 +47,7 @@ fn attempt(edit rng: Rng, recipe: Recipe, grade: Grade) -> (Mill, Sheet) {
 // picks a roster with many such squares and puts them last, so that they're seldom given away. One
 // attempt in ten then needs a group, where by chance it's one in thirty.
 fn draw_for_groups(edit rng: Rng, recipe: Recipe) -> (Mill, Sheet, List<Square>) {
-  draws = List.filled_by(draws_for_groups, _ => generate.draw_roster(edit rng, recipe))
+  draws = List.filled_by(draws_for_groups, _ => recipe.draw_roster(edit rng))
   (mill, full, worked) = draws.max_by(
     ((crew, sheet, squares)) => squares.count(square => is_settled_by_remark(crew, sheet, square))
   ) else panic("there are some draws")

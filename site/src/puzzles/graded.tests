@@ -1,3 +1,4 @@
+import ./old_generator
 import ./players { kinds_advised, puzzle_of, right_marks }
 import ./sizes { MillSize }
 
@@ -36,6 +37,6 @@ test "hints finish a graded puzzle from any right marks, with reasons that are w
 
 test "rosters with the same number have different crews" {
   recipe = MillSize.small.recipe()
-  drafts = Grade.all.map(grade => make(recipe, grade, 1)) + [generate.generate(recipe, 1)]
+  drafts = Grade.all.map(grade => make(recipe, grade, 1)) + [old_generator.make(:small, 1)]
   expect drafts.all(one => drafts.count(other => other.mill.cards == one.mill.cards) == 1)
 }

@@ -6,7 +6,7 @@ import ../rules/reasons { Kind }
 import ../rules/roster
 import ../rules/sheet { Mark, Sheet, Square }
 import ../rules/week { shift_count }
-import ./generate { Draft }
+import ./draft { Draft }
 
 pub fn puzzle_of(draft: Draft) -> Puzzle {
   Puzzle.of(draft.mill, draft.ink, draft.grade) else panic("the draft was refused")

@@ -1,5 +1,5 @@
 // The sizes in which a fresh puzzle can be ordered.
-import ./generate { Recipe }
+import ./recipe { Recipe }
 
 pub table MillSize | label: Str {
   small            | "Workshop"
@@ -9,25 +9,16 @@ pub table MillSize | label: Str {
 
 pub fn MillSize.recipe(self) -> Recipe {
   match self {
-    :small => Recipe {
-      machines: [:loom, :spinner],
-      breaks: [1, 1, 1, 1, 2, 2],
-      remarks: 4,
-      groups: 1,
-      spare_ink: 2,
-    }
+    :small => Recipe { machines: [:loom, :spinner], breaks: [1, 1, 1, 1, 2, 2], remarks: 4 }
     :medium => Recipe {
       machines: [:loom, :spinner, :vat],
       breaks: [1, 1, 1, 1, 1, 1, 2, 2],
       remarks: 5,
-      groups: 1,
-      spare_ink: 1,
     }
     :large => Recipe {
       machines: [:loom, :spinner, :vat, :boiler],
       breaks: [1, 1, 1, 1, 1, 1, 1, 1, 2, 2, 2],
       remarks: 6,
-      groups: 1,
     }
   }
 }

@@ -30,7 +30,7 @@ pub view Masthead() {
       <hr/>
       for size in MillSize.all {
         recipe = size.recipe()
-        <menus.MenuItem on.click={shelf.go_to_fresh(size)}>
+        <menus.MenuItem on.click={shelf.go_to_fresh(size, chosen_grade.grade)}>
           "{size.label}"
           <small>" {recipe.machines.size} machines, {recipe.breaks.size} workers"</small>
         </menus.MenuItem>

@@ -1,11 +1,10 @@
 import ../rules/week { shift_count }
 import ./players { puzzle_of, right_marks }
-import ./sizes { MillSize }
 
 test "every size gives puzzles that leave most of the roster to be found" {
   set_time_limit(120s)
   size = each(MillSize.small, MillSize.medium, MillSize.large)
-  puzzle = puzzle_of(generate(size.recipe(), each(0..12)))
+  puzzle = puzzle_of(make(size, each(0..12)))
   mill = puzzle.mill
   inked = mill.workers().sum(worker => puzzle.ink.shifts_worked(worker))
   expect mill.cards.size == size.recipe().breaks.size and mill.remarks.size == size.recipe().remarks
@@ -16,7 +15,7 @@ test "hints finish a puzzle from wherever a player has got to without a mistake"
   set_time_limit(120s)
   size = each(MillSize.small, MillSize.medium, MillSize.large)
   seed = each(0..12)
-  puzzle = puzzle_of(generate(size.recipe(), seed))
+  puzzle = puzzle_of(make(size, seed))
   var rng = random.new(seed)
   for _ in 0..20 {
     sheet = puzzle.with_marks(right_marks(edit rng, puzzle))
