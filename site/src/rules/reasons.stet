@@ -1,9 +1,9 @@
 // The kinds of reasoning that a hint can use, and the marks that follow from each.
 import ./availability { is_available }
+import ./handovers { could_hand_over }
 import ./mill { Machine, Mill, Remark, Worker }
 import ./sheet { Mark, Sheet, Square }
 import ./shortage { workers_for }
-import ./troubles { could_hand_over }
 import ./week { Shift, shifts }
 import ./workload { can_fit, clear_of, openings, shifts_owed }
 

@@ -3,12 +3,12 @@
 import ./availability { is_available }
 import ./cards { completes }
 import ./counting
+import ./handovers
 import ./mill { Machine, Mill, Remark, Worker }
 import ./reasons { Move, Reason, put_to_work, without }
 import ./roster { bears_out, hands_over, keeps_card }
 import ./sheet { Sheet, Square }
 import ./shortage { workers_for }
-import ./troubles
 import ./week { Shift, shifts }
 import ./workload { clear_of, openings, shifts_owed }
 
@@ -130,10 +130,10 @@ proof fn handover_is_sound(mill: Mill, sheet: Sheet, full: Sheet, remark: Remark
   if remark.machine() is some(machine) {
     prove every other: Shift {
       if hands_over(full, remark, other, machine) {
-        troubles.could_hand_over(mill, sheet, remark, other, machine)
+        handovers.could_hand_over(mill, sheet, remark, other, machine)
       }
     } by {
-      troubles.true_handover_could_be(mill, sheet, full, remark, other, machine)
+      handovers.true_handover_could_be(mill, sheet, full, remark, other, machine)
     }
 
     prove hands_over(full, remark, shift, machine)

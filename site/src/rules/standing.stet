@@ -1,10 +1,10 @@
 // How a remark stands on a sheet that may be only partly filled in.
 import ./counting
 import ./due
+import ./handovers
 import ./mill { Machine, Mill, Remark, Worker }
 import ./roster
 import ./sheet { Sheet }
-import ./troubles
 import ./week { Shift, shifts }
 
 pub type Standing = open | borne_out | contradicted
@@ -12,7 +12,7 @@ pub type Standing = open | borne_out | contradicted
 pub fn of(mill: Mill, sheet: Sheet, remark: Remark) -> Standing {
   claim (result == :contradicted) == due.is_lost(mill, sheet, remark)
 
-  if not troubles.could_be_true(mill, sheet, remark) { return :contradicted }
+  if not handovers.could_be_true(mill, sheet, remark) { return :contradicted }
   if roster.is_true(sheet, remark) and is_final(mill, sheet, remark) { :borne_out } else { :open }
 }
 

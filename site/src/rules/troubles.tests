@@ -1,4 +1,4 @@
-import ./mill { Saying }
+import ./mill { Remark, Saying }
 import ./samples {
   ada, bram, cleo, dov, edie, finn, sheet_of, two_machine_mill, two_machine_roster,
 }
