@@ -81,9 +81,25 @@ pub fn is_available(
   worker < mill.cards.size and obstacle(mill, sheet, worker, shift, machine) is none
 }
 
-// The machines that are still open to the worker on this shift.
-pub fn choices(mill: Mill, sheet: Sheet, worker: Worker, shift: Shift) -> List<Machine> {
-  mill.machines.filter(machine => is_available(mill, sheet, worker, shift, machine))
+pub fn is_available_for_any(
+  mill: Mill,
+  sheet: Sheet,
+  worker: Worker,
+  shift: Shift,
+  machines: [Machine],
+) -> Bool {
+  machines.any(machine => is_available(mill, sheet, worker, shift, machine))
+}
+
+// Those of these machines that are still open to the worker on this shift.
+pub fn choices(
+  mill: Mill,
+  sheet: Sheet,
+  worker: Worker,
+  shift: Shift,
+  among: [Machine],
+) -> List<Machine> {
+  among.filter(machine => is_available(mill, sheet, worker, shift, machine))
 }
 
 // Whether giving the worker this machine would make the remark false.

@@ -27,26 +27,30 @@ fn said(giver: Worker, taker: Worker, says: Saying) -> Mill {
   two_machine_mill([Remark { giver, taker, says }])
 }
 
+fn open_to(mill: Mill, sheet: Sheet, worker: Worker, shift: Shift) -> List<Machine> {
+  choices(mill, sheet, worker, shift, mill.machines)
+}
+
 test "someone can't take over from a person who never hands over to them" {
   sheet = sheet_of([".. .. .. .. .. .. .L"])
   expect obstacle(said(ada, bram, :not_once), sheet, bram, 0, :loom) == :remark(0)
-  expect choices(said(ada, bram, :not_once), sheet, bram, 0) == [:spinner]
-  expect choices(said(ada, bram, :not_once), sheet, bram, 12) == [:loom, :spinner]
-  expect choices(said(bram, ada, :not_once), sheet, bram, 12) == [:spinner]
+  expect open_to(said(ada, bram, :not_once), sheet, bram, 0) == [:spinner]
+  expect open_to(said(ada, bram, :not_once), sheet, bram, 12) == [:loom, :spinner]
+  expect open_to(said(bram, ada, :not_once), sheet, bram, 12) == [:spinner]
 }
 
 test "someone can't have a machine if their partner in a handover is away" {
   sheet = sheet_of([".. .. -. .. .. .. .."])
-  expect choices(said(bram, ada, :always_to(:loom)), sheet, bram, 3) == [:spinner]
-  expect choices(said(bram, ada, :always_to(:loom)), sheet, bram, 5) == [:loom, :spinner]
-  expect choices(said(ada, bram, :always_from(:loom)), sheet, bram, 5) == [:spinner]
-  expect choices(said(ada, bram, :always_to(:loom)), sheet, bram, 5) == [:loom, :spinner]
+  expect open_to(said(bram, ada, :always_to(:loom)), sheet, bram, 3) == [:spinner]
+  expect open_to(said(bram, ada, :always_to(:loom)), sheet, bram, 5) == [:loom, :spinner]
+  expect open_to(said(ada, bram, :always_from(:loom)), sheet, bram, 5) == [:spinner]
+  expect open_to(said(ada, bram, :always_to(:loom)), sheet, bram, 5) == [:loom, :spinner]
 }
 
 test "a dated handover has to be on a machine that both people know" {
   mill = said(cleo, dov, :ending(8))
-  expect choices(mill, Sheet {}, cleo, 8) == [:spinner]
-  expect choices(mill, Sheet {}, cleo, 9) == [:loom, :spinner]
+  expect open_to(mill, Sheet {}, cleo, 8) == [:spinner]
+  expect open_to(mill, Sheet {}, cleo, 9) == [:loom, :spinner]
 }
 
 test "a note that someone is on duty doesn't make them rested, or give them another shift" {

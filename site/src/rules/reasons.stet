@@ -1,5 +1,5 @@
 // The kinds of reasoning that a hint can use, and the marks that follow from each.
-import ./availability { is_available }
+import ./availability { is_available_for_any }
 import ./handovers { could_hand_over }
 import ./mill { Machine, Mill, Remark, Worker }
 import ./sheet { Mark, Sheet, Square }
@@ -57,7 +57,7 @@ pub fn put_to_work(
   shift: Shift,
   among: [Machine],
 ) -> Move {
-  open = among.filter(machine => is_available(mill, sheet, worker, shift, machine))
+  open = availability.choices(mill, sheet, worker, shift, among)
   Move {
     square: Square { worker, shift },
     mark: if open.size == 1 { :runs(open[0]) } else { :duty },
@@ -121,9 +121,7 @@ pub fn needed_rests(mill: Mill, sheet: Sheet, worker: Worker) -> List<Move> {
 pub fn idle_rests(mill: Mill, sheet: Sheet, worker: Worker) -> List<Move> {
   if worker >= mill.cards.size { return [] }
   shifts
-    .filter(
-      shift => not mill.machines.any(machine => is_available(mill, sheet, worker, shift, machine))
-    )
+    .filter(shift => not is_available_for_any(mill, sheet, worker, shift, mill.machines))
     .map(shift => Move { square: Square { worker, shift }, mark: :rest })
 }
 

@@ -1,5 +1,5 @@
 // Finds a group of machines that has fewer available workers than machines.
-import ./availability { counts_as_available, is_available }
+import ./availability { counts_as_available, is_available, is_available_for_any }
 import ./cards { completes }
 import ./counting
 import ./mill { Machine, Mill, Worker }
@@ -51,8 +51,7 @@ pub spec fn is_short(mill: Mill, sheet: Sheet, shift: Shift, machines: [Machine]
 pub fn workers_for(mill: Mill, sheet: Sheet, shift: Shift, machines: [Machine]) -> List<Worker> {
   claim result == available_for(mill, sheet, shift, machines)
 
-  mill.workers()
-    .filter(worker => machines.any(machine => is_available(mill, sheet, worker, shift, machine)))
+  mill.workers().filter(worker => is_available_for_any(mill, sheet, worker, shift, machines))
 }
 
 pub fn find(mill: Mill, sheet: Sheet, shift: Shift) -> Shortage? {

@@ -1,6 +1,6 @@
 // Proves that each kind of reason only leads to marks that every finished roster agrees with.
 // Throughout, `full` stands for any way of finishing `sheet`.
-import ./availability { is_available }
+import ./availability { is_available, is_available_for_any }
 import ./cards { completes }
 import ./counting
 import ./handovers
@@ -85,8 +85,7 @@ proof fn nobody_can_be_spared(
 ) {
   require completes(mill, sheet, full), shortage.is_group(mill, machines)
   require workers_for(mill, sheet, shift, machines).size == machines.size
-  require spared < mill.cards.size,
-    machines.any(machine => is_available(mill, sheet, spared, shift, machine))
+  require spared < mill.cards.size, is_available_for_any(mill, sheet, spared, shift, machines)
   claim machines.any(machine => full.runs(spared, shift, machine))
 
   if machines.any(machine => full.runs(spared, shift, machine)) { return }
@@ -101,13 +100,12 @@ proof fn nobody_can_be_spared(
 
   // The spared worker is counted among the available, but not among those at work.
   prove mill.workers()[spared] == spared
-  prove mill.workers()
-      .count(worker => machines.any(machine => is_available(mill, sheet, worker, shift, machine)))
+  prove mill.workers().count(worker => is_available_for_any(mill, sheet, worker, shift, machines))
     == machines.size
   counting.fewer(
     mill.workers(),
     worker => machines.any(machine => full.runs(worker, shift, machine)),
-    worker => machines.any(machine => is_available(mill, sheet, worker, shift, machine)),
+    worker => is_available_for_any(mill, sheet, worker, shift, machines),
     spared,
   )
 }
@@ -190,7 +188,7 @@ proof fn idle_rests_are_sound(mill: Mill, sheet: Sheet, full: Sheet, worker: Wor
   prove keeps_card(mill, full, mill.workers()[worker])
   prove every shift: Shift {
     if full.works(worker, shift) {
-      mill.machines.any(machine => is_available(mill, sheet, worker, shift, machine))
+      is_available_for_any(mill, sheet, worker, shift, mill.machines)
     }
   } by {
     if full.at(worker, shift) is :runs(machine) {

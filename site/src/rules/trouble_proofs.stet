@@ -142,7 +142,7 @@ proof fn no_note_is_stranded(mill: Mill, sheet: Sheet, full: Sheet, worker: Work
 
   prove every shift: Shift {
     if sheet.at(worker, shift) is :duty {
-      mill.machines.any(machine => is_available(mill, sheet, worker, shift, machine))
+      is_available_for_any(mill, sheet, worker, shift, mill.machines)
     }
   } by {
     if full.at(worker, shift) is :runs(machine) {

@@ -1,6 +1,6 @@
 // The warnings, each of which shows that a sheet can't be finished as it stands. A sheet that has
 // none may still be a dead end.
-import ./availability { is_available }
+import ./availability { is_available_for_any }
 import ./cards { completes }
 import ./counting
 import ./due { cuts_break_short, is_due, is_lost }
@@ -101,7 +101,7 @@ fn stranded_notes(mill: Mill, sheet: Sheet, worker: Worker) -> List<Trouble> {
     .filter(shift => {
       sheet.at(worker, shift) is :duty
         and cards.shift_obstacle(mill, sheet, worker, shift) is none
-        and not mill.machines.any(machine => is_available(mill, sheet, worker, shift, machine))
+        and not is_available_for_any(mill, sheet, worker, shift, mill.machines)
     })
     .map(shift => Trouble.no_machine(Square { worker, shift }))
 }

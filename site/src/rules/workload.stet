@@ -1,5 +1,5 @@
 // Whether a worker can still fit in the shifts that their card asks for.
-import ./availability { counts_as_available, is_available }
+import ./availability { counts_as_available, is_available_for_any }
 import ./cards { completes }
 import ./counting
 import ./mill { Break, Mill, Worker }
@@ -26,7 +26,7 @@ pub fn openings(mill: Mill, sheet: Sheet, worker: Worker) -> List<Shift> {
 
 fn is_opening(mill: Mill, sheet: Sheet, worker: Worker, shift: Shift) -> Bool {
   sheet.at(worker, shift) is :blank
-    and mill.machines.any(machine => is_available(mill, sheet, worker, shift, machine))
+    and is_available_for_any(mill, sheet, worker, shift, mill.machines)
 }
 
 // Whether the shifts that the worker owes still fit in their openings.

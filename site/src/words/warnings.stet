@@ -53,9 +53,7 @@ pub fn shift_count(count: Int) -> Text { count.with_noun("shift", "shifts") }
 pub fn absences(mill: Mill, sheet: Sheet, shift: Shift, machines: [Machine]) -> List<Text> {
   var absent = Map<Text, List<Worker>>()
   for worker in mill.workers() {
-    if machines.any(machine => availability.is_available(mill, sheet, worker, shift, machine)) {
-      continue
-    }
+    if availability.is_available_for_any(mill, sheet, worker, shift, machines) { continue }
 
     for machine in machines {
       text = excuse(availability.obstacle(mill, sheet, worker, shift, machine) else continue)
