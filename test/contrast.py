@@ -99,7 +99,7 @@ WORDS_AND_SYMBOLS = """() => {
     const kind = it => it.matches(".wall") ? "" : `${kind(it.parentElement)} ${it.localName}.${it.classList}`
         + (it.ariaPressed ?? it.ariaCurrent ?? it.dataset.standing ?? "")
     const has_words = it => [...it.childNodes].some(node => node instanceof Text && node.data.trim())
-    const found = [...document.querySelectorAll(".board *, .note *, .stamps *, header *, .remarks *")]
+    const found = [...document.querySelectorAll(".board *, .slip *, .stamps *, header *, .remarks *")]
         .filter(it => it.checkVisibility() && !it.closest(".face, .sr-only"))
         .filter(it => it.matches("svg:not(.cover), line, .missing") || has_words(it))
     for (const it of found) it.dataset.kind = kind(it)

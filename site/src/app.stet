@@ -11,7 +11,7 @@ import ./play/shelf
 import ./views/board { Board }
 import ./views/help { RulesNotice }
 import ./views/masthead { Masthead }
-import ./views/note { Note }
+import ./views/slip { Slip }
 import ./views/remarks { Remarks }
 import ./views/scene { Scene }
 import ./views/toolbar { Toolbar }
@@ -20,8 +20,8 @@ const config = site.Config { base: "./" }
 
 // A roster's progress is saved whole, so a copy that's out of date would wipe out another tab's
 // work.
-claim before saves.note_marks(_, _, _, _) { saves.read_again called }
-claim before saves.note_hint(_) { saves.read_again called }
+claim before saves.save_marks(_, _, _, _) { saves.read_again called }
+claim before saves.count_hint(_) { saves.read_again called }
 
 // Undo doesn't outlast a reload, so one stray press mustn't rub out a whole roster's work.
 claim before desk.start_again() { dialog.confirm returned true }
@@ -73,7 +73,7 @@ view Desk() {
       </hgroup>
       <Toolbar/>
       <Board/>
-      <Note/>
+      <Slip/>
     </section>
     <aside>
       <Scene/>

@@ -75,7 +75,7 @@ test "on a phone the week runs downward, and a hint's square is brought clear of
   tab.click("Hint")
   wait(1s)
   advised = tab.bounding_box(css(".advised"))
-  expect advised.y > 0.0 and not advised.overlaps(tab.bounding_box(css(".note")))
+  expect advised.y > 0.0 and not advised.overlaps(tab.bounding_box(css(".slip")))
 }
 
 test "on a phone the next roster starts at its top" {
@@ -105,7 +105,7 @@ test "on a phone that's on its side, warnings leave a row of the board in sight"
   tab.resize(667, 320)
   tab.press_in(square(0, 7), "down")
   wait(1s)
-  expect not tab.bounding_box(square(0, 8)).overlaps(tab.bounding_box(css(".note")))
+  expect not tab.bounding_box(square(0, 8)).overlaps(tab.bounding_box(css(".slip")))
 }
 
 test "however long the slip is, the arrows keep their square in sight on each shape of screen" {
@@ -137,6 +137,6 @@ test "however long the slip is, the arrows keep their square in sight on each sh
     }
 
     expect inside.y >= 0.0 and inside.y + inside.height <= F64(height)
-    expect not tab.bounding_boxes(css(".note, .stamps, .worker")).any(over => over.overlaps(inside))
+    expect not tab.bounding_boxes(css(".slip, .stamps, .worker")).any(over => over.overlaps(inside))
   }
 }

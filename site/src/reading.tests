@@ -56,5 +56,5 @@ pub fn toasts(tab: BrowserTab) -> List<Text> {
 
 // The sheet, the cards, the remarks, the slip and any notices.
 pub fn on_show(tab: BrowserTab) -> List<Text> {
-  rows(tab) + tab.texts(css(".worker, .remarks p, .note, .toast"))
+  rows(tab) + tab.texts(css(".worker, .remarks p, .slip, .toast"))
 }

@@ -103,7 +103,7 @@ fn put_away_if_outdated() {
 fn marks_changed() {
   put_away_if_outdated()
   if @counted_sheet != @sheet { @counted_sheet = none }
-  saves.note_marks(@chosen, @puzzle.mill, @marks, @is_finished)
+  saves.save_marks(@chosen, @puzzle.mill, @marks, @is_finished)
 }
 
 pub fn is_inked(square: Square) -> Bool { @puzzle.ink.holds(square) is not :blank }
@@ -159,7 +159,7 @@ pub fn ask_for_hint() {
   @request = :hint
   if @counted_sheet is none {
     @counted_sheet = @sheet
-    saves.note_hint(@chosen)
+    saves.count_hint(@chosen)
   }
 }
 

@@ -113,7 +113,7 @@ pub fn switch_to(choice: Choice) -> SavedMarks {
   found
 }
 
-pub fn note_hint(choice: Choice) {
+pub fn count_hint(choice: Choice) {
   claim before Storage.set(_, key, _) { key == key_of(choice) }
 
   kept = for_writing(progress(choice))
@@ -121,7 +121,7 @@ pub fn note_hint(choice: Choice) {
   save(choice, Progress { ..kept, hints_asked })
 }
 
-pub fn note_marks(choice: Choice, mill: Mill, sheet: Sheet, is_finished: Bool) {
+pub fn save_marks(choice: Choice, mill: Mill, sheet: Sheet, is_finished: Bool) {
   claim before Storage.set(_, key, _) { key == key_of(choice) }
 
   kept = progress(choice) else Progress {}

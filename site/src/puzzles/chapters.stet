@@ -7,22 +7,22 @@ pub data Chapter {
   title: Text,
   story: Text,
   machines: List<Machine>,
-  crew: List<Hand>,
+  crew: List<Member>,
   remarks: List<Remark> = [],
 }
 
 // A worker's card, and what can be read of their row.
-pub data Hand { card: Card, row: Text }
+pub data Member { card: Card, row: Text }
 
 pub fn Chapter.draft(self) -> Draft {
   Draft {
-    mill: Mill { machines: @machines, cards: @crew.map(hand => hand.card), remarks: @remarks },
-    ink: Sheet.parse(@crew.map(hand => hand.row)) else panic("a chapter's row is mistyped"),
+    mill: Mill { machines: @machines, cards: @crew.map(it => it.card), remarks: @remarks },
+    ink: Sheet.parse(@crew.map(it => it.row)) else panic("a chapter's row is mistyped"),
   }
 }
 
-fn hand(row: Str, shifts: Workload, min_break: Break, skills: List<Machine>) -> Hand {
-  Hand { card: Card { skills, shifts, min_break }, row }
+fn member(row: Str, shifts: Workload, min_break: Break, skills: List<Machine>) -> Member {
+  Member { card: Card { skills, shifts, min_break }, row }
 }
 
 fn remark(giver: Worker, taker: Worker, says: Saying) -> Remark { Remark { giver, taker, says } }
@@ -34,9 +34,9 @@ pub const chapters: List<Chapter> = [
     story: "The roster fell off the wall, and someone stood the teapot on it. The loom needs one worker on every shift. Put the middle of the week back, and give everyone their break.",
     machines: [:loom],
     crew: [
-      hand("L- -L .. .. .. -L --", 4, 2, [:loom]),
-      hand("-L -- .. .. .. L- L-", 6, 1, [:loom]),
-      hand("-- L- .. .. .. -- -L", 4, 2, [:loom]),
+      member("L- -L .. .. .. -L --", 4, 2, [:loom]),
+      member("-L -- .. .. .. L- L-", 6, 1, [:loom]),
+      member("-- L- .. .. .. -- -L", 4, 2, [:loom]),
     ],
   },
   Chapter {
@@ -44,10 +44,10 @@ pub const chapters: List<Chapter> = [
     story: "Mice have had both ends of this one. The roster repeats, so a break that starts on Sunday runs on into Monday.",
     machines: [:loom],
     crew: [
-      hand(".. .. -L -- L- .. ..", 2, 2, [:loom]),
-      hand(".. .. -- L- -- .. ..", 3, 3, [:loom]),
-      hand(".. .. L- -L -- .. ..", 6, 1, [:loom]),
-      hand(".. .. -- -- -L .. ..", 3, 3, [:loom]),
+      member(".. .. -L -- L- .. ..", 2, 2, [:loom]),
+      member(".. .. -- L- -- .. ..", 3, 3, [:loom]),
+      member(".. .. L- -L -- .. ..", 6, 1, [:loom]),
+      member(".. .. -- -- -L .. ..", 3, 3, [:loom]),
     ],
   },
   Chapter {
@@ -55,11 +55,11 @@ pub const chapters: List<Chapter> = [
     story: "There are two machines now, and not everyone is trained on both. Look for a shift where only one rested worker can take a machine.",
     machines: [:loom, :spinner],
     crew: [
-      hand("S. L. .. .. .. .. L.", 5, 1, [:loom, :spinner]),
-      hand(".S .. L. .. .. .L ..", 6, 1, [:loom, :spinner]),
-      hand(".L .L .S .L .S .S .S", 7, 1, [:loom, :spinner]),
-      hand(".. .. .. S. .. .. S.", 6, 1, [:spinner]),
-      hand(".. .. .. L. .. .. ..", 4, 2, [:loom, :spinner]),
+      member("S. L. .. .. .. .. L.", 5, 1, [:loom, :spinner]),
+      member(".S .. L. .. .. .L ..", 6, 1, [:loom, :spinner]),
+      member(".L .L .S .L .S .S .S", 7, 1, [:loom, :spinner]),
+      member(".. .. .. S. .. .. S.", 6, 1, [:spinner]),
+      member(".. .. .. L. .. .. ..", 4, 2, [:loom, :spinner]),
     ],
   },
   Chapter {
@@ -67,12 +67,12 @@ pub const chapters: List<Chapter> = [
     story: "Less of this one can be read, but people remember their handovers. To hand over is to leave a machine to whoever runs it on the very next shift.",
     machines: [:loom, :spinner],
     crew: [
-      hand(".S .. L. .. .. L. ..", 4, 2, [:loom, :spinner]),
-      hand(".. .S .. .. .S .. ..", 4, 1, [:spinner]),
-      hand("L. .. .. .. .. .L ..", 4, 1, [:loom, :spinner]),
-      hand(".. S. .S .. .. .. .L", 4, 2, [:loom, :spinner]),
-      hand(".. L. .. .. .. .. ..", 6, 1, [:loom, :spinner]),
-      hand(".. .. .. .S .. .. ..", 6, 1, [:loom, :spinner]),
+      member(".S .. L. .. .. L. ..", 4, 2, [:loom, :spinner]),
+      member(".. .S .. .. .S .. ..", 4, 1, [:spinner]),
+      member("L. .. .. .. .. .L ..", 4, 1, [:loom, :spinner]),
+      member(".. S. .S .. .. .. .L", 4, 2, [:loom, :spinner]),
+      member(".. L. .. .. .. .. ..", 6, 1, [:loom, :spinner]),
+      member(".. .. .. .S .. .. ..", 6, 1, [:loom, :spinner]),
     ],
     remarks: [
       remark(1, 0, :sometime(:spinner)),
@@ -86,14 +86,14 @@ pub const chapters: List<Chapter> = [
     story: "When two machines have only two rested workers between them, both must be on duty. Stamp them so, and see what that rules out.",
     machines: [:loom, :spinner, :vat],
     crew: [
-      hand("L. .. .. .S .L .. ..", 6, 1, [:loom, :spinner]),
-      hand(".. S. V. .. V. S. ..", 7, 1, [:loom, :spinner, :vat]),
-      hand(".. .S .. L. .. .. .S", 4, 2, [:loom, :spinner]),
-      hand(".. .. .. .. .. .V ..", 4, 2, [:spinner, :vat]),
-      hand("V. V. .V .. .V .. ..", 6, 1, [:vat]),
-      hand(".L .. .. .L .. .. .L", 6, 1, [:loom, :spinner]),
-      hand(".V .. .. V. .. .. .V", 5, 1, [:spinner, :vat]),
-      hand(".. .. .. .. .. L. ..", 4, 1, [:loom, :spinner]),
+      member("L. .. .. .S .L .. ..", 6, 1, [:loom, :spinner]),
+      member(".. S. V. .. V. S. ..", 7, 1, [:loom, :spinner, :vat]),
+      member(".. .S .. L. .. .. .S", 4, 2, [:loom, :spinner]),
+      member(".. .. .. .. .. .V ..", 4, 2, [:spinner, :vat]),
+      member("V. V. .V .. .V .. ..", 6, 1, [:vat]),
+      member(".L .. .. .L .. .. .L", 6, 1, [:loom, :spinner]),
+      member(".V .. .. V. .. .. .V", 5, 1, [:spinner, :vat]),
+      member(".. .. .. .. .. L. ..", 4, 1, [:loom, :spinner]),
     ],
     remarks: [
       remark(0, 6, :not_once),
@@ -106,15 +106,15 @@ pub const chapters: List<Chapter> = [
     story: "The roof leaked on the roster, and the ink has run. If someone owes as many shifts as they have room for, you know where they’ll be.",
     machines: [:loom, :spinner, :vat],
     crew: [
-      hand(".. .. .. .. .. S. .S", 4, 1, [:spinner]),
-      hand(".V .. .. .. V. .. ..", 5, 1, [:vat]),
-      hand(".. .. .. .. .. .S ..", 4, 2, [:spinner, :vat]),
-      hand(".. .. .. .L .L .. L.", 4, 1, [:loom, :vat]),
-      hand(".. .. .. .. .. .. ..", 7, 1, [:loom, :spinner, :vat]),
-      hand(".. .. S. .. .. .. ..", 3, 3, [:spinner, :vat]),
-      hand(".S .. .S .. .. .. ..", 6, 1, [:spinner, :vat]),
-      hand(".. .. .. .. .. .. ..", 6, 1, [:loom, :spinner, :vat]),
-      hand(".. .. .. .. .. .. ..", 3, 2, [:loom]),
+      member(".. .. .. .. .. S. .S", 4, 1, [:spinner]),
+      member(".V .. .. .. V. .. ..", 5, 1, [:vat]),
+      member(".. .. .. .. .. .S ..", 4, 2, [:spinner, :vat]),
+      member(".. .. .. .L .L .. L.", 4, 1, [:loom, :vat]),
+      member(".. .. .. .. .. .. ..", 7, 1, [:loom, :spinner, :vat]),
+      member(".. .. S. .. .. .. ..", 3, 3, [:spinner, :vat]),
+      member(".S .. .S .. .. .. ..", 6, 1, [:spinner, :vat]),
+      member(".. .. .. .. .. .. ..", 6, 1, [:loom, :spinner, :vat]),
+      member(".. .. .. .. .. .. ..", 3, 2, [:loom]),
     ],
     remarks: [
       remark(7, 6, :ending(2)),
@@ -129,17 +129,17 @@ pub const chapters: List<Chapter> = [
     story: "The boiler is lit and the whole crew is in. Four machines make for more groups to keep an eye on.",
     machines: [:loom, :spinner, :vat, :boiler],
     crew: [
-      hand("V. .. .. .. .. .. ..", 4, 2, [:loom, :vat, :boiler]),
-      hand(".. .. .. .. .. .. ..", 5, 1, [:vat, :boiler]),
-      hand(".. B. .. .. .V .. ..", 4, 2, [:vat, :boiler]),
-      hand(".. .. .B .. .. .. ..", 7, 1, [:loom, :boiler]),
-      hand(".V .V .. .. .. .. ..", 4, 1, [:vat]),
-      hand("L. .. .. .. .. .L ..", 5, 1, [:loom, :spinner]),
-      hand(".. .. .. S. .. .. ..", 7, 1, [:loom, :spinner, :boiler]),
-      hand(".. .S .S .. .. .. ..", 6, 1, [:spinner, :vat]),
-      hand(".. .. S. .. .. .S ..", 6, 1, [:spinner, :vat]),
-      hand(".. .. .. .S .. L. ..", 4, 2, [:loom, :spinner, :vat]),
-      hand(".. V. .V .. V. .. V.", 4, 1, [:spinner, :vat]),
+      member("V. .. .. .. .. .. ..", 4, 2, [:loom, :vat, :boiler]),
+      member(".. .. .. .. .. .. ..", 5, 1, [:vat, :boiler]),
+      member(".. B. .. .. .V .. ..", 4, 2, [:vat, :boiler]),
+      member(".. .. .B .. .. .. ..", 7, 1, [:loom, :boiler]),
+      member(".V .V .. .. .. .. ..", 4, 1, [:vat]),
+      member("L. .. .. .. .. .L ..", 5, 1, [:loom, :spinner]),
+      member(".. .. .. S. .. .. ..", 7, 1, [:loom, :spinner, :boiler]),
+      member(".. .S .S .. .. .. ..", 6, 1, [:spinner, :vat]),
+      member(".. .. S. .. .. .S ..", 6, 1, [:spinner, :vat]),
+      member(".. .. .. .S .. L. ..", 4, 2, [:loom, :spinner, :vat]),
+      member(".. V. .V .. V. .. V.", 4, 1, [:spinner, :vat]),
     ],
     remarks: [
       remark(2, 8, :not_once),
@@ -154,17 +154,17 @@ pub const chapters: List<Chapter> = [
     story: "This roster was rescued from the boiler with tongs. A few scraps and the crew’s word are all that you have, and they’re enough.",
     machines: [:loom, :spinner, :vat, :boiler],
     crew: [
-      hand(".. .. .L .. .. .. ..", 6, 1, [:loom, :spinner, :vat]),
-      hand(".S .. .. .. .. V. ..", 6, 1, [:spinner, :vat]),
-      hand(".. .. .. .. .. .. S.", 6, 1, [:loom, :spinner, :vat]),
-      hand(".. .. .V .. .L .. ..", 4, 2, [:loom, :vat]),
-      hand(".. .. .. .. .. .. ..", 7, 1, [:loom, :boiler]),
-      hand(".. .. .. S. .. .. ..", 6, 1, [:spinner, :boiler]),
-      hand(".. .. .. .. .. .. L.", 3, 1, [:loom]),
-      hand(".. .. .. .B .. .. ..", 7, 1, [:loom, :spinner, :boiler]),
-      hand(".. .. V. .. V. .. ..", 3, 3, [:vat, :boiler]),
-      hand(".. .. .. .. .. .. .V", 4, 1, [:vat]),
-      hand(".. .. .. B. .. S. ..", 4, 2, [:spinner, :boiler]),
+      member(".. .. .L .. .. .. ..", 6, 1, [:loom, :spinner, :vat]),
+      member(".S .. .. .. .. V. ..", 6, 1, [:spinner, :vat]),
+      member(".. .. .. .. .. .. S.", 6, 1, [:loom, :spinner, :vat]),
+      member(".. .. .V .. .L .. ..", 4, 2, [:loom, :vat]),
+      member(".. .. .. .. .. .. ..", 7, 1, [:loom, :boiler]),
+      member(".. .. .. S. .. .. ..", 6, 1, [:spinner, :boiler]),
+      member(".. .. .. .. .. .. L.", 3, 1, [:loom]),
+      member(".. .. .. .B .. .. ..", 7, 1, [:loom, :spinner, :boiler]),
+      member(".. .. V. .. V. .. ..", 3, 3, [:vat, :boiler]),
+      member(".. .. .. .. .. .. .V", 4, 1, [:vat]),
+      member(".. .. .. B. .. S. ..", 4, 2, [:spinner, :boiler]),
     ],
     remarks: [
       remark(7, 3, :not_once),

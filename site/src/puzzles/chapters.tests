@@ -52,7 +52,7 @@ test "the book has 37 squares where a first note's only warning is that it has n
         if draft.ink.at(worker, shift) is not :blank { continue }
         var sheet = copy draft.ink
         sheet.set(worker, shift, :duty)
-        if troubles.find(draft.mill, sheet) == [:no_machine(Square { worker, shift })] {
+        if troubles.find(draft.mill, sheet) == [:stranded_note(Square { worker, shift })] {
           found += 1
         }
       }

@@ -88,7 +88,7 @@ fn missed_step(puzzle: Puzzle, sheet: Sheet) -> Hint? {
 
     // A rest is only hidden once its square has been ruled out, so that's now the reason for it.
     reason = if step.reason is :needs_room(worker) {
-      Reason.no_machine(worker)
+      Reason.forced_rest(worker)
     } else {
       step.reason
     }

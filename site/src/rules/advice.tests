@@ -87,6 +87,6 @@ test "a hint that falls back on the steps from the ink stays within the grade" {
   puzzle = fragile_puzzle(:journeyman)
   var marks = Sheet {}
   marks.set(6, 6, :runs(:spinner))
-  expect advise(puzzle, marks) is some(:step(hint)) and hint.reason is :no_machine(1)
+  expect advise(puzzle, marks) is some(:step(hint)) and hint.reason is :forced_rest(1)
   expect kinds_advised(puzzle, marks) == [:plain, :workload]
 }

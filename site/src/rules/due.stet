@@ -28,7 +28,7 @@ pub spec fn is_due(mill: Mill, sheet: Sheet, trouble: Trouble) -> Bool {
         mill.cards[worker].shifts - sheet.shifts_worked(worker),
         mill.cards[worker].min_break,
       )
-    :no_machine(square) => is_stranded(mill, sheet, square.worker, square.shift)
+    :stranded_note(square) => is_stranded(mill, sheet, square.worker, square.shift)
   }
 }
 

@@ -19,7 +19,7 @@ pub type Reason =
   // Working certain squares would leave the worker no room for the rest of their shifts.
   | needs_room(Worker)
   // The worker isn't available for any machine in certain squares.
-  | no_machine(Worker)
+  | forced_rest(Worker)
 
 pub type Kind = plain | workload | group
 
@@ -27,8 +27,8 @@ pub fn Reason.kind(self) -> Kind {
   match self {
     :group(_, machines) => if machines.size > 1 { :group } else { :plain }
     :on_duty(_) | :handover(_, _) => :plain
-    // `no_machine` only ever stands in for `needs_room`.
-    :needs_shifts(_) | :needs_room(_) | :no_machine(_) => :workload
+    // `forced_rest` only ever stands in for `needs_room`.
+    :needs_shifts(_) | :needs_room(_) | :forced_rest(_) => :workload
   }
 }
 
@@ -45,7 +45,7 @@ pub fn moves(mill: Mill, sheet: Sheet, reason: Reason) -> List<Move> {
       handover_moves(mill, sheet, mill.remarks.get(index) else return [], shift)
     :needs_shifts(worker) => needed_shifts(mill, sheet, worker)
     :needs_room(worker) => needed_rests(mill, sheet, worker)
-    :no_machine(worker) => idle_rests(mill, sheet, worker)
+    :forced_rest(worker) => forced_rests(mill, sheet, worker)
   }
 }
 
@@ -118,7 +118,7 @@ pub fn needed_rests(mill: Mill, sheet: Sheet, worker: Worker) -> List<Move> {
     .map(shift => Move { square: Square { worker, shift }, mark: :rest })
 }
 
-pub fn idle_rests(mill: Mill, sheet: Sheet, worker: Worker) -> List<Move> {
+pub fn forced_rests(mill: Mill, sheet: Sheet, worker: Worker) -> List<Move> {
   if worker >= mill.cards.size { return [] }
   shifts
     .filter(shift => not is_available_for_any(mill, sheet, worker, shift, mill.machines))

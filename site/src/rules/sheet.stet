@@ -8,7 +8,7 @@ const every_worker: List<Worker> = [0, 1, 2, 3, 4, 5, 6, 7, 8, 9, 10]
 pub type Mark = blank | rest | duty | runs(Machine)
 
 // The game's rules are written in terms of the small functions in this file. Their claims are
-// about the bare marks, so that a slip in one can't change the rules along with the code.
+// about the bare marks, so that a mistake in one can't change the rules along with the code.
 pub fn Mark.is_work(self) -> Bool {
   claim result == (self != :blank and self != :rest)
 

@@ -59,7 +59,7 @@ pub proof fn every_note_has_a_machine(mill: Mill, sheet: Sheet, worker: Worker, 
   claim any machine in mill.machines { counts_as_available(mill, sheet, worker, shift, machine) }
 
   no_card_is_broken(mill, sheet, worker)
-  nothing_is_due(mill, sheet, :no_machine(Square { worker, shift }))
+  nothing_is_due(mill, sheet, :stranded_note(Square { worker, shift }))
 }
 
 // A player who has nothing left to fill in is never left wondering what's wrong.

@@ -26,7 +26,7 @@ pub proof fn every_reason_is_sound(mill: Mill, sheet: Sheet, full: Sheet, reason
     }
     :needs_shifts(worker) => needed_shifts_are_sound(mill, sheet, full, worker)
     :needs_room(worker) => needed_rests_are_sound(mill, sheet, full, worker)
-    :no_machine(worker) => idle_rests_are_sound(mill, sheet, full, worker)
+    :forced_rest(worker) => forced_rests_are_sound(mill, sheet, full, worker)
   }
 }
 
@@ -180,9 +180,9 @@ proof fn needed_rests_are_sound(mill: Mill, sheet: Sheet, full: Sheet, worker: W
   }
 }
 
-proof fn idle_rests_are_sound(mill: Mill, sheet: Sheet, full: Sheet, worker: Worker) {
+proof fn forced_rests_are_sound(mill: Mill, sheet: Sheet, full: Sheet, worker: Worker) {
   require completes(mill, sheet, full)
-  claim every move in reasons.idle_rests(mill, sheet, worker) { agrees(full, move) }
+  claim every move in reasons.forced_rests(mill, sheet, worker) { agrees(full, move) }
 
   if worker >= mill.cards.size { return }
   prove keeps_card(mill, full, mill.workers()[worker])

@@ -1,7 +1,7 @@
 // Proves that `find` leaves no warning out, and gives no false alarm.
 part of troubles
 
-spec fn lists_slips_on(
+spec fn lists_breaches_on(
   found: [Trouble],
   mill: Mill,
   sheet: Sheet,
@@ -34,7 +34,7 @@ spec fn is_tidy(mill: Mill, sheet: Sheet, worker: Worker) -> Bool {
 // Every warning that's due is in one of the lists that `find` joins.
 proof fn none_is_left_out(mill: Mill, sheet: Sheet, trouble: Trouble) {
   require is_due(mill, sheet, trouble)
-  claim all_slips(mill, sheet).has(trouble)
+  claim all_breaches(mill, sheet).has(trouble)
     or all_crowding(mill, sheet).has(trouble)
     or shortages(mill, sheet).has(trouble)
     or contradictions(mill, sheet).has(trouble)
@@ -43,20 +43,20 @@ proof fn none_is_left_out(mill: Mill, sheet: Sheet, trouble: Trouble) {
 
   match trouble {
     :untrained(square, _) => {
-      prove lists_slips_on(
-        slips(mill, sheet, square.worker),
+      prove lists_breaches_on(
+        breaches(mill, sheet, square.worker),
         mill,
         sheet,
         square.worker,
         square.shift,
       )
-      slip_is_found(mill, sheet, square.worker, trouble)
+      breach_is_found(mill, sheet, square.worker, trouble)
     }
     :too_close(worker, first, _) => {
-      prove lists_slips_on(slips(mill, sheet, worker), mill, sheet, worker, first)
-      slip_is_found(mill, sheet, worker, trouble)
+      prove lists_breaches_on(breaches(mill, sheet, worker), mill, sheet, worker, first)
+      breach_is_found(mill, sheet, worker, trouble)
     }
-    :too_many(worker) => slip_is_found(mill, sheet, worker, trouble)
+    :too_many(worker) => breach_is_found(mill, sheet, worker, trouble)
     :crowded(shift, _) => {
       prove crowding(mill, sheet, shifts[shift]).has(trouble)
       prove shifts.flat_map(it => crowding(mill, sheet, it)).has(trouble)
@@ -76,13 +76,13 @@ proof fn none_is_left_out(mill: Mill, sheet: Sheet, trouble: Trouble) {
         .map(it => Trouble.no_room(it))
         .has(trouble)
     }
-    :no_machine(_) => prove all_stranded_notes(mill, sheet).has(trouble)
+    :stranded_note(_) => prove all_stranded_notes(mill, sheet).has(trouble)
   }
 }
 
-proof fn slip_is_found(mill: Mill, sheet: Sheet, worker: Worker, trouble: Trouble) {
-  require worker < mill.cards.size, slips(mill, sheet, worker).has(trouble)
-  claim all_slips(mill, sheet).has(trouble)
+proof fn breach_is_found(mill: Mill, sheet: Sheet, worker: Worker, trouble: Trouble) {
+  require worker < mill.cards.size, breaches(mill, sheet, worker).has(trouble)
+  claim all_breaches(mill, sheet).has(trouble)
 
   prove mill.workers()[worker] == worker
 }
@@ -93,7 +93,7 @@ pub proof fn is_never_a_false_alarm(mill: Mill, sheet: Sheet, full: Sheet) {
   claim find(mill, sheet).is_empty()
 
   prove every worker in mill.workers() {
-    slips(mill, sheet, worker).is_empty() and has_room(mill, sheet, worker)
+    breaches(mill, sheet, worker).is_empty() and has_room(mill, sheet, worker)
   } by {
     row_is_sound(mill, sheet, full, worker)
   }
@@ -114,14 +114,14 @@ pub proof fn is_never_a_false_alarm(mill: Mill, sheet: Sheet, full: Sheet) {
     no_note_is_stranded(mill, sheet, full, worker)
   }
 
-  prove all_slips(mill, sheet).is_empty()
+  prove all_breaches(mill, sheet).is_empty()
   prove all_crowding(mill, sheet).is_empty()
   prove shortages(mill, sheet).is_empty()
 }
 
 proof fn row_is_sound(mill: Mill, sheet: Sheet, full: Sheet, worker: Worker) {
   require completes(mill, sheet, full), worker < mill.cards.size
-  claim slips(mill, sheet, worker).is_empty()
+  claim breaches(mill, sheet, worker).is_empty()
   claim has_room(mill, sheet, worker)
 
   prove keeps_card(mill, full, mill.workers()[worker])

@@ -22,12 +22,12 @@ pub type Trouble =
   | short(Shortage)
   | contradicts(remark: Size)
   | no_room(Worker)
-  | no_machine(Square)
+  | stranded_note(Square)
 
 // Whether the mark in this square is one of those at fault.
 pub fn Trouble.blames(self, sheet: Sheet, square: Square) -> Bool {
   match self {
-    :untrained(at, _) | :no_machine(at) => at == square
+    :untrained(at, _) | :stranded_note(at) => at == square
     :too_close(worker, first, second) =>
       square.worker == worker and (square.shift == first or square.shift == second)
     :crowded(shift, machine) => square.shift == shift and sheet.runs(square.worker, shift, machine)
@@ -35,7 +35,7 @@ pub fn Trouble.blames(self, sheet: Sheet, square: Square) -> Bool {
   }
 }
 
-// Plain slips come first, since the other troubles often follow from one.
+// Breaches of a card come first, since the other troubles often follow from one.
 pub fn find(mill: Mill, sheet: Sheet) -> List<Trouble> {
   claim every trouble in result { is_due(mill, sheet, trouble) }
   claim every trouble: Trouble {
@@ -44,7 +44,7 @@ pub fn find(mill: Mill, sheet: Sheet) -> List<Trouble> {
     none_is_left_out(mill, sheet, trouble)
   }
 
-  all_slips(mill, sheet)
+  all_breaches(mill, sheet)
     + all_crowding(mill, sheet)
     + shortages(mill, sheet)
     + contradictions(mill, sheet)
@@ -52,10 +52,10 @@ pub fn find(mill: Mill, sheet: Sheet) -> List<Trouble> {
     + all_stranded_notes(mill, sheet)
 }
 
-fn all_slips(mill: Mill, sheet: Sheet) -> List<Trouble> {
+fn all_breaches(mill: Mill, sheet: Sheet) -> List<Trouble> {
   claim every trouble in result { is_due(mill, sheet, trouble) }
 
-  mill.workers().flat_map(worker => slips(mill, sheet, worker))
+  mill.workers().flat_map(worker => breaches(mill, sheet, worker))
 }
 
 fn all_crowding(mill: Mill, sheet: Sheet) -> List<Trouble> {
@@ -81,19 +81,19 @@ fn lack_of_room(mill: Mill, sheet: Sheet) -> List<Trouble> {
 fn all_stranded_notes(mill: Mill, sheet: Sheet) -> List<Trouble> {
   claim every trouble in result { is_due(mill, sheet, trouble) }
   claim every square: Square {
-    if is_due(mill, sheet, :no_machine(square)) { result.has(:no_machine(square)) }
+    if is_due(mill, sheet, :stranded_note(square)) { result.has(:stranded_note(square)) }
   }
 
   mill.workers().flat_map(worker => stranded_notes(mill, sheet, worker))
 }
 
 // The worker's on-duty notes that have no machine left. A note that cuts a break short or is a
-// shift too many has none either, but `slips` reports that.
+// shift too many has none either, but `breaches` reports that.
 fn stranded_notes(mill: Mill, sheet: Sheet, worker: Worker) -> List<Trouble> {
   require worker < mill.cards.size
   claim every trouble in result { is_due(mill, sheet, trouble) }
   claim every shift: Shift {
-    trouble = Trouble.no_machine(Square { worker, shift })
+    trouble = Trouble.stranded_note(Square { worker, shift })
     if is_due(mill, sheet, trouble) { result.has(trouble) }
   }
 
@@ -103,15 +103,15 @@ fn stranded_notes(mill: Mill, sheet: Sheet, worker: Worker) -> List<Trouble> {
         and cards.shift_obstacle(mill, sheet, worker, shift) is none
         and not is_available_for_any(mill, sheet, worker, shift, mill.machines)
     })
-    .map(shift => Trouble.no_machine(Square { worker, shift }))
+    .map(shift => Trouble.stranded_note(Square { worker, shift }))
 }
 
 // The ways in which the worker's row goes against their card.
-fn slips(mill: Mill, sheet: Sheet, worker: Worker) -> List<Trouble> {
+fn breaches(mill: Mill, sheet: Sheet, worker: Worker) -> List<Trouble> {
   require worker < mill.cards.size
   claim if is_tidy(mill, sheet, worker) { result.is_empty() }
   claim every trouble in result { is_due(mill, sheet, trouble) }
-  claim every shift: Shift { lists_slips_on(result, mill, sheet, worker, shift) }
+  claim every shift: Shift { lists_breaches_on(result, mill, sheet, worker, shift) }
   claim if is_due(mill, sheet, :too_many(worker)) { result.has(:too_many(worker)) }
 
   card = mill.cards[worker]

@@ -11,7 +11,7 @@ test "an empty sheet and a finished one have no troubles" {
   expect find(two_machine_mill(), two_machine_roster()) == []
 }
 
-test "each slip is reported once, with the squares that it's about" {
+test "each breach is reported once, with the squares that it's about" {
   expect troubles_in([".. S. .. .. .. .. .."]).first()
     == :untrained(Square { worker: ada, shift: 2 }, :spinner)
   expect troubles_in(["L. .. .. .. .. .. .L"]) == [:too_close(ada, 13, 0)]
@@ -24,7 +24,7 @@ test "someone whose openings are too close together has no room for their shifts
   expect troubles_in([".. .. .. .. .- -- .."]) == []
 }
 
-fn stranded(worker: Worker, shift: Shift) -> Trouble { :no_machine(Square { worker, shift }) }
+fn stranded(worker: Worker, shift: Shift) -> Trouble { :stranded_note(Square { worker, shift }) }
 
 // Ada only knows the loom, so a note of hers has no machine wherever Bram is on it.
 test "a note with no machine left is reported, unless it's too close to a shift or one too many" {

@@ -174,7 +174,7 @@ fn is_within(inner: BoundingBox, outer: BoundingBox) -> Bool {
 fn is_uncovered(tab: BrowserTab, target: Str) -> Bool {
   box = tab.bounding_box(target)
   box.y >= 0.0
-    and not tab.bounding_boxes(css(".note, .stamps, .corner")).any(over => over.overlaps(box))
+    and not tab.bounding_boxes(css(".slip, .stamps, .corner")).any(over => over.overlaps(box))
 }
 
 test "on a phone a tap opens a roll call of the whole crew, which can be read without scrolling" {
@@ -188,7 +188,7 @@ test "on a phone a tap opens a roll call of the whole crew, which can be read wi
   tab.tap(role(:switch, "Spinner"))
   wait(1s)
 
-  slip = tab.bounding_box(css(".note"))
+  slip = tab.bounding_box(css(".slip"))
   expect slip.height <= F64(height) / 2.0 and not tab.overflows_horizontally(css("html"))
   expect is_within(slip, BoundingBox { x: 0.0, y: 0.0, width: F64(width), height: F64(height) })
   expect tab.bounding_boxes(css(".roll-call :is(.who, p, label, button)"))
@@ -215,6 +215,6 @@ test "a roll call comes into view under a slip full of warnings, and leaves its 
   pressed = each(css("#heading-4"), square(0, 4))
   if pressed == square(0, 4) { tab.press_in(pressed, "c") } else { tab.click(pressed) }
   wait(1s)
-  expect is_within(tab.bounding_box(css(".roll-text")), tab.bounding_box(css(".note")))
+  expect is_within(tab.bounding_box(css(".roll-text")), tab.bounding_box(css(".slip")))
   expect is_uncovered(tab, pressed)
 }

@@ -10,7 +10,6 @@ import ../rules/week { Shift }
 import ../rules/workload
 import ./names { crew, machinery, person, shift_phrase }
 import ./quotes
-import ./warnings { shift_count }
 
 pub fn explain(mill: Mill, sheet: Sheet, advice: Advice) -> Text {
   match advice {
@@ -42,7 +41,7 @@ fn reasoning(mill: Mill, sheet: Sheet, hint: Hint) -> Text {
       "{owing(mill, sheet, worker)} Every way of fitting that in uses {places}."
     :needs_room(worker) =>
       "{owing(mill, sheet, worker)} There’s only room for that by resting on {places}."
-    :no_machine(worker) =>
+    :forced_rest(worker) =>
       "{person(worker)} isn’t available for any machine on {places}, and so has to rest."
   }
 }
@@ -74,7 +73,7 @@ fn handover(mill: Mill, index: Size, shift: Shift, moves: [Move]) -> Text {
 }
 
 fn owing(mill: Mill, sheet: Sheet, worker: Worker) -> Text {
-  owed = shift_count(workload.shifts_owed(mill, sheet, worker))
+  owed = names.number_of_shifts(workload.shifts_owed(mill, sheet, worker))
   "{person(worker)} still owes {owed}, and can only take a machine in the dotted squares."
 }
 

@@ -7,6 +7,7 @@ import ../rules/troubles
 import ../rules/mill { Card, Remark, Saying }
 import ../rules/reasons { Reason }
 import ../rules/samples { ada, bram, sheet_of, two_machine_mill }
+import ./warnings
 
 fn said(mill: Mill, rows: List<Text>, reason: Reason) -> Text {
   sheet = sheet_of(rows)

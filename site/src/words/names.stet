@@ -25,6 +25,8 @@ pub fn shift_phrase(shift: Shift) -> Text {
   if is_night(shift) { shift_label(shift) } else { "{days[shift / 2]}’s day shift" }
 }
 
+pub fn number_of_shifts(count: Int) -> Text { count.with_noun("shift", "shifts") }
+
 pub fn listed(items: [Text]) -> Text {
   last = items.last() else return ""
   if items.size == 1 { last } else { "{items[..items.size - 1].join(", ")} and {last}" }

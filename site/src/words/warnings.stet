@@ -15,11 +15,11 @@ pub fn describe(mill: Mill, sheet: Sheet, trouble: Trouble) -> Text {
   match trouble {
     :untrained(square, machine) => "{person(square.worker)} isn’t trained on the {machine.label}."
     :too_close(worker, first, second) => {
-      off = shift_count(mill.cards[worker].min_break)
+      off = names.number_of_shifts(mill.cards[worker].min_break)
       "{person(worker)} needs {off} off between {shift_phrase(first)} and {shift_phrase(second)}."
     }
     :too_many(worker) => {
-      worked = shift_count(sheet.shifts_worked(worker))
+      worked = names.number_of_shifts(sheet.shifts_worked(worker))
       "{person(worker)} is down for {worked}, but only works {mill.cards[worker].shifts}."
     }
     :crowded(shift, machine) => {
@@ -29,10 +29,10 @@ pub fn describe(mill: Mill, sheet: Sheet, trouble: Trouble) -> Text {
     :short(shortage) => describe_shortage(shortage)
     :contradicts(index) => "{quotes.mention(mill.remarks, index)} can’t be true now."
     :no_room(worker) => {
-      owed = shift_count(workload.shifts_owed(mill, sheet, worker))
+      owed = names.number_of_shifts(workload.shifts_owed(mill, sheet, worker))
       "{person(worker)} still owes {owed}, and hasn’t enough room left."
     }
-    :no_machine(square) => "{person(square.worker)} is on duty on {shift_phrase(square.shift)}, but isn’t available for any machine."
+    :stranded_note(square) => "{person(square.worker)} is on duty on {shift_phrase(square.shift)}, but isn’t available for any machine."
   }
 }
 
@@ -46,8 +46,6 @@ fn describe_shortage(shortage: Shortage) -> Text {
 
   "Shortage on {shift_phrase(shortage.shift)}: {left}."
 }
-
-pub fn shift_count(count: Int) -> Text { count.with_noun("shift", "shifts") }
 
 // Accounts for everyone who's trained on one of these machines, but can't take any of them.
 pub fn absences(mill: Mill, sheet: Sheet, shift: Shift, machines: [Machine]) -> List<Text> {

@@ -10,12 +10,12 @@ import ../words/warnings
 import ./cover { Absences, Cover }
 import ./roll_call { Roll }
 
-// One slip can set off a long chain of warnings, and the first few are the useful ones.
+// One mistake can set off a long chain of warnings, and the first few are the useful ones.
 const most_warnings = 3
 
-pub view Note() {
+pub view Slip() {
   // Tab stops here, so that the arrows can scroll a slip that's too long for the screen.
-  <div class="note" role="status" tabindex="0">
+  <div class="slip" role="status" tabindex="0">
     if desk.is_finished {
       <Finished/>
     } else if desk.hint is some(advice) {

@@ -92,7 +92,7 @@ test "someone who's noted as on duty during their break isn't counted as availab
   expect tab.count(css(".off #square-2-8")) == 0 and tab.count(css(".off #square-2-6")) == 1
 }
 
-test "an untrained hand is blamed on just that square" {
+test "an untrained worker is blamed on just that square" {
   tab = open_tab("/?roster=3")
   tab.click(square(3, 0))
   expect tab.texts(css(".warning-text")).first() == "Dov isn’t trained on the loom."

@@ -1,5 +1,5 @@
 /* The slip stays in sight on a short screen, and grows without moving the roster. */
-.note {
+.slip {
   position: sticky;
   bottom: .5rem;
   z-index: 3;
@@ -17,10 +17,10 @@
   font: 1.02rem/1.3 var(--font-heading);
 }
 
-.note:has(:global(.roll-call)) { --tone: var(--pencil); flex-wrap: wrap; row-gap: .3rem }
-.note:has(.warning-text) { --tone: var(--alarm); background: #fff3ee }
-.note:has(.hint-text) { --tone: #b07d08; background: #fff7d9 }
-.note:has(.verdict) { --tone: var(--good); background: #f0f7e6 }
+.slip:has(:global(.roll-call)) { --tone: var(--pencil); flex-wrap: wrap; row-gap: .3rem }
+.slip:has(.warning-text) { --tone: var(--alarm); background: #fff3ee }
+.slip:has(.hint-text) { --tone: #b07d08; background: #fff7d9 }
+.slip:has(.verdict) { --tone: var(--good); background: #f0f7e6 }
 
 .words { flex: 1 }
 .buttons { display: flex; gap: .3rem; font: .9rem var(--font-sans); white-space: nowrap }
@@ -33,18 +33,18 @@ ul { flex: 1 1 9rem; display: grid; gap: .2rem }
 .more { color: var(--faded-ink) }
 
 @media (max-width: 46rem) {
-  .note { flex-wrap: wrap; gap: .3rem .6rem; padding: .5rem .6rem; font-size: .92rem }
-  .note:has(.progress) { position: static }
+  .slip { flex-wrap: wrap; gap: .3rem .6rem; padding: .5rem .6rem; font-size: .92rem }
+  .slip:has(.progress) { position: static }
   .words, .progress { flex: 1 1 9rem }
   .buttons { flex: 0 0 100%; justify-content: end }
 }
 
 /* The slip's left edge gives its tone by a pattern. */
 @media (forced-colors: active) {
-  .note { border: 1px solid; border-left: 6px var(--tone-style, solid) }
-  .note:has(:global(.roll-call)) { border-left-color: Highlight }
-  .note:has(.warning-text) { --tone-style: double; border-left-color: CanvasText }
-  .note:has(.hint-text) { --tone-style: dashed; border-left-color: Highlight }
-  .note:has(.verdict) { --tone-style: dotted }
+  .slip { border: 1px solid; border-left: 6px var(--tone-style, solid) }
+  .slip:has(:global(.roll-call)) { border-left-color: Highlight }
+  .slip:has(.warning-text) { --tone-style: double; border-left-color: CanvasText }
+  .slip:has(.hint-text) { --tone-style: dashed; border-left-color: Highlight }
+  .slip:has(.verdict) { --tone-style: dotted }
   .sign { color: CanvasText }
 }
