@@ -13,11 +13,20 @@
   --pencil: #2f5f9c;
   --rule: #d9cbac;
   --strong-rule: #a8977a;
+  --cream: #fffaf0;
   --chalk: #f3e8cf;
   --brass: #e9b949;
   --good: #2e6b3c;
   --alarm: #b8231b;
   --hatching: repeating-linear-gradient(135deg, #6f604c40 0 1.5px, transparent 1.5px 6px);
+
+  /* What lies over what, from the bottom up. A square's fill or flag lies over its neighbors, and
+     the keyboard's ring over those. The board scrolls under the cards and the slip, and on a phone
+     it all scrolls under the stamps. */
+  --layer-flagged: 1;
+  --layer-ring: 2;
+  --layer-pinned: 3;
+  --layer-stamps: 4;
 }
 
 [data-machine=loom] { --machine: #2a7566 }

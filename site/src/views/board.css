@@ -37,7 +37,7 @@
 .heading button:enabled::before { content: ""; position: absolute; inset: 1.25rem 2px 0; border-radius: 6px 6px 0 0; background: #e6d9b9 }
 .heading button:enabled:hover::before { background: var(--rule) }
 .heading.called button:enabled::before { background: var(--pencil) }
-.heading.called { color: #fffaf0 }
+.heading.called { color: var(--cream) }
 
 .day {
   position: absolute;
@@ -114,11 +114,11 @@
 .preview { display: none; opacity: .35 }
 
 .cell.dotted button::after { content: ""; position: absolute; inset: 0; outline: 2px dotted #8a6206; outline-offset: -4px }
-.cell.advised button { z-index: 1; background: #ffd94a70; box-shadow: 0 0 0 2.5px #c98f06 }
+.cell.advised button { z-index: var(--layer-flagged); background: #ffd94a70; box-shadow: 0 0 0 2.5px #c98f06 }
 .advised .preview { display: block; opacity: .6 }
 
 /* A square's own outline is kept for this ring, which lies over whatever its neighbors show. */
-.board .cell button:focus-visible { z-index: 2; outline: 3px solid var(--pencil); outline-offset: -2px }
+.board .cell button:focus-visible { z-index: var(--layer-ring); outline: 3px solid var(--pencil); outline-offset: -2px }
 
 @media (hover: hover) {
   button:hover .preview { display: block }
@@ -142,7 +142,7 @@
 }
 
 .lamps span { display: grid; padding: 2px; border-radius: 4px; color: var(--machine); box-shadow: inset 0 0 0 1px var(--rule) }
-.lamps span.lit { color: #fffaf0; background: var(--machine); box-shadow: none }
+.lamps span.lit { color: var(--cream); background: var(--machine); box-shadow: none }
 .lamps :global(svg) { width: .75rem; height: .75rem }
 
 .key { display: none }
@@ -157,7 +157,7 @@
   }
 
   /* The cards stay in sight, just under the stamps. */
-  .worker, .corner { position: sticky; top: 3.4rem; z-index: 3; background: var(--paper) }
+  .worker, .corner { position: sticky; top: 3.4rem; z-index: var(--layer-pinned); background: var(--paper) }
 
   .corner > span { display: none }
   [role].corner { align-self: stretch; align-content: end; padding-bottom: .25rem }
@@ -230,7 +230,7 @@
     content: "!";
     position: absolute;
     inset: 1px 1px auto auto;
-    z-index: 1;
+    z-index: var(--layer-flagged);
     width: .8rem;
     border: solid Canvas;
     border-width: 0 0 1px 1px;

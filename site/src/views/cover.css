@@ -1,6 +1,6 @@
 .cover { flex: none; max-width: 100%; height: auto; overflow: visible }
 line { stroke: var(--machine); stroke-width: 2.5; stroke-linecap: round }
-.plate { color: #fffaf0 }
+.plate { color: var(--cream) }
 .plate rect { fill: var(--machine) }
 text { text-anchor: middle }
 .who { fill: var(--ink); font: 700 12px var(--font-heading) }

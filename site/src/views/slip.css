@@ -2,7 +2,7 @@
 .slip {
   position: sticky;
   bottom: .5rem;
-  z-index: 3;
+  z-index: var(--layer-pinned);
   display: flex;
   align-items: safe center;
   gap: .9rem;

@@ -11,7 +11,7 @@
 
 .machine {
   color: var(--machine);
-  background: color-mix(in srgb, var(--machine) 13%, #fffaf0);
+  background: color-mix(in srgb, var(--machine) 13%, var(--cream));
   box-shadow: inset 0 0 0 1.5px var(--machine);
   transition: color .5s, background-color .5s;
 }
@@ -22,8 +22,8 @@
 
 @keyframes stamp { from { scale: 1.35; rotate: -6deg } }
 
-.machine.solid { color: #fffaf0; background: var(--machine) }
-.duty { color: var(--ink); background: #fffaf0; border: 1.5px dashed var(--ink); border-radius: 50% }
+.machine.solid { color: var(--cream); background: var(--machine) }
+.duty { color: var(--ink); background: var(--cream); border: 1.5px dashed var(--ink); border-radius: 50% }
 .rest { color: var(--pencil) }
 .rest.solid { color: var(--faded-ink) }
 

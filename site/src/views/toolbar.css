@@ -15,8 +15,8 @@
   cursor: pointer;
 }
 
-.stamp:hover { background: #fffaf080 }
-.stamp[aria-pressed=true] { background: #fffaf0; box-shadow: 0 0 0 2px var(--ink), 0 2px 4px #0004 }
+.stamp:hover { background: color-mix(in srgb, var(--cream) 50%, transparent) }
+.stamp[aria-pressed=true] { background: var(--cream); box-shadow: 0 0 0 2px var(--ink), 0 2px 4px #0004 }
 .eraser { width: var(--tile); height: var(--tile); padding: .2rem }
 
 @container (max-width: 49rem) {
@@ -28,7 +28,7 @@
   .tools { justify-content: end }
 
   /* The stamps stay in reach while the week scrolls by. */
-  .stamps { position: sticky; top: 0; z-index: 4; margin: 0; box-shadow: 0 2px 5px #3a2a1033 }
+  .stamps { position: sticky; top: 0; z-index: var(--layer-stamps); margin: 0; box-shadow: 0 2px 5px #3a2a1033 }
   .stamp { flex: 1; min-width: 0 }
 }
 

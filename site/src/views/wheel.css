@@ -7,7 +7,7 @@
 .hub { fill: #7b5130; stroke: #2c1b0f; stroke-width: 2 }
 .axle { fill: #2c1b0f }
 
-text { fill: #fffaf0; font-family: var(--font-heading); font-weight: 700; text-anchor: middle }
+text { fill: var(--cream); font-family: var(--font-heading); font-weight: 700; text-anchor: middle }
 .weekday { font-size: 12px; letter-spacing: .08em; text-transform: uppercase }
 
 .bucket path { fill: #1d130cd9; stroke: #4a2f19; stroke-width: 2; transition: fill .4s }
